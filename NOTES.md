@@ -1,0 +1,23 @@
+# Notes
+
+## Open questions
+- **Should a few hyphens count?** SPEC.md refuses names that are the same without their hyphens, and
+  the package does so. Unicode's own list has three such pairs, as in TIBETAN LETTER A and TIBETAN
+  LETTER -A, so a caller has to rename or leave out one name of each.
+- **Which characters are spaces and hyphens?** Only U+0020 and U+002D are taken to be. Underscores,
+  tabs and other dashes count, so `_start` and `start` can share a table.
+
+## Rules that must always hold
+1. Every name comes back exactly as I gave it.
+2. A name leads to its own number, whatever I do to its case, spaces and hyphens.
+3. A number or a name that I never gave finds nothing.
+4. A formula stands in for a series only if it reproduces every member.
+5. A table is refused if two names are the same apart from case, spaces and hyphens, or if a number
+   is given twice, and for no other reason.
+6. The table is much smaller than the names in it, when they share words or form series.
+
+## Other rules
+- Case is ignored by Unicode's simple folding: É matches é, but ß doesn't match ss. Accents count,
+  and text isn't normalized.
+- A name may be empty, or be all spaces and hyphens. All such names are loosely the same, so a table
+  has at most one.

@@ -1,0 +1,2 @@
+# symbolnames
+A small table of long names for numbered symbols, which looks up either the name or the number.
