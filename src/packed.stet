@@ -1,0 +1,49 @@
+// A fixed list of numbers, each stored in just as many bits as the largest one needs.
+
+// A number is read by one 64-bit load from the byte that it starts in, which leaves room for 57
+// bits. Wider numbers take all 64, so that they start on a byte.
+type Width = Int where 0 <= it <= 57 or it == 64
+
+pub type Packed { bytes: List<u8>, width: Width, mask: u64, pub readonly size: Size }
+
+pub fn Packed.new(numbers: [u64]) -> Packed {
+  tested claim result.size == numbers.size and every i, n in numbers { result.get(i) == n }
+
+  width = width_for(numbers.max() else 0)
+
+  // The eight spare bytes let the last number be read like the others.
+  var bytes = List.filled(numbers.size * width / 8 + 8, u8(0))
+  for i, number in numbers {
+    bit = i * width
+    bytes.store_le64(bit / 8, bytes.load_le64(bit / 8) | (number << (bit % 8)))
+  }
+
+  mask = if width == 64 { u64.max_value() } else { (u64(1) << width) - 1 }
+  Packed { bytes, width, mask, size: numbers.size }
+}
+
+fn width_for(largest: u64) -> Width {
+  if largest.bit_width() > 57 { 64 } else { largest.bit_width() }
+}
+
+pub inline fn Packed.get(self, index: Int) -> u64 {
+  require 0 <= index < @size
+
+  bit = index * @width
+  (@bytes.load_le64(bit >> 3) >> (bit & 7)) & @mask
+}
+
+// Returns the last index in start..end whose number is at most `limit`, or `start` if there's none.
+// The numbers there have to be in order. Each pass selects a half, with no branch to mispredict.
+pub inline fn Packed.last_at_most(self, limit: u64, start: Int, end: Int) -> Int {
+  var low = start, count = end - start
+  while count > 1 {
+    half = count >> 1
+    low += half * Int(@get(low + half) <= limit)
+    count -= half
+  }
+
+  low
+}
+
+pub fn Packed.byte_size(self) -> Int { @bytes.size }

@@ -1,0 +1,38 @@
+// A fixed list of numbers that never fall, such as offsets. Every sixteenth is kept whole, as a
+// sample, and each number is stored as its distance from the sample at or before it.
+
+import ./packed { Packed }
+
+const block_bits = 4
+const block_size = 1 << block_bits
+
+pub type Sampled { samples: Packed, distances: Packed }
+
+pub fn Sampled.new(numbers: [u64]) -> Sampled {
+  require numbers.is_sorted()
+
+  samples = List.filled_by(numbers.size.ceil_div(block_size), i => numbers[i * block_size])
+  distances = List.filled_by(numbers.size, i => numbers[i] - samples[i / block_size])
+  Sampled { samples: Packed(samples), distances: Packed(distances) }
+}
+
+pub fn Sampled.size(self) -> Size { @distances.size }
+
+pub inline fn Sampled.get(self, index: Int) -> u64 {
+  @samples.get(index >> block_bits) + @distances.get(index)
+}
+
+// For a list of offsets, returns where an item starts and ends.
+pub inline fn Sampled.span(self, index: Int) -> (Int, Int) {
+  (Int(@get(index)), Int(@get(index + 1)))
+}
+
+// Returns the index of the last number that's at most `limit`.
+pub fn Sampled.last_at_most(self, limit: u64) -> Int? {
+  if @size() == 0 or limit < @samples.get(0) { return none }
+  block = @samples.last_at_most(limit, 0, @samples.size)
+  start = block * block_size
+  @distances.last_at_most(limit - @samples.get(block), start, min(start + block_size, @size()))
+}
+
+pub fn Sampled.byte_size(self) -> Int { @samples.byte_size() + @distances.byte_size() }
