@@ -1,0 +1,65 @@
+// The bytes that stand for a word. Words are ranked by how common they are, and a code's first byte
+// says how long it is:
+//
+//   below short_count   the byte is the rank
+//   up to 254           it and the next byte count on from there
+//   255                 a LEB128 number follows, and counts on from the last two-byte code
+//
+// Each one-byte code costs 256 two-byte ones, so short_count is chosen for each vocabulary.
+
+import leb128
+
+const escape = 255
+
+pub data Scheme { short_count: u8 }
+
+// Returns the scheme that takes the fewest bytes, given how often each rank is used.
+pub fn Scheme.best_for(uses: [Int]) -> Scheme {
+  var uses_from = List.filled(uses.size + 1, 0)
+  for rank in reverse 0..uses.size { uses_from[rank] = uses_from[rank + 1] + uses[rank] }
+
+  schemes = List.filled_by(escape + 1, n => Scheme { short_count: u8(n) })
+  schemes.min_by(scheme => scheme.extra_bytes(uses_from)) else panic("there are 256 schemes")
+}
+
+// Counts the bytes after each code's first. uses_from[rank] is the uses of that rank and above.
+fn Scheme.extra_bytes(self, uses_from: [Int]) -> Int {
+  var total = uses_from.get(@short_count) else 0
+
+  // Past the two-byte codes, a code gains a byte for every seven bits.
+  var step = 1 << 7
+  while uses_from.get(@first_escaped() + step) is some(uses) {
+    total += uses
+    step <<= 7
+  }
+
+  total
+}
+
+inline fn Scheme.first_escaped(self) -> Int {
+  Int(@short_count) + (escape - Int(@short_count)) * 256
+}
+
+pub fn Scheme.put(self, rank: Size, edit out: List<u8>) {
+  if rank < @short_count {
+    out.push(u8(rank))
+  } else if rank < @first_escaped() {
+    out.put_be16(u16(Int(@short_count) * 255 + rank))
+  } else {
+    out.push(escape)
+    leb128.put(edit out, u64(rank - @first_escaped()))
+  }
+}
+
+// Returns the rank whose code starts at `at`, and moves `at` past it.
+pub inline fn Scheme.read(self, codes: [u8], edit at: Int) -> Int {
+  first = codes[at]
+  at += 1
+  if first < @short_count { return first }
+  if first == escape {
+    return @first_escaped() + Int(leb128.read(codes, edit at) else panic("a code is cut short"))
+  }
+
+  at += 1
+  Int(first) * 256 + codes[at - 1] - Int(@short_count) * 255
+}
