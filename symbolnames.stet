@@ -2,8 +2,10 @@
 
 pub module
 
+import xxh
 import ./src/loose
 import ./src/numbering { Numbering }
+import ./src/ordering { Ordering }
 import ./src/phrases { Phrases }
 
 pub data Symbol { number: u64, name: Text }
@@ -29,6 +31,7 @@ pub type Table {
   // The names are in number order.
   numbering: Numbering,
   names: Phrases,
+  by_key: Ordering,
 }
 
 // Returns what's left of a name after ignoring case, spaces and hyphens. No two names in a table
@@ -45,7 +48,11 @@ pub fn build(symbols: [Symbol]) -> Table fails Refusal {
   }
 
   tested claim if succeeds {
-    every symbol in symbols { result.name_of(symbol.number) == symbol.name }
+    every symbol in symbols {
+      result.name_of(symbol.number) == symbol.name
+        and result.number_of(symbol.name) == symbol.number
+        and result.loose_number_of(loose_key(symbol.name)) == symbol.number
+    }
   }
 
   sorted = symbols.sorted_by(symbol => symbol.number)
@@ -56,6 +63,7 @@ pub fn build(symbols: [Symbol]) -> Table fails Refusal {
     size: symbols.size,
     numbering: Numbering(sorted.map(symbol => symbol.number)),
     names: Phrases(sorted.map(symbol => symbol.name[..])),
+    by_key: Ordering(keys.map(key => xxh.xxh64(key)), (a, b) => keys[a] < keys[b]),
   }
 }
 
@@ -82,5 +90,20 @@ pub fn Table.append_name(self, number: u64, edit out: Text) -> Bool {
   true
 }
 
+// Returns the number of the name that's spelled exactly like this.
+pub fn Table.number_of(self, name: Str) -> u64? {
+  number = try @loose_number_of(name)
+  if @name_of(number) == name { number } else { none }
+}
+
+// Returns the number of the name that's the same as this one apart from case, spaces and hyphens.
+pub fn Table.loose_number_of(self, name: Str) -> u64? {
+  key = loose.key(name)
+  position = try @by_key.find(xxh.xxh64(key), position => @names.compare(position, key))
+  @numbering.number_at(position)
+}
+
 // Returns how many bytes the table has on the heap.
-pub fn Table.byte_size(self) -> Int { @numbering.byte_size() + @names.byte_size() }
+pub fn Table.byte_size(self) -> Int {
+  @numbering.byte_size() + @names.byte_size() + @by_key.byte_size()
+}

@@ -1,3 +1,4 @@
+import unicode
 import ./src/plain
 
 fn symbol(number: u64, name: Str) -> Symbol { Symbol { number, name } }
@@ -27,10 +28,32 @@ test "a name is appended to what the caller has, and a missing one changes nothi
   expect letters().append_name(0x61, edit line) and line == "a: LATIN SMALL LETTER A"
 }
 
+test "an exact lookup takes only the name as it was given" {
+  expect letters().number_of("NON-BREAKING HYPHEN") == 0x2011
+  expect letters().number_of(each("NON BREAKING HYPHEN", "Non-breaking hyphen", "")) is none
+}
+
+test "a loose lookup ignores case, spaces and hyphens, even inside a word" {
+  name = each("non breaking hyphen", "NonBreakingHyphen", " -n-on  brea king-HYPHEN- ")
+  expect letters().loose_number_of(name) == 0x2011
+}
+
+test "a loose lookup doesn't take part of a name, or more than one" {
+  name = each("", "latin small letter", "latin small letter a w", "latin_small_letter_a")
+  expect letters().loose_number_of(name) is none
+}
+
+test "an empty table finds nothing" {
+  names = build([])
+  expect names.name_of(0) is none and names.number_of("") is none
+  expect names.loose_number_of("a1") is none
+}
+
 test "odd names come back exactly" {
   name = each("", " ", "-", " a", "a ", "a  b", "a - b", "a\n\u{0}", "Ærø 😀 ", "x".repeat(70_000))
   names = build([symbol(0, "a b c"), symbol(u64.max_value(), name)])
   expect names.name_of(u64.max_value()) == name and names.name_of(0) == "a b c"
+  expect names.number_of(name) == u64.max_value()
 }
 
 test "names that differ only in case, spaces and hyphens are refused" {
@@ -77,6 +100,29 @@ fn expect_plain_answers(symbols: [Symbol]) {
   for number in numbers.flat_map(n => [n -% 1, n, n +% 1]) {
     expect names.name_of(number) == numbers.find(number).map(i => copy symbols[i].name)
   }
+
+  for name in symbols.flat_map(given => names_near(given.name)) {
+    expect names.number_of(name) == symbols.first_where(given => given.name == name)?.number
+    expect names.loose_number_of(name) == keys.find(plain.key(name)).map(i => numbers[i])
+  }
+}
+
+// Returns the name, other spellings of it, and names that a slip of one character would make.
+fn names_near(name: Str) -> List<Text> {
+  chars = name.char_list()
+  [
+    name,
+    name.lower_ascii(),
+    unicode.upper(name),
+    chars.map(char => "{char}").join("- "),
+    "{name}0",
+    "0{name}",
+    Text.from_chars(chars.first_items(max(chars.size - 1, 0))),
+    name.replace_first("0", ""),
+    name.replace_first("0", "00"),
+    name.replace_first("1", "2"),
+    name.replace_first("9", "a"),
+  ]
 }
 
 test "any symbols give the plain answers" (symbols: List<Symbol>) { expect_plain_answers(symbols) }
