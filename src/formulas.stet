@@ -1,0 +1,108 @@
+// Notices series: symbols that are next to each other in number order, are evenly spaced, and whose
+// names differ only by a counter that goes up by one.
+//
+// A counter has a fixed number of digits, so "row 1" to "row 500" is three series. That way a name
+// can be matched without guessing whether it was padded.
+
+// A shorter series saves little, and each new kind of series adds to the cost of a failed lookup.
+const min_members = 8
+
+// A counter has to fit in an Int. Any digits before these are just part of the prefix.
+const max_width = 15
+
+pub table Digits | radix: Int | alphabet: Str {
+  decimal        | 10         | "0123456789"
+  upper_hex      | 16         | "0123456789ABCDEF"
+  lower_hex      | 16         | "0123456789abcdef"
+}
+
+pub type Width = Int where 1 <= it <= max_width
+
+// Adds the last `width` digits of a counter, with zeros in front if it has fewer.
+pub fn Digits.append(self, counter: Int, width: Width, edit out: Text) {
+  var digits = [u8(0); max_width], left = counter
+  for at in reverse 0..width {
+    // Each radix is spelled out, since dividing by a constant is much faster.
+    (rest, digit) = if self is :decimal { (left / 10, left % 10) } else { (left / 16, left % 16) }
+    digits[at] = @alphabet[digit]
+    left = rest
+  }
+
+  out.add(digits[..width].utf8() else panic("digits are ASCII"))
+}
+
+pub data Formula {
+  prefix: Str,
+  suffix: Str,
+  digits: Digits,
+  width: Width,
+  first_counter: Int,
+  first_number: u64,
+  number_step: u64,
+}
+
+pub fn Formula.name(self, member: Int) -> Text {
+  var name: Text = @prefix
+  @digits.append(@first_counter + member, @width, edit name)
+  name + @suffix
+}
+
+// The `count` symbols from position `start`, and the formula that gives them.
+pub data Series { start: Size, count: Size, formula: Formula }
+
+// Returns the series among some symbols, in order. The numbers have to rise.
+pub fn find_series(numbers: [u64], names: [Str]) -> List<Series> {
+  require numbers.size == names.size
+
+  var found = List<Series>(), start = 0
+  while start + min_members <= names.size {
+    var best: Series? = none
+    for digits in Digits.all {
+      formula = guess(numbers[start..], names[start..], digits) else continue
+      count = count_members(formula, numbers[start..], names[start..])
+      if count > (best?.count else min_members - 1) { best = Series { start, count, formula } }
+    }
+
+    start += best?.count else 1
+    if best is some(series) { found.push(series) }
+  }
+
+  found
+}
+
+// Proposes a formula from the first two symbols. Adding one always changes a counter's last digit,
+// so the counter ends where the two names last differ.
+fn guess(numbers: [u64], names: [Str], digits: Digits) -> Formula? {
+  name = names[0]
+  if name.size != names[1].size { return none }
+  end = name.size - name.bytes.common_suffix(names[1]).size
+  var start = end
+  while start > max(end - max_width, 0) and digits.alphabet.has(name[start - 1]) { start -= 1 }
+  first_counter = try name.bytes[start..end].parse_digits(digits.radix)
+
+  Formula {
+    prefix: name[..start],
+    suffix: name[end..],
+    digits,
+    width: end - start,
+    first_counter,
+    first_number: numbers[0],
+    number_step: numbers[1] - numbers[0],
+  }
+}
+
+// Returns how many of the first symbols a formula reproduces. It stops before the counter would run
+// out of digits, so that no two members have the same counter.
+fn count_members(formula: Formula, numbers: [u64], names: [Str]) -> Size {
+  require numbers.size == names.size
+
+  counters_left = formula.digits.radix.pow(formula.width) - formula.first_counter
+  var count = 0
+  while count < min(names.size, counters_left) {
+    number = i128(formula.first_number) + i128(formula.number_step) * i128(count)
+    if i128(numbers[count]) != number or names[count] != formula.name(count) { break }
+    count += 1
+  }
+
+  count
+}

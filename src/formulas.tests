@@ -1,0 +1,55 @@
+// Describes the series among symbols that are numbered from 0, as in "3+10 row <07 decimal>".
+fn describe(names: [Text]) -> List<Text> {
+  describe_numbered(List.filled_by(names.size, i => u64(i)), names)
+}
+
+fn describe_numbered(numbers: [u64], names: [Text]) -> List<Text> {
+  find_series(numbers, names.map(name => name[..])).map(series => {
+    formula = series.formula
+    var counter = ""
+    formula.digits.append(formula.first_counter, formula.width, edit counter)
+    "{series.start}+{series.count} {formula.prefix}<{counter} {formula.digits}>{formula.suffix}"
+  })
+}
+
+test "a counter may be decimal or hexadecimal, and stand anywhere in a name" {
+  expect describe(List.filled_by(30, i => "TILE {(i + 7).zero_pad(3)} OF 99"))
+    == ["0+30 TILE <007 decimal> OF 99"]
+  expect describe(List.filled_by(300, i => "IDEOGRAPH-{(0x4e00 + i).hex(4).upper_ascii()}"))
+    == ["0+300 IDEOGRAPH-<4E00 upper_hex>"]
+  expect describe(List.filled_by(20, i => "{(i + 8).hex(2)}é")) == ["0+20 <08 lower_hex>é"]
+}
+
+test "a series ends where its counter gains a digit" {
+  expect describe(List.filled_by(120, i => "row {i + 1}"))
+    == ["0+9 row <1 decimal>", "9+90 row <10 decimal>", "99+21 row <100 decimal>"]
+}
+
+test "a series ends where its counter wraps around" {
+  expect describe(List.filled_by(20, i => "row {((i + 90) % 100).zero_pad(2)}"))
+    == ["0+10 row <90 decimal>", "10+10 row <00 decimal>"]
+}
+
+test "a name that's slightly off is left out of the series around it" {
+  var names = List.filled_by(21, i => "row {i + 10}")
+  names[10] = each("Row 20", "row-20", "row 20 ", "row 020", "row 2O", "row 99")
+  expect describe(names) == ["0+10 row <10 decimal>", "11+10 row <21 decimal>"]
+}
+
+test "numbers may be any even distance apart, and a series ends where that changes" {
+  numbers = List.filled_by(20, i => u64(16 * i + Int(i >= 12)))
+  expect describe_numbered(numbers, List.filled_by(20, i => "vector {i + 10}"))
+    == ["0+12 vector <10 decimal>", "12+8 vector <22 decimal>"]
+}
+
+test "seven names are too few, and a counter has to go up by one" {
+  expect describe(List.filled_by(7, i => "row {i}")) == []
+  expect describe(List.filled_by(8, i => "row {i}")) == ["0+8 row <0 decimal>"]
+  expect describe(List.filled_by(20, i => "row {90 - i}")) == []
+  expect describe(List.filled_by(20, i => "row {10 + 2 * i}")) == []
+}
+
+test "digits beyond what a counter holds stay in the prefix" {
+  expect describe(List.filled_by(16, i => "{"f".repeat(19)}{i.hex(1)}"))
+    == ["0+16 fffff<ffffffffffffff0 lower_hex>"]
+}
