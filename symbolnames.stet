@@ -3,10 +3,12 @@
 pub module
 
 import xxh
+import ./src/formulas { Series }
 import ./src/loose
 import ./src/numbering { Numbering }
 import ./src/ordering { Ordering }
 import ./src/phrases { Phrases }
+import ./src/series_table { SeriesTable }
 
 pub data Symbol { number: u64, name: Text }
 
@@ -28,7 +30,9 @@ pub type Table {
   // How many symbols it has.
   pub readonly size: Size,
 
-  // The names are in number order.
+  series: SeriesTable,
+
+  // The symbols that aren't in a series. Their names are in number order.
   numbering: Numbering,
   names: Phrases,
   by_key: Ordering,
@@ -59,12 +63,30 @@ pub fn build(symbols: [Symbol]) -> Table fails Refusal {
   keys = sorted.map(symbol => loose.key(symbol.name))
   refuse_clashes(sorted, keys)
 
+  numbers = sorted.map(symbol => symbol.number)
+  names = sorted.map(symbol => symbol.name[..])
+  series = formulas.find_series(numbers, names)
+  singles = positions_outside(series, sorted.size)
+  hashes = singles.map(i => xxh.xxh64(keys[i]))
+
   Table {
     size: symbols.size,
-    numbering: Numbering(sorted.map(symbol => symbol.number)),
-    names: Phrases(sorted.map(symbol => symbol.name[..])),
-    by_key: Ordering(keys.map(key => xxh.xxh64(key)), (a, b) => keys[a] < keys[b]),
+    series: SeriesTable(series),
+    numbering: Numbering(singles.map(i => numbers[i])),
+    names: Phrases(singles.map(i => names[i])),
+    by_key: Ordering(hashes, (a, b) => keys[singles[a]] < keys[singles[b]]),
   }
+}
+
+fn positions_outside(all: [Series], size: Size) -> List<Int> {
+  var positions = List<Int>(), next = 0
+  for series in all {
+    for position in next..series.start { positions.push(position) }
+    next = series.start + series.count
+  }
+
+  for position in next..size { positions.push(position) }
+  positions
 }
 
 fn refuse_clashes(sorted: [Symbol], keys: [Text]) fails Refusal {
@@ -85,7 +107,7 @@ pub fn Table.name_of(self, number: u64) -> Text? {
 // Adds a number's name to `out`, so that a caller with many to show can reuse one buffer. If the
 // number has no name, this returns false and leaves `out` alone.
 pub fn Table.append_name(self, number: u64, edit out: Text) -> Bool {
-  position = @numbering.position_of(number) else return false
+  position = @numbering.position_of(number) else return @series.append_name(number, edit out)
   @names.append(position, edit out)
   true
 }
@@ -99,11 +121,14 @@ pub fn Table.number_of(self, name: Str) -> u64? {
 // Returns the number of the name that's the same as this one apart from case, spaces and hyphens.
 pub fn Table.loose_number_of(self, name: Str) -> u64? {
   key = loose.key(name)
-  position = try @by_key.find(xxh.xxh64(key), position => @names.compare(position, key))
-  @numbering.number_at(position)
+  found = @by_key.find(xxh.xxh64(key), position => @names.compare(position, key))
+  if found is some(position) { @numbering.number_at(position) } else { @series.find(key) }
 }
+
+// Returns how many series were replaced by formulas.
+pub fn Table.series_count(self) -> Size { @series.size() }
 
 // Returns how many bytes the table has on the heap.
 pub fn Table.byte_size(self) -> Int {
-  @numbering.byte_size() + @names.byte_size() + @by_key.byte_size()
+  @series.byte_size() + @numbering.byte_size() + @names.byte_size() + @by_key.byte_size()
 }

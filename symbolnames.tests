@@ -140,3 +140,92 @@ test "names that are much alike give the plain answers" (spellings: List<List<pl
 
   expect_plain_answers(symbols)
 }
+
+fn series_of(count: Size, first: u64, step: u64, name: fn(Int) -> Text) -> List<Symbol> {
+  List.filled_by(count, i => symbol(first + u64(i) * step, name(i)))
+}
+
+fn ideographs(count: Size) -> List<Symbol> {
+  series_of(count, 0x4e00, 1, i => "CJK UNIFIED IDEOGRAPH-{(0x4e00 + i).hex(4).upper_ascii()}")
+}
+
+test "a series is looked up in both directions, and stops at its ends" {
+  names = build(ideographs(300))
+  expect names.series_count() == 1
+  expect names.name_of(0x4eab) == "CJK UNIFIED IDEOGRAPH-4EAB"
+  expect names.number_of("CJK UNIFIED IDEOGRAPH-4F2B") == 0x4f2b
+  expect names.number_of("CJK UNIFIED IDEOGRAPH-4f2b") is none
+  expect names.loose_number_of("cjk unified ideograph 4e-ab") == 0x4eab
+  expect names.name_of(0x4dff) is none and names.name_of(0x4f2c) is none
+  for counter in ["4DFF", "4F2C", "04E00", "4E0", "4E0G", "+4E0", ""] {
+    expect names.loose_number_of("CJK UNIFIED IDEOGRAPH-{counter}") is none
+  }
+}
+
+test "a long series takes no more room than a short one" {
+  expect build(ideographs(3000)).byte_size() <= build(ideographs(8)).byte_size() + 1
+  expect build(ideographs(8)).byte_size() < 300
+}
+
+test "a name that matches a member of a series is refused" {
+  expect build(ideographs(20) + [symbol(1, "cjk unified ideograph 4e 07")]) fails :same_name(_, _)
+}
+
+test "two series that spell one name between them are refused" {
+  symbols = series_of(10, 0, 1, i => "bank 1 {i}") + series_of(10, 50, 1, i => "bank {i}7")
+  expect build(symbols) fails Refusal.same_name(symbol(7, "bank 1 7"), symbol(51, "bank 17"))
+}
+
+test "a series may reach the largest number, by the largest steps" {
+  step = each(u64(1), u64.max_value() / 9)
+  symbols = series_of(10, u64.max_value() - 9 * step, step, i => "{i}")
+  expect build(symbols).series_count() == 1
+  expect_plain_answers(symbols)
+}
+
+test "many series with the same words are told apart" {
+  var symbols = List<Symbol>()
+  for group in 0..8 {
+    // Each of these breaks off, and goes on at another number.
+    first = u64(1000 * (8 - group))
+    symbols += series_of(8, first, 1, i => "slot {100 + 9 * group + i}")
+    symbols += series_of(8, first + 100, 2, i => "SLOT-{(0xa00 + 8 * group + i).hex(3)}")
+    symbols += series_of(8, first + 200, 1, i => "slot {i} of {group}")
+    symbols += series_of(8, first + 300, 1, i => "bank {group} slot {i}")
+  }
+
+  expect build(symbols).series_count() == 32
+  expect_plain_answers(symbols)
+}
+
+data Run {
+  prefix: List<plain.Part>,
+  suffix: List<plain.Part>,
+  is_hex: Bool,
+  is_upper: Bool,
+  padding: u8,
+  first_counter: u8,
+  count: u8,
+  gap: u8,
+  step: u8,
+}
+
+test "series of any form give the plain answers" (runs: List<Run>) {
+  var symbols = List<Symbol>(), keys = Set<Text>(), number = u64(0)
+  for run in runs.first_items(4) {
+    prefix = plain.spell(run.prefix.first_items(3))
+    suffix = plain.spell(run.suffix.first_items(3))
+    number += u64(run.gap % 3)
+    for i in 0..6 + Int(run.count % 16) {
+      digits =
+        (Int(run.first_counter) + i).to_radix(if run.is_hex { 16 } else { 10 }, run.padding % 5)
+      name = "{prefix}{if run.is_upper { digits.upper_ascii() } else { digits }}{suffix}"
+
+      // A name that would clash is left out, which makes a hole in the series.
+      if keys.add(plain.key(name)) { symbols.push(symbol(number, name)) }
+      number += 1 + u64(run.step % 3)
+    }
+  }
+
+  expect_plain_answers(symbols.reversed())
+}
