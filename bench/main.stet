@@ -1,0 +1,79 @@
+// Builds a table from a file, checks every answer, and prints the table's size and speed. Each line
+// of the file is a hexadecimal number, a semicolon and a name.
+
+import io
+import random
+import symbolnames { Symbol, Table }
+import extra/timing
+
+data BadLine { line: Text }
+data WrongAnswer { symbol: Symbol }
+
+fn parse(line: Str) -> Symbol? {
+  (number, name) = line.cut(';')
+  Symbol { number: try number.bytes.parse_digits_u64(16), name: try name }
+}
+
+fn respell(name: Str) -> Text { name.lower_ascii().replace("-", " ") }
+
+fn check_answers(names: Table, symbols: [Symbol]) {
+  numbers = Set.of(symbols.map(symbol => symbol.number))
+  keys = Set.of(symbols.map(symbol => symbolnames.loose_key(symbol.name)))
+  for symbol in symbols {
+    next = symbol.number +% 1
+    longer = "{symbol.name}0"
+    is_right = names.name_of(symbol.number) == symbol.name
+      and names.number_of(symbol.name) == symbol.number
+      and names.loose_number_of(respell(symbol.name)) == symbol.number
+      and (names.name_of(next) is not none) == numbers.has(next)
+      and (names.loose_number_of(longer) is not none) == keys.has(symbolnames.loose_key(longer))
+    if not is_right { fail WrongAnswer { symbol } }
+  }
+}
+
+// The lookups are in random order, so that neither caches nor branch prediction flatter them.
+fn time_lookups(names: Table, symbols: [Symbol]) -> Text {
+  var rng = random.new(1)
+  sample = rng.sample(symbols, min(symbols.size, 20_000))
+  numbers = timing.inputs(sample.map(symbol => symbol.number))
+  exact = timing.inputs(sample.map(symbol => symbol.name))
+  respelled = timing.inputs(sample.map(symbol => respell(symbol.name)))
+  unknown = timing.inputs(sample.map(symbol => "{symbol.name}?"))
+
+  var buffer = ""
+  report = timing.run((edit bench) => {
+    bench.time("name_of", numbers, number => names.name_of(number))
+    bench.time("append_name", numbers, number => {
+      buffer.clear()
+      _ = names.append_name(number, edit buffer)
+      buffer.size
+    })
+
+    bench.time("number_of", exact, name => names.number_of(name))
+    bench.time("loose_number_of", respelled, name => names.loose_number_of(name))
+    bench.time("an unknown name", unknown, name => names.loose_number_of(name))
+  })
+
+  report.text()
+}
+
+fn main() -> u8 {
+  [path] = Env.args() else {
+    Log.line("usage: bench FILE")
+    return 2
+  }
+
+  text = io.read_text("{path}")
+  symbols = text.lines().map(line => parse(line) else fail BadLine { line })
+  start = Clock.monotonic()
+  names = symbolnames.build(symbols)
+  Console.print(
+    "{names.size} names, {names.series_count()} series, built in {Clock.monotonic() - start}"
+  )
+  Console.print("{symbols.sum(symbol => symbol.name.size)} bytes of names")
+  Console.print("{names.byte_size()} bytes of table")
+
+  check_answers(names, symbols)
+  if not symbols.is_empty() { Console.print(time_lookups(names, symbols)) }
+  0
+}

@@ -1,0 +1,58 @@
+#!/usr/bin/env python3
+"""Runs full-size lists of names through bench/, which checks every answer, and checks the sizes."""
+
+import random
+import re
+import subprocess
+import unicodedata
+
+BENCH = "tmp/bench"
+
+
+def unicode_names():
+    """Every name in Python's copy of Unicode, without the second of any two that clash."""
+    by_key = {}
+    for code in range(0x110000):
+        if name := unicodedata.name(chr(code), ""):
+            by_key.setdefault(re.sub("[ -]", "", name), (code, name))
+    return list(by_key.values())
+
+
+def listed_unicode_names():
+    """The names that Unicode lists one by one, which leaves out the longest series."""
+    derived = ("CJK UNIFIED IDEOGRAPH-", "HANGUL SYLLABLE ")
+    return [symbol for symbol in unicode_names() if not symbol[1].startswith(derived)]
+
+
+def debugger_names():
+    """Functions at scattered high addresses, with more words than two-byte codes can cover."""
+    rng = random.Random(1)
+    words = ["".join(rng.choices("abcdefghijklmnopqrstuvwxyz", k=8)) for _ in range(150_000)]
+    address, names = 0xFFFF_FFFF_8000_0000, {}
+    while len(names) < 300_000:
+        address += rng.randrange(1, 600)
+        module, verb = rng.choice(words[:50]), rng.choice(words[50:150])
+        names[f"kernel::{module}::{verb}_{rng.choice(words)}"] = address
+    return [(address, name) for name, address in names.items()]
+
+
+def register_names():
+    """Very many short series that have the same words."""
+    return [(bank * 64 + i * 4, f"BANK {bank} REGISTER {i}") for bank in range(20_000) for i in range(9)]
+
+
+def check(symbols, largest_share):
+    path = f"tmp/{symbols.__name__}.txt"
+    with open(path, "w") as file:
+        file.writelines(f"{number:X};{name}\n" for number, name in symbols())
+    report = subprocess.run([BENCH, path], check=True, stdout=subprocess.PIPE, text=True).stdout
+    print(f"{symbols.__name__}\n{report}")
+    names_size, table_size = map(int, re.findall(r"(\d+) bytes of", report))
+    assert table_size < largest_share * names_size, "the table is too large"
+
+
+subprocess.run(["stet", "build", "bench/main.stet", "-o", BENCH], check=True)
+check(unicode_names, 0.2)
+check(listed_unicode_names, 0.5)
+check(debugger_names, 0.6)
+check(register_names, 0.1)
