@@ -4,7 +4,7 @@ pub module
 
 import xxh
 import ./src/formulas { Series }
-import ./src/loose
+import ./src/loose { Wanted }
 import ./src/numbering { Numbering }
 import ./src/ordering { Ordering }
 import ./src/phrases { Phrases }
@@ -119,9 +119,10 @@ pub fn Table.number_of(self, name: Str) -> u64? {
 }
 
 // Returns the number of the name that's the same as this one apart from case, spaces and hyphens.
-pub fn Table.loose_number_of(self, name: Str) -> u64? {
-  key = loose.key(name)
-  found = @by_key.find(xxh.xxh64(key), position => @names.compare(position, key))
+pub fn Table.loose_number_of(self, name: Str) -> u64? { loose.with_key(name, key => @find(key)) }
+
+fn Table.find(self, key: Wanted) -> u64? {
+  found = @by_key.find(xxh.xxh64(key.bytes()), position => @names.compare(position, key))
   if found is some(position) { @numbering.number_at(position) } else { @series.find(key) }
 }
 

@@ -10,10 +10,9 @@ pub inline fn order_of(stored: Int, wanted: Int) -> Order {
   if stored == wanted { :same } else if stored < wanted { :before } else { :after }
 }
 
-inline fn is_ignored(byte: u8) -> Bool { (byte == ' ') | (byte == '-') }
-
 pub fn key(name: Str) -> Text {
   var folded = ""
+  folded.reserve(name.size)
   for char in name.chars {
     if char is not ' ' | '-' { folded.push_char(unicode.fold_char(char)) }
   }
@@ -21,26 +20,109 @@ pub fn key(name: Str) -> Text {
   folded
 }
 
-// Compares a piece of a name with the part of a key that starts at `at`, without making the piece's
-// own key. If the key goes on with all of the piece, this returns :same and moves `at` past it.
-pub fn compare_piece(piece: Str, wanted: [u8], edit at: Int) -> Order {
-  for i, byte in piece.bytes {
-    if byte >= 0x80 { return compare_folded(key(piece[i..]), wanted, edit at) }
-    if is_ignored(byte) { continue }
-    if at == wanted.size { return :after }
-    if byte.lower_ascii() != wanted[at] { return order_of(byte.lower_ascii(), wanted[at]) }
-    at += 1
+// Comparisons load eight bytes at a time, so what they read has this many spare bytes at its end.
+pub const padding = 8
+
+// The key that's being looked for, which is the first `size` bytes. The others may hold anything.
+pub type Wanted { padded: [u8], pub readonly size: Size } where size + padding <= padded.size
+
+pub inline fn Wanted.bytes(self) -> [u8] { @padded[..@size] }
+
+pub inline fn Wanted.part(self, start: Size, end: Size) -> Wanted {
+  require start <= end <= @size
+
+  Wanted { padded: @padded[start..], size: end - start }
+}
+
+const max_stack_key = 120
+const lower_case = List.filled_by(256, byte => u8(byte).lower_ascii())
+const key_bytes = List.filled_by(256, byte => u8(byte != ' ' and byte != '-'))
+
+// Calls `search` with a name's key. A short ASCII name needs no allocation, and no branch per byte.
+pub inline fn with_key<R: Owned>(name: Str, search: fn(Wanted) -> R) -> R {
+  if name.size > max_stack_key or not name.bytes.is_ascii() {
+    padded = concat([key(name), [u8(0); padding]])
+    return search(Wanted { padded, size: padded.size - padding })
+  }
+
+  var buffer = [u8(0); max_stack_key + padding], size = 0
+  for byte in name.bytes {
+    buffer[size] = lower_case[byte]
+    size += key_bytes[byte]
+  }
+
+  search(Wanted { padded: buffer, size })
+}
+
+// Compares text[start..end], which is a piece of a name, with what follows the first `matched`
+// bytes of a key. If the key goes on with all of the piece, this returns :same and adds to
+// `matched`. The text has to be UTF-8, with padding at its end.
+pub inline fn Wanted.compare_piece(
+  self,
+  text: [u8],
+  start: Int,
+  end: Int,
+  edit matched: Int,
+) -> Order {
+  var at = start
+  while at < end {
+    chunk = text.load_le64(at)
+    simple = min(special_bytes(chunk).trailing_zeros() >> 3, end - at)
+    ours = lower_bytes(chunk)
+    theirs = @padded.load_le64(matched)
+    agreed = (ours ^ theirs).trailing_zeros() >> 3
+    left = @size - matched
+    if min(agreed, left) < simple {
+      if left <= agreed { return :after }
+      return if ours.swap_bytes() < theirs.swap_bytes() { :before } else { :after }
+    }
+
+    matched += simple
+    at += simple
+    if simple < 8 and at < end {
+      if text[at] >= 0x80 { return @compare_unicode(text[at..end], edit matched) }
+      at += 1
+    }
   }
 
   :same
 }
 
-fn compare_folded(folded: [u8], wanted: [u8], edit at: Int) -> Order {
-  rest = wanted[at..]
+fn Wanted.compare_unicode(self, piece: [u8], edit matched: Int) -> Order {
+  folded = key(piece.utf8() else panic("a piece is whole characters"))
+  rest = @bytes()[matched..]
   if not rest.starts_with(folded) {
-    return if folded.less(rest) { :before } else { :after }
+    return if folded.bytes.less(rest) { :before } else { :after }
   }
 
-  at += folded.size
+  matched += folded.size
   :same
 }
+
+const each_byte: u64 = 0x0101_0101_0101_0101
+const high_bits: u64 = 0x80 * each_byte
+
+// Sets the high bit of each byte that's a space, a hyphen or not ASCII, and no other bit.
+inline fn special_bytes(chunk: u64) -> u64 {
+  claim every i in 0..8 {
+    byte = byte_of(chunk, i)
+    byte_of(result, i) == if byte == ' ' or byte == '-' or byte >= 0x80 { 0x80 } else { 0 }
+  } by bits
+
+  ascii = chunk & ~high_bits
+  not_space = (ascii ^ (' ' * each_byte)) + ~high_bits
+  not_hyphen = (ascii ^ ('-' * each_byte)) + ~high_bits
+  (chunk | ~(not_space & not_hyphen)) & high_bits
+}
+
+// Changes each capital from A to Z into its small letter.
+inline fn lower_bytes(chunk: u64) -> u64 {
+  claim every i in 0..8 { byte_of(result, i) == byte_of(chunk, i).lower_ascii() } by bits
+
+  ascii = chunk & ~high_bits
+  from_a = ascii + (0x80 - 'A') * each_byte
+  past_z = ascii + (0x7f - 'Z') * each_byte
+  chunk | ((from_a & ~past_z & ~chunk & high_bits) >> 2)
+}
+
+spec fn byte_of(chunk: u64, index: Int) -> u8 { u8.wrap(chunk >> (8 * index)) }

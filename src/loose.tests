@@ -14,8 +14,12 @@ test "a key is what the plain version gives" (name: Text) { expect key(name) == 
 
 fn expect_plain_comparison(piece: Str, wanted: [u8]) {
   piece_key = plain.key(piece)
+
+  // The padding is what would have come next, so that a comparison which trusts it goes wrong.
+  padded = concat([wanted, piece_key.bytes[min(wanted.size, piece_key.size)..], "zzzzzzzz"])
+  text = "{piece}zzzzzzzz"
   var at = 0
-  order = compare_piece(piece, wanted, edit at)
+  order = Wanted { padded, size: wanted.size }.compare_piece(text, 0, piece.size, edit at)
   if wanted.starts_with(piece_key) {
     expect order == :same and at == piece_key.size
   } else {
@@ -35,6 +39,7 @@ test "each ASCII character is folded, dropped or kept, wherever it stands" {
     for before in 0..10 {
       name = "{"Q".repeat(before)}{Char(u8(code))}Zz"
       expect key(name) == plain.key(name)
+      expect with_key(name, wanted => wanted.bytes().list()) == plain.key(name).bytes
       expect_plain_comparison(name, plain.key(name))
       expect_plain_comparison(name, "{"q".repeat(before)}mzz")
     }

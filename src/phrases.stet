@@ -6,11 +6,11 @@
 // another.
 
 import ./codes { Scheme }
-import ./loose { Order }
+import ./loose { Order, Wanted }
 import ./sampled { Sampled }
 
 pub type Phrases {
-  // The vocabulary, with the commonest word first.
+  // The vocabulary, with the commonest word first and padding at the end.
   words: Text,
   word_starts: Sampled,
   scheme: Scheme,
@@ -51,6 +51,7 @@ pub fn Phrases.new(texts: [Str]) -> Phrases {
     start = end
   }
 
+  words.add(" ".repeat(loose.padding))
   words.shrink_to_fit()
   codes.shrink_to_fit()
   Phrases {
@@ -80,25 +81,29 @@ fn split_words(text: Str) -> List<Str> {
   words
 }
 
-// Returns the word whose code starts at `at`, and moves `at` to the next code.
-inline fn Phrases.next_word(self, edit at: Int) -> Str {
-  (start, end) = @word_starts.span(@scheme.read(@codes, edit at))
-  @words[start..end]
+// Returns the span of the word whose code starts at `at`, and moves `at` to the next code.
+inline fn Phrases.next_word(self, edit at: Int) -> (Int, Int) {
+  @word_starts.span(@scheme.read(@codes, edit at))
 }
 
 pub fn Phrases.append(self, index: Int, edit out: Text) {
   (start, end) = @code_starts.span(index)
   var at = start
-  while at < end { out.add(@next_word(edit at)) }
+  while at < end {
+    (word_start, word_end) = @next_word(edit at)
+    out.add(@words[word_start..word_end])
+  }
+
   out.truncate(out.size - 1)
 }
 
 // Compares a text's loose key with `key`, a word at a time, and stops at the first difference.
-pub fn Phrases.compare(self, index: Int, key: [u8]) -> Order {
+pub fn Phrases.compare(self, index: Int, key: Wanted) -> Order {
   (start, end) = @code_starts.span(index)
   var at = start, matched = 0
   while at < end {
-    order = loose.compare_piece(@next_word(edit at), key, edit matched)
+    (word_start, word_end) = @next_word(edit at)
+    order = key.compare_piece(@words, word_start, word_end, edit matched)
     if order != :same { return order }
   }
 

@@ -31,7 +31,7 @@ test "a coded text compares as its key would" (texts: List<List<plain.Part>>) {
         :after
       }
 
-      expect phrases.compare(index, key) == expected
+      expect loose.with_key(key, wanted => phrases.compare(index, wanted)) == expected
     }
   }
 }

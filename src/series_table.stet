@@ -2,7 +2,7 @@
 
 import xxh
 import ./formulas { Digits, Series, Width }
-import ./loose { Order, order_of }
+import ./loose { Order, Wanted, order_of }
 import ./ordering { Ordering }
 import ./packed { Packed }
 import ./phrases { Phrases }
@@ -13,14 +13,9 @@ import ./sampled { Sampled }
 // table. Real tables have few, however many series they have.
 data Shape { digits: Digits, width: Width, suffix_size: Size }
 
-// A loose key that's been taken apart. `shape` is a position in the table's list of shapes.
-data Parts { shape: Int, prefix: [u8], suffix: [u8], counter: Int }
-
 // All the members of a series have the same hash, since it leaves out the counter.
-fn Parts.hash(self) -> u64 { xxh.xxh64(@suffix, xxh.xxh64(@prefix, u64(@shape))) }
-
-fn Parts.is_before(self, other: Parts) -> Bool {
-  (@shape, @prefix, @suffix, @counter) < (other.shape, other.prefix, other.suffix, other.counter)
+fn hash_of(shape_id: Int, prefix_key: [u8], suffix_key: [u8]) -> u64 {
+  xxh.xxh64(suffix_key, xxh.xxh64(prefix_key, u64(shape_id)))
 }
 
 pub type SeriesTable {
@@ -43,27 +38,26 @@ pub fn SeriesTable.new(all: [Series]) -> SeriesTable {
   prefix_keys = formulas.map(formula => loose.key(formula.prefix))
   suffix_keys = formulas.map(formula => loose.key(formula.suffix))
 
-  var shapes = Map<Shape, Int>(), firsts = List<Parts>(), affixes = List<Str>()
+  var shapes = Map<Shape, Int>(), shape_ids = List<Int>(), affixes = List<Str>()
   for i, formula in formulas {
     shape = Shape { digits: formula.digits, width: formula.width, suffix_size: suffix_keys[i].size }
-    firsts.push(Parts {
-      shape: shapes.get_or_insert(shape, shapes.size),
-      prefix: prefix_keys[i].bytes,
-      suffix: suffix_keys[i].bytes,
-      counter: formula.first_counter,
-    })
-
+    shape_ids.push(shapes.get_or_insert(shape, shapes.size))
     affixes.extend([formula.prefix, formula.suffix])
   }
 
+  hashes = List.filled_by(all.size, i => hash_of(shape_ids[i], prefix_keys[i], suffix_keys[i]))
+  sort_keys = List.filled_by(all.size, i => {
+    (shape_ids[i], prefix_keys[i][..], suffix_keys[i][..], formulas[i].first_counter)
+  })
+
   SeriesTable {
     shapes: shapes.keys(),
-    by_key: Ordering(firsts.map(parts => parts.hash()), (a, b) => firsts[a].is_before(firsts[b])),
+    by_key: Ordering(hashes, (a, b) => sort_keys[a] < sort_keys[b]),
     first_numbers: Sampled(formulas.map(formula => formula.first_number)),
     number_steps: Packed(formulas.map(formula => formula.number_step)),
     counts: Packed(all.map(series => u64(series.count))),
-    first_counters: Packed(firsts.map(parts => u64(parts.counter))),
-    shape_ids: Packed(firsts.map(parts => u64(parts.shape))),
+    first_counters: Packed(formulas.map(formula => u64(formula.first_counter))),
+    shape_ids: Packed(shape_ids.map(id => u64(id))),
     affixes: Phrases(affixes),
   }
 }
@@ -83,14 +77,15 @@ pub fn SeriesTable.append_name(self, number: u64, edit out: Text) -> Bool {
 }
 
 // Returns the number of the member that has this loose key.
-pub fn SeriesTable.find(self, key: [u8]) -> u64? {
+pub fn SeriesTable.find(self, key: Wanted) -> u64? {
   for id, shape in @shapes {
     end = key.size - shape.suffix_size
     start = end - shape.width
     if start < 0 { continue }
-    counter = key[start..end].parse_digits(shape.digits.radix) else continue
-    wanted = Parts { shape: id, prefix: key[..start], suffix: key[end..], counter }
-    series = @by_key.find(wanted.hash(), candidate => @compare(candidate, wanted)) else continue
+    counter = key.bytes()[start..end].parse_digits(shape.digits.radix) else continue
+    (prefix, suffix) = (key.part(0, start), key.part(end, key.size))
+    hash = hash_of(id, prefix.bytes(), suffix.bytes())
+    series = @by_key.find(hash, other => @compare(other, id, prefix, suffix, counter)) else continue
     member = u64(counter) - @first_counters.get(series)
     return @first_numbers.get(series) + member * @number_steps.get(series)
   }
@@ -98,15 +93,22 @@ pub fn SeriesTable.find(self, key: [u8]) -> u64? {
   none
 }
 
-// This has to follow the order of Parts.is_before. Two series that agree up to their counters can't
-// share a counter, since a table with two names that match is refused.
-fn SeriesTable.compare(self, series: Int, wanted: Parts) -> Order {
-  var order = order_of(Int(@shape_ids.get(series)), wanted.shape)
-  if order == :same { order = @affixes.compare(2 * series, wanted.prefix) }
-  if order == :same { order = @affixes.compare(2 * series + 1, wanted.suffix) }
+// This has to follow the order of the sort keys in `new`. Two series that agree up to their
+// counters can't share a counter, since a table with two names that match is refused.
+fn SeriesTable.compare(
+  self,
+  series: Int,
+  shape_id: Int,
+  prefix: Wanted,
+  suffix: Wanted,
+  counter: Int,
+) -> Order {
+  var order = order_of(Int(@shape_ids.get(series)), shape_id)
+  if order == :same { order = @affixes.compare(2 * series, prefix) }
+  if order == :same { order = @affixes.compare(2 * series + 1, suffix) }
   if order != :same { return order }
 
-  member = wanted.counter - Int(@first_counters.get(series))
+  member = counter - Int(@first_counters.get(series))
   if member < 0 { :after } else if member < Int(@counts.get(series)) { :same } else { :before }
 }
 
