@@ -51,15 +51,17 @@ pub fn Scheme.put(self, rank: Size, edit out: List<u8>) {
   }
 }
 
-// Returns the rank whose code starts at `at`, and moves `at` past it.
+// Returns the rank whose code starts at `at`, and moves `at` past it. Short and long codes come in
+// no order, so this reads both without a branch, and needs a spare byte after the last code.
 pub inline fn Scheme.read(self, codes: [u8], edit at: Int) -> Int {
-  first = codes[at]
+  pair = Int(codes.load_be16(at))
+  first = pair >> 8
   at += 1
-  if first < @short_count { return first }
   if first == escape {
     return @first_escaped() + Int(leb128.read(codes, edit at) else panic("a code is cut short"))
   }
 
-  at += 1
-  Int(first) * 256 + codes[at - 1] - Int(@short_count) * 255
+  is_long = Int(first >= @short_count)
+  at += is_long
+  first + ((pair - Int(@short_count) * 255 - first) & -is_long)
 }

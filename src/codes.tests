@@ -22,7 +22,7 @@ test "ranks read back, at the edges of each length" (short_count: u8, other: Siz
 
   codes = ranks.flat_map(rank => code_of(scheme, rank))
   var at = 0
-  for rank in ranks { expect scheme.read(codes, edit at) == rank }
+  for rank in ranks { expect scheme.read(codes + [0], edit at) == rank }
   expect at == codes.size
 }
 

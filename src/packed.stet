@@ -29,17 +29,22 @@ fn width_for(largest: u64) -> Width {
 pub inline fn Packed.get(self, index: Int) -> u64 {
   require 0 <= index < @size
 
-  bit = index * @width
-  (@bytes.load_le64(bit >> 3) >> (bit & 7)) & @mask
+  @at_bit(index * @width)
 }
+
+inline fn Packed.at_bit(self, bit: Int) -> u64 { (@bytes.load_le64(bit >> 3) >> (bit & 7)) & @mask }
 
 // Returns the last index in start..end whose number is at most `limit`, or `start` if there's none.
 // The numbers there have to be in order. Each pass selects a half, with no branch to mispredict.
 pub inline fn Packed.last_at_most(self, limit: u64, start: Int, end: Int) -> Int {
-  var low = start, count = end - start
+  // The bit offset is kept beside the index, so that no load has to wait for a multiplication.
+  var low = start, low_bit = start * @width, count = end - start
   while count > 1 {
     half = count >> 1
-    low += half * Int(@get(low + half) <= limit)
+    half_bits = half * @width
+    all_or_none = -Int(@at_bit(low_bit + half_bits) <= limit)
+    low += half & all_or_none
+    low_bit += half_bits & all_or_none
     count -= half
   }
 

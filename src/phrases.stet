@@ -9,9 +9,13 @@ import ./codes { Scheme }
 import ./loose { Order, Wanted }
 import ./sampled { Sampled }
 
+// Words are copied this many bytes at a time, into a buffer that's large enough for most texts.
+const copy_size = 16
+const buffer_size = 256
+
 pub type Phrases {
   // The vocabulary, with the commonest word first and padding at the end.
-  words: Text,
+  words: List<u8>,
   word_starts: Sampled,
   scheme: Scheme,
   codes: List<u8>,
@@ -36,10 +40,10 @@ pub fn Phrases.new(texts: [Str]) -> Phrases {
 
   var ranked = ids.entry_list()
   ranked.sort_by_int(entry => -uses[entry.value])
-  var words = "", word_starts: List<u64> = [0], rank_of = List.filled(uses.size, 0)
+  var words = List<u8>(), word_starts: List<u64> = [0], rank_of = List.filled(uses.size, 0)
   for rank, entry in ranked {
     rank_of[entry.value] = rank
-    words.add(entry.key)
+    words.extend(entry.key)
     word_starts.push(u64(words.size))
   }
 
@@ -51,7 +55,8 @@ pub fn Phrases.new(texts: [Str]) -> Phrases {
     start = end
   }
 
-  words.add(" ".repeat(loose.padding))
+  words.grow_by(max(copy_size, loose.padding), 0)
+  codes.push(0)  // Scheme.read looks one byte ahead.
   words.shrink_to_fit()
   codes.shrink_to_fit()
   Phrases {
@@ -88,14 +93,34 @@ inline fn Phrases.next_word(self, edit at: Int) -> (Int, Int) {
 
 pub fn Phrases.append(self, index: Int, edit out: Text) {
   (start, end) = @code_starts.span(index)
+  var buffer = [u8(0); buffer_size + copy_size], size = 0, at = start
+  while at < end {
+    (word_start, word_end) = @next_word(edit at)
+    word_size = word_end - word_start
+    if size + word_size > buffer_size { return @append_long(start, end, edit out) }
+
+    // Copying too much is faster than copying just enough, and the next word overwrites the excess.
+    for done in 0..word_size by copy_size {
+      buffer[size + done..][..copy_size].copy_from(@words[word_start + done..][..copy_size])
+    }
+
+    size += word_size
+  }
+
+  out.add(as_text(buffer[..size - 1]))
+}
+
+fn Phrases.append_long(self, start: Int, end: Int, edit out: Text) {
   var at = start
   while at < end {
     (word_start, word_end) = @next_word(edit at)
-    out.add(@words[word_start..word_end])
+    out.add(as_text(@words[word_start..word_end]))
   }
 
   out.truncate(out.size - 1)
 }
+
+inline fn as_text(words: [u8]) -> Str { words.utf8() else panic("words are whole characters") }
 
 // Compares a text's loose key with `key`, a word at a time, and stops at the first difference.
 pub fn Phrases.compare(self, index: Int, key: Wanted) -> Order {

@@ -39,8 +39,23 @@ test "a coded text compares as its key would" (texts: List<List<plain.Part>>) {
 test "a common word is stored once and takes one byte, even if it's met last" {
   rare = List.filled_by(1000, i => "w{i}")
   phrases = Phrases(rare.map(text => text[..]) + ["RING ABOVE RING", "RING"])
-  expect phrases.words.starts_with("RING w0 ") and phrases.words.count("RING") == 1
-  expect phrases.codes[phrases.codes.size - 1] == 0
+  expect phrases.words.starts_with("RING w0 ") and phrases.words.find_all_bytes("RING") == [0]
   (start, end) = phrases.code_starts.span(1001)
-  expect end - start == 1
+  expect phrases.codes[start..end] == [0]
+}
+
+test "a text comes back on either side of the stack buffer's size" {
+  for size in 220..280 {
+    texts = [
+      "x".repeat(size),
+      "{"é ".repeat(size / 3)}{"x".repeat(size % 3)}",
+      "{"ab ".repeat(70)}{"x".repeat(size - 210)}",
+    ]
+    phrases = Phrases(texts.map(text => text[..]))
+    for index, text in texts {
+      var out = ""
+      phrases.append(index, edit out)
+      expect out == text
+    }
+  }
 }
