@@ -114,16 +114,26 @@ pub fn Table.append_name(self, number: u64, edit out: Text) -> Bool {
 
 // Returns the number of the name that's spelled exactly like this.
 pub fn Table.number_of(self, name: Str) -> u64? {
-  number = try @loose_number_of(name)
-  if @name_of(number) == name { number } else { none }
+  loose.with_key(name, key => {
+    if @position_of(key) is some(position) {
+      return if @names.equals(position, name) { @numbering.number_at(position) } else { none }
+    }
+
+    number = try @series.find(key)
+    if @name_of(number) == name { number } else { none }
+  })
 }
 
 // Returns the number of the name that's the same as this one apart from case, spaces and hyphens.
-pub fn Table.loose_number_of(self, name: Str) -> u64? { loose.with_key(name, key => @find(key)) }
+pub fn Table.loose_number_of(self, name: Str) -> u64? {
+  loose.with_key(name, key => {
+    position = @position_of(key) else return @series.find(key)
+    @numbering.number_at(position)
+  })
+}
 
-fn Table.find(self, key: Wanted) -> u64? {
-  found = @by_key.find(xxh.xxh64(key.bytes()), position => @names.compare(position, key))
-  if found is some(position) { @numbering.number_at(position) } else { @series.find(key) }
+fn Table.position_of(self, key: Wanted) -> Int? {
+  @by_key.find(xxh.xxh64(key.bytes()), position => @names.compare(position, key))
 }
 
 // Returns how many series were replaced by formulas.

@@ -1,14 +1,14 @@
 // A packed ordering of the items 0..n, for finding one by its key. It doesn't store the keys.
 //
 // Items are ordered first by a bucket that their key's hash picks, and then by the key itself. So a
-// search usually compares two or three items, and is still a binary search if all the hashes
+// search usually compares one or two items, and is still a binary search if all the hashes
 // collide.
 
 import ./loose { Order }
 import ./packed { Packed }
 import ./sampled { Sampled }
 
-const items_per_bucket = 3
+const items_per_bucket = 2
 
 pub type Ordering { bucket_count: u64, bucket_starts: Sampled, items: Packed }
 

@@ -5,6 +5,7 @@
 type Width = Int where 0 <= it <= 57 or it == 64
 
 pub type Packed { bytes: List<u8>, width: Width, mask: u64, pub readonly size: Size }
+  where bytes.size == size * width / 8 + 8
 
 pub fn Packed.new(numbers: [u64]) -> Packed {
   tested claim result.size == numbers.size and every i, n in numbers { result.get(i) == n }

@@ -122,6 +122,17 @@ fn Phrases.append_long(self, start: Int, end: Int, edit out: Text) {
 
 inline fn as_text(words: [u8]) -> Str { words.utf8() else panic("words are whole characters") }
 
+// Says whether a text is spelled exactly like this, without decoding it into a buffer.
+pub fn Phrases.equals(self, index: Int, text: Str) -> Bool {
+  (start, end) = @code_starts.span(index)
+  var at = start, rest = text.bytes
+  loop {
+    (word_start, word_end) = @next_word(edit at)
+    if at == end { return rest == @words[word_start..word_end - 1] }
+    rest = rest.strip_prefix(@words[word_start..word_end]) else return false
+  }
+}
+
 // Compares a text's loose key with `key`, a word at a time, and stops at the first difference.
 pub fn Phrases.compare(self, index: Int, key: Wanted) -> Order {
   (start, end) = @code_starts.span(index)

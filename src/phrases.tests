@@ -17,11 +17,15 @@ test "every text comes back, after what the caller already had" (texts: List<Tex
   }
 }
 
-test "a coded text compares as its key would" (texts: List<List<plain.Part>>) {
+test "a coded text compares as the text and its key would" (texts: List<List<plain.Part>>) {
   spelled = texts.first_items(12).map(plain.spell)
   phrases = Phrases(spelled.map(text => text[..]))
   keys = spelled.map(text => plain.key(text))
   for index, own in keys {
+    for text in spelled {
+      expect phrases.equals(index, text) == (text == spelled[index])
+    }
+
     for key in keys {
       expected: Order = if own == key {
         :same
