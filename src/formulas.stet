@@ -50,14 +50,31 @@ pub fn Formula.name(self, member: Int) -> Text {
 // The `count` symbols from position `start`, and the formula that gives them.
 pub data Series { start: Size, count: Size, formula: Formula }
 
+spec fn Formula.gives(self, member: Int, number: u64, name: Str) -> Bool {
+  number == @first_number + @number_step * member and name == @name(member)
+}
+
+spec fn Series.is_true_of(self, numbers: [u64], names: [Str]) -> Bool {
+  @start + @count <= min(numbers.size, names.size)
+    and every i in 0..@count { @formula.gives(i, numbers[@start + i], names[@start + i]) }
+}
+
 // Returns the series among some symbols, in order. The numbers have to rise.
 pub fn find_series(numbers: [u64], names: [Str]) -> List<Series> {
   require numbers.size == names.size
+  claim every series in result { series.is_true_of(numbers, names) }
+
+  // No symbol is in two series.
+  claim every i in 1..result.size { result[i - 1].start + result[i - 1].count <= result[i].start }
 
   var found = List<Series>(), start = 0
   while start + min_members <= names.size {
+    invariant if found.last() is some(last) { last.start + last.count <= start }
+
     var best: Series? = none
     for digits in Digits.all {
+      invariant if best is some(series) { series.start == start }
+
       formula = guess(numbers[start..], names[start..], digits) else continue
       count = count_members(formula, numbers[start..], names[start..])
       if count > (best?.count else min_members - 1) { best = Series { start, count, formula } }
@@ -95,6 +112,8 @@ fn guess(numbers: [u64], names: [Str], digits: Digits) -> Formula? {
 // out of digits, so that no two members have the same counter.
 fn count_members(formula: Formula, numbers: [u64], names: [Str]) -> Size {
   require numbers.size == names.size
+  claim result <= names.size
+  claim every i in 0..result { formula.gives(i, numbers[i], names[i]) }
 
   counters_left = formula.digits.radix.pow(formula.width) - formula.first_counter
   var count = 0

@@ -53,3 +53,11 @@ test "digits beyond what a counter holds stay in the prefix" {
   expect describe(List.filled_by(16, i => "{"f".repeat(19)}{i.hex(1)}"))
     == ["0+16 fffff<ffffffffffffff0 lower_hex>"]
 }
+
+test "a counter is written as std would write it" (digits: Digits, number: Size, width: Width) {
+  counter = number % digits.radix.pow(width)
+  var written = ""
+  digits.append(counter, width, edit written)
+  expected = counter.to_radix(digits.radix, width)
+  expect written == if digits is :upper_hex { expected.upper_ascii() } else { expected }
+}
