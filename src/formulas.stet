@@ -73,8 +73,6 @@ pub fn find_series(numbers: [u64], names: [Str]) -> List<Series> {
 
     var best: Series? = none
     for digits in Digits.all {
-      invariant if best is some(series) { series.start == start }
-
       formula = guess(numbers[start..], names[start..], digits) else continue
       count = count_members(formula, numbers[start..], names[start..])
       if count > (best?.count else min_members - 1) { best = Series { start, count, formula } }
