@@ -2,7 +2,7 @@
 
 ## Open questions
 - **Should a few hyphens count?** SPEC.md refuses names that are the same without their hyphens, and
-  the package does so. Unicode's own list has three such pairs, as in TIBETAN LETTER A and TIBETAN
+  the package does so. Unicode 14's own list has six such pairs, as in TIBETAN LETTER A and TIBETAN
   LETTER -A, so a caller has to rename or leave out one name of each.
 - **Which characters are spaces and hyphens?** Only U+0020 and U+002D are taken to be. Underscores,
   tabs and other dashes count, so `_start` and `start` can share a table.
