@@ -229,3 +229,9 @@ test "series of any form give the plain answers" (runs: List<Run>) {
 
   expect_plain_answers(symbols.reversed())
 }
+
+test "a series may have the widest counter" {
+  symbols = series_of(20, 7, 3, i => "page {(0xfff_ffff_ffff_ffec + i).hex(15)}")
+  expect build(symbols).series_count() == 1
+  expect_plain_answers(symbols)
+}

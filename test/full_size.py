@@ -41,6 +41,12 @@ def register_names():
     return [(bank * 64 + i * 4, f"BANK {bank} REGISTER {i}") for bank in range(20_000) for i in range(9)]
 
 
+def extreme_series():
+    """One series of 90,000 with a counter past 32 bits, and then short ones of 300 shapes."""
+    long = [(i, f"PAGE {10**14 + i}") for i in range(90_000)]
+    return long + [(10**6 + 10 * size + i, f"pin {i}{'z' * size}") for size in range(300) for i in range(8)]
+
+
 def check(symbols, largest_share):
     path = f"tmp/{symbols.__name__}.txt"
     with open(path, "w") as file:
@@ -56,3 +62,4 @@ check(unicode_names, 0.2)
 check(listed_unicode_names, 0.5)
 check(debugger_names, 0.6)
 check(register_names, 0.1)
+check(extreme_series, 0.05)
