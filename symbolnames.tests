@@ -1,3 +1,4 @@
+import sim
 import unicode
 import ./src/plain
 
@@ -234,4 +235,35 @@ test "a series may have the widest counter" {
   symbols = series_of(20, 7, 3, i => "page {(0xfff_ffff_ffff_ffec + i).hex(15)}")
   expect build(symbols).series_count() == 1
   expect_plain_answers(symbols)
+}
+
+// Measures a table without its help, by what a copy of it asks of the heap. That includes any field
+// that's added later.
+fn heap_size(names: Table) -> Int {
+  var copies = List<Table>()
+  copies.reserve(1)
+  sim.bytes_allocated(() => copies.push(copy names))
+}
+
+test "byte_size counts all that a table holds" (singles: u8, series: u8) {
+  var symbols = series_of(singles, 0, 3, i => "WORD {i * i} OF {i % 7}")
+  for i in 0..Int(series % 8) {
+    symbols += series_of(9, u64(1000 + 100 * i), u64(1 + i), n => "bank {n}{"z".repeat(i)}")
+  }
+
+  names = build(symbols)
+  expect names.byte_size() == heap_size(names)
+}
+
+test "names that share words take under a third of their size" {
+  var symbols = List<Symbol>()
+  for script in ["LATIN", "GREEK", "CYRILLIC"] {
+    for letter in "ABCDEFGHIJKLMNOPQRSTUVWXYZ".chars {
+      for mark in ["RING ABOVE", "RING BELOW", "ACUTE", "DOUBLE GRAVE"] {
+        symbols.push(symbol(u64(symbols.size), "{script} SMALL LETTER {letter} WITH {mark}"))
+      }
+    }
+  }
+
+  expect 3 * heap_size(build(symbols)) < symbols.sum(given => given.name.size)
 }

@@ -1,3 +1,4 @@
+import sim
 import ./plain
 
 test split_words {
@@ -62,4 +63,13 @@ test "a text comes back on either side of the stack buffer's size" {
       expect out == text
     }
   }
+}
+
+test "no room is kept that byte_size wouldn't count" {
+  texts = List.filled_by(100, i => "word {i}")
+  var phrases = Phrases(texts.map(text => text[..]))
+
+  // A push only allocates if its list is full.
+  expect sim.bytes_allocated(() => phrases.words.push(0)) > 0
+  expect sim.bytes_allocated(() => phrases.codes.push(0)) > 0
 }
