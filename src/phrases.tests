@@ -73,3 +73,41 @@ test "no room is kept that byte_size wouldn't count" {
   expect sim.bytes_allocated(() => phrases.words.push(0)) > 0
   expect sim.bytes_allocated(() => phrases.codes.push(0)) > 0
 }
+
+// Word i is used uses[i] times, all in text i.
+fn phrases_with(uses: [Int]) -> Phrases {
+  texts = List.filled_by(uses.size, i => List.filled(uses[i], "w{i}").join(" "))
+  Phrases(texts.map(text => text[..]))
+}
+
+fn code_size(phrases: Phrases, text: Int, uses: [Int]) -> Int {
+  (start, end) = phrases.code_starts.span(text)
+  (end - start) / uses[text]
+}
+
+test "no word has a longer code than a rarer one, however common both are" {
+  // The commonest words are met last, and there are too many for all to have one-byte codes.
+  uses = List.filled_by(300, i => 1 + i)
+  phrases = phrases_with(uses)
+  by_uses = List.filled_by(uses.size, i => (-uses[i], code_size(phrases, i, uses))).sorted()
+  sizes = by_uses.map(word => word.1)
+  expect sizes.is_sorted() and sizes.first() == 1 and sizes.last() == 2
+}
+
+test "the vocabulary starts with the commonest word" (counts: List<u16>) {
+  uses = counts.first_items(8).map(count => 1 + Int(count % 1000))
+  phrases = phrases_with(uses)
+  by_rank = phrases.words[..phrases.words.size - copy_size].words().map(word => {
+    uses[word[1..].parse_digits(10) else panic("each word is w and a number")]
+  })
+
+  expect by_rank == uses.sorted().reversed()
+}
+
+test "the codes take the fewest bytes that the words' uses allow" {
+  // Each one-byte code that's given up makes room for 256 two-byte ones. With 252, there's room for
+  // all the rare words. With 253 there isn't, but only 107 rare words then need a third byte, which
+  // costs less than a second byte at each use of a common one.
+  uses = List.filled(747, 1) + List.filled(253, 120)
+  expect phrases_with(uses).code_starts.get(uses.size) == 253 * 120 + 747 * 2 + 107
+}
