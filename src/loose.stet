@@ -1,7 +1,10 @@
 // Loose matching. A name's key is what's left of it once its case is folded and its spaces and
 // hyphens are dropped, and two names match if their keys are equal.
 
+part proofs/loose
+
 import unicode
+import unicode/forms
 
 // Where something that's stored sorts, relative to the thing that's being looked for.
 pub type Order = before | same | after
@@ -10,10 +13,26 @@ pub inline fn order_of(stored: Int, wanted: Int) -> Order {
   if stored == wanted { :same } else if stored < wanted { :before } else { :after }
 }
 
+// What the claims mean by a name's key.
+pub spec fn key_of(name: [u8]) -> [u8] {
+  opaque
+  utf8_chars(name).flat_map(char => key_of_char(char))
+}
+
+spec fn key_of_char(char: Int) -> [u8] {
+  opaque
+  if char == ' ' or char == '-' { [] } else { unicode.folded(unicode.utf8_of_chars([char])) }
+}
+
 pub fn key(name: Str) -> Text {
+  claim result == key_of(name)
+
   var folded = ""
   folded.reserve(name.size)
   for char in name.chars {
+    invariant folded + key_of(_rest) == key_of(name)
+
+    proof key_of_one_char(char)
     if char is not ' ' | '-' { folded.push_char(unicode.fold_char(char)) }
   }
 
@@ -45,13 +64,30 @@ pub inline fn with_key<R: Owned>(name: Str, search: fn(Wanted) -> R) -> R {
     return search(Wanted { padded, size: padded.size - padding })
   }
 
-  var buffer = [u8(0); max_stack_key + padding], size = 0
-  for byte in name.bytes {
+  var buffer = [u8(0); max_stack_key + padding]
+  size = write_ascii_key(name, edit buffer)
+  search(Wanted { padded: buffer, size })
+}
+
+inline fn write_ascii_key(name: [u8], edit buffer: [u8; max_stack_key + padding]) -> Size {
+  proved require name.size <= max_stack_key and name.is_ascii()
+  claim result <= name.size and buffer[..result] == key_of(name)
+
+  var size = 0
+  for at, byte in name {
+    invariant 0 <= size <= at and buffer[..size] == key_of(name[..at])
+
+    proof {
+      utf8_ascii(name[..at])
+      keys_join(name[..at], [byte])
+      key_of_ascii(byte)
+    }
+
     buffer[size] = lower_case[byte]
     size += key_bytes[byte]
   }
 
-  search(Wanted { padded: buffer, size })
+  size
 }
 
 // Compares text[start..end], which is a piece of a name, with what follows the first `matched`
