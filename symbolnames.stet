@@ -4,7 +4,7 @@ pub module
 
 import xxh
 import ./src/formulas { Series }
-import ./src/loose { Wanted }
+import ./src/loose { Wanted, key_of }
 import ./src/numbering { Numbering }
 import ./src/ordering { Ordering }
 import ./src/phrases { Phrases }
@@ -40,15 +40,26 @@ pub type Table {
 
 // Returns what's left of a name after ignoring case, spaces and hyphens. No two names in a table
 // have the same key, so use it to weed out or rename those that `build` would refuse.
-pub fn loose_key(name: Str) -> Text { loose.key(name) }
+pub fn loose_key(name: Str) -> Text {
+  claim result == key_of(name)
+
+  loose.key(name)
+}
+
+spec fn are_distinct(symbols: [Symbol]) -> Bool {
+  symbols.all_distinct(symbol => symbol.number)
+    and symbols.all_distinct(symbol => key_of(symbol.name))
+}
 
 // Builds a table of the symbols, which may be in any order.
 pub fn build(symbols: [Symbol]) -> Table fails Refusal {
-  tested claim fails == any i in 0..symbols.size {
-    any j in 0..i {
-      symbols[i].number == symbols[j].number
-        or loose_key(symbols[i].name) == loose_key(symbols[j].name)
-    }
+  // It's refused if two symbols have the same number or the same key, and for no other reason.
+  claim succeeds == are_distinct(symbols)
+
+  // A refusal holds two of the symbols, which clash in the way that it says.
+  claim if fails :same_number(a, b) { symbols.has(a) and symbols.has(b) and a.number == b.number }
+  claim if fails :same_name(a, b) {
+    symbols.has(a) and symbols.has(b) and a.number != b.number and key_of(a.name) == key_of(b.name)
   }
 
   tested claim if succeeds {
@@ -61,6 +72,12 @@ pub fn build(symbols: [Symbol]) -> Table fails Refusal {
 
   sorted = symbols.sorted_by(symbol => symbol.number)
   keys = sorted.map(symbol => loose.key(symbol.name))
+  proof {
+    permutation_distinct(sorted, symbols, symbol => symbol.number)
+    permutation_distinct(sorted, symbols, symbol => key_of(symbol.name))
+    permutation_has_same_items(sorted, symbols)
+  }
+
   refuse_clashes(sorted, keys)
 
   numbers = sorted.map(symbol => symbol.number)
@@ -90,8 +107,22 @@ fn positions_outside(all: [Series], size: Size) -> List<Int> {
 }
 
 fn refuse_clashes(sorted: [Symbol], keys: [Text]) fails Refusal {
+  proved require sorted.sorted((a, b) => a.number < b.number)
+  proved require keys.size == sorted.size and every i, key in keys { key == key_of(sorted[i].name) }
+  claim succeeds == are_distinct(sorted)
+  claim if fails :same_number(a, b) { sorted.has(a) and sorted.has(b) and a.number == b.number }
+  claim if fails :same_name(a, b) {
+    sorted.has(a) and sorted.has(b) and a.number != b.number and key_of(a.name) == key_of(b.name)
+  }
+
   var first_with_key = Map<Str, Int>()
   for i, symbol in sorted {
+    invariant every key, first in first_with_key { 0 <= first < i and keys[first] == key }
+    invariant every j in 0..i { first_with_key.get(keys[j]) == j }
+    invariant every j in 0..i {
+      every k in 0..j { sorted[k].number < sorted[j].number }
+    }
+
     if i > 0 and sorted[i - 1].number == symbol.number { fail :same_number(sorted[i - 1], symbol) }
     first = first_with_key.get_or_insert(keys[i], i)
     if first != i { fail :same_name(sorted[first], symbol) }
