@@ -96,14 +96,41 @@ pub fn build(symbols: [Symbol]) -> Table fails Refusal {
 }
 
 fn positions_outside(all: [Series], size: Size) -> List<Int> {
+  proved require formulas.are_in_order(all) and every series in all { series.end() <= size }
+  claim are_those_outside(result, all, size)
+
   var positions = List<Int>(), next = 0
-  for series in all {
-    for position in next..series.start { positions.push(position) }
+  for i, series in all {
+    invariant next == if i == 0 { 0 } else { all[i - 1].end() }
+    invariant are_those_outside(positions, all, next)
+
+    for position in next..series.start {
+      invariant are_those_outside(positions, all, position)
+
+      positions.push(position)
+    }
+
     next = series.start + series.count
   }
 
-  for position in next..size { positions.push(position) }
+  for position in next..size {
+    invariant are_those_outside(positions, all, position)
+
+    positions.push(position)
+  }
+
   positions
+}
+
+// `positions` are all those before `end` that are in no series, in order.
+spec fn are_those_outside(positions: [Int], all: [Series], end: Int) -> Bool {
+  positions.strictly_sorted((a, b) => a < b)
+    and (every position in positions { 0 <= position < end and not is_in_series(position, all) })
+    and every position in 0..end { positions.has(position) or is_in_series(position, all) }
+}
+
+spec fn is_in_series(position: Int, all: [Series]) -> Bool {
+  any series in all { series.start <= position < series.end() }
 }
 
 fn refuse_clashes(sorted: [Symbol], keys: [Text]) fails Refusal {

@@ -50,6 +50,14 @@ pub fn Formula.name(self, member: Int) -> Text {
 // The `count` symbols from position `start`, and the formula that gives them.
 pub data Series { start: Size, count: Size, formula: Formula }
 
+pub spec fn Series.end(self) -> Int { @start + @count }
+
+pub spec fn are_in_order(all: [Series]) -> Bool {
+  every j in 0..all.size {
+    every i in 0..j { all[i].end() <= all[j].start }
+  }
+}
+
 spec fn Formula.gives(self, member: Int, number: u64, name: Str) -> Bool {
   number == @first_number + @number_step * member and name == @name(member)
 }
@@ -65,11 +73,11 @@ pub fn find_series(numbers: [u64], names: [Str]) -> List<Series> {
   claim every series in result { series.is_true_of(numbers, names) }
 
   // No symbol is in two series.
-  claim every i in 1..result.size { result[i - 1].start + result[i - 1].count <= result[i].start }
+  claim are_in_order(result)
 
   var found = List<Series>(), start = 0
   while start + min_members <= names.size {
-    invariant if found.last() is some(last) { last.start + last.count <= start }
+    invariant are_in_order(found) and every series in found { series.end() <= start }
 
     var best: Series? = none
     for digits in Digits.all {

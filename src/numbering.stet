@@ -4,12 +4,43 @@
 import ./sampled { Sampled }
 
 // first_positions has one more item than there are runs, which is where the last run ends.
-pub type Numbering { first_numbers: Sampled, first_positions: Sampled }
+pub type Numbering {
+  first_numbers: Sampled,
+  first_positions: Sampled,
+  pub readonly numbers: ProofOnly<List<u64>>,
+}
+  claim rise(@numbers)
+  claim @first_positions.numbers.size == @first_numbers.numbers.size + 1
+  claim @first_positions.numbers[0] == 0 and @first_positions.numbers.last() == @numbers.size
+  claim every run, first in @first_numbers.numbers {
+    is_run(@numbers, @first_positions.numbers[run], @first_positions.numbers[run + 1], first)
+  }
 
-// The numbers have to rise.
+pub spec fn rise(numbers: [u64]) -> Bool {
+  every j in 0..numbers.size {
+    every i in 0..j { numbers[i] < numbers[j] }
+  }
+}
+
+// The numbers from position `start` to `end` count up from `first`.
+spec fn is_run(numbers: [u64], start: Int, end: Int, first: u64) -> Bool {
+  0 <= start < end <= numbers.size
+    and numbers[start] == first
+    and every i in start..end { numbers[i] == first + (i - start) }
+}
+
 pub fn Numbering.new(numbers: [u64]) -> Numbering {
+  proved require rise(numbers)
+  claim result.numbers == numbers
+
   var first_numbers = List<u64>(), first_positions = List<u64>()
   for position, number in numbers {
+    invariant first_positions.size == first_numbers.size
+    invariant if position == 0 { first_positions.is_empty() } else { first_positions.first() == 0 }
+    invariant every run, first in first_numbers {
+      is_run(numbers, first_positions[run], (first_positions + [u64(position)])[run + 1], first)
+    }
+
     if position == 0 or number - numbers[position - 1] > 1 {
       first_numbers.push(number)
       first_positions.push(u64(position))
@@ -17,10 +48,17 @@ pub fn Numbering.new(numbers: [u64]) -> Numbering {
   }
 
   first_positions.push(u64(numbers.size))
-  Numbering { first_numbers: Sampled(first_numbers), first_positions: Sampled(first_positions) }
+  Numbering {
+    first_numbers: Sampled(first_numbers),
+    first_positions: Sampled(first_positions),
+    numbers: proof_only(numbers),
+  }
 }
 
 pub fn Numbering.position_of(self, number: u64) -> Int? {
+  claim if result is some(position) { @numbers.get(position) == number }
+  claim if result is none { not @numbers.has(number) }
+
   run = try @first_numbers.last_at_most(number)
   (start, end) = @first_positions.span(run)
   offset = number - @first_numbers.get(run)
@@ -28,6 +66,8 @@ pub fn Numbering.position_of(self, number: u64) -> Int? {
 }
 
 pub fn Numbering.number_at(self, position: Int) -> u64 {
+  claim if 0 <= position < @numbers.size { result == @numbers[position] }
+
   run = @first_positions.last_at_most(u64(position)) else panic("the first run starts at 0")
   @first_numbers.get(run) + (u64(position) - @first_positions.get(run))
 }
