@@ -90,6 +90,12 @@ inline fn write_ascii_key(name: [u8], edit buffer: [u8; max_stack_key + padding]
   size
 }
 
+// Where a piece of a key sorts beside the rest of another, if being its start counts as :same.
+pub spec fn piece_order(piece: [u8], rest: [u8]) -> Order {
+  opaque
+  if rest.starts_with(piece) { :same } else if piece.less(rest) { :before } else { :after }
+}
+
 // Compares text[start..end], which is a piece of a name, with what follows the first `matched`
 // bytes of a key. If the key goes on with all of the piece, this returns :same and adds to
 // `matched`. The text has to be UTF-8, with padding at its end.
@@ -100,14 +106,45 @@ pub inline fn Wanted.compare_piece(
   end: Int,
   edit matched: Int,
 ) -> Order {
+  spec is_valid = 0 <= start <= end <= text.size - padding
+    and is_utf8(text[start..end])
+    and 0 <= old matched <= @size
+
+  claim if is_valid {
+    piece = key_of(text[start..end])
+    result == piece_order(piece, @bytes()[old matched..])
+      and if result == :same { matched == old matched + piece.size <= @size }
+  }
+
   var at = start
   while at < end {
+    invariant if is_valid {
+      start <= at <= end
+        and old matched <= matched <= @size
+        and is_utf8(text[at..end])
+        and key_of(text[start..end]) == @bytes()[old matched..matched] + key_of(text[at..end])
+    }
+
     chunk = text.load_le64(at)
     simple = min(special_bytes(chunk).trailing_zeros() >> 3, end - at)
     ours = lower_bytes(chunk)
     theirs = @padded.load_le64(matched)
     agreed = (ours ^ theirs).trailing_zeros() >> 3
     left = @size - matched
+    proof if is_valid {
+      reads_simple_run(text, at, end, simple)
+      finds_difference(text, at, @padded, matched, agreed)
+      skips_common_start(@bytes()[old matched..matched], key_of(text[at..end]), @bytes()[matched..])
+      prove @bytes()[old matched..] == @bytes()[old matched..matched] + @bytes()[matched..]
+      if min(agreed, left) < simple {
+        stops_at(key_of(text[at..end]), @bytes()[matched..], min(agreed, left))
+      } else {
+        prove @bytes()[matched..matched + simple] == text[at..at + simple].lower_ascii()
+        prove @bytes()[old matched..matched + simple]
+          == @bytes()[old matched..matched] + @bytes()[matched..matched + simple]
+      }
+    }
+
     if min(agreed, left) < simple {
       if left <= agreed { return :after }
       return if ours.swap_bytes() < theirs.swap_bytes() { :before } else { :after }
@@ -116,6 +153,16 @@ pub inline fn Wanted.compare_piece(
     matched += simple
     at += simple
     if simple < 8 and at < end {
+      proof if is_valid {
+        skips_common_start(
+          @bytes()[old matched..matched],
+          key_of(text[at..end]),
+          @bytes()[matched..],
+        )
+        prove @bytes()[old matched..] == @bytes()[old matched..matched] + @bytes()[matched..]
+        if text[at] < 0x80 { key_after_ascii(text[at..end]) }
+      }
+
       if text[at] >= 0x80 { return @compare_unicode(text[at..end], edit matched) }
       at += 1
     }
@@ -125,6 +172,9 @@ pub inline fn Wanted.compare_piece(
 }
 
 fn Wanted.compare_unicode(self, piece: [u8], edit matched: Int) -> Order {
+  claim 0 <= old matched <= @size and result == piece_order(key_of(piece), @bytes()[old matched..])
+  claim if result == :same { matched == old matched + key_of(piece).size <= @size }
+
   folded = key(piece.utf8() else panic("a piece is whole characters"))
   rest = @bytes()[matched..]
   if not rest.starts_with(folded) {

@@ -69,3 +69,107 @@ proof fn folds_each_char(text: [u8]) {
   forms.mapping_matches_utf8(:fold, text)
   unfold unicode.folded(text)
 }
+
+pub proof fn skips_common_start(common: [u8], piece: [u8], rest: [u8]) {
+  claim piece_order(common + piece, common + rest) == piece_order(piece, rest)
+
+  less_past(common + piece, common + rest, common.size)
+}
+
+// A comparison is settled by the first byte of the piece that the rest doesn't have.
+proof fn stops_at(piece: [u8], rest: [u8], at: Int) {
+  require 0 <= at < piece.size, at <= rest.size, every i in 0..at { piece[i] == rest[i] }
+  require at == rest.size or piece[at] != rest[at]
+  claim piece_order(piece, rest)
+    == if at < rest.size and piece[at] < rest[at] { Order.before } else { :after }
+
+  less_past(piece, rest, at)
+}
+
+spec fn is_simple(byte: u8) -> Bool { byte < 0x80 and byte is not ' ' | '-' }
+
+proof fn key_after_ascii(text: [u8]) {
+  require is_utf8(text), text.size > 0, text[0] < 0x80
+  claim is_utf8(text[1..])
+  claim key_of(text)
+    == (if is_simple(text[0]) { [text[0].lower_ascii()] } else { [] }) + key_of(text[1..])
+
+  utf8_rest(text)
+  utf8_ascii([text[0]])
+  keys_join([text[0]], text[1..])
+  key_of_ascii(text[0])
+  prove text == [text[0]] + text[1..]
+}
+
+proof fn key_after_simple_run(text: [u8], size: Int) {
+  require is_utf8(text), 0 <= size <= text.size, every i in 0..size { is_simple(text[i]) }
+  decreases size
+  claim is_utf8(text[size..]) and key_of(text) == text[..size].lower_ascii() + key_of(text[size..])
+
+  if size > 0 {
+    key_after_simple_run(text, size - 1)
+    key_after_ascii(text[size - 1..])
+    prove text[..size].lower_ascii()
+      == text[..size - 1].lower_ascii() + [text[size - 1].lower_ascii()]
+  }
+}
+
+proof fn bytes_of_load(bytes: [u8], at: Int) {
+  require 0 <= at, at + 8 <= bytes.size
+  claim every i in 0..8 { byte_of(bytes.load_le64(at), i) == bytes[at + i] }
+}
+
+proof fn first_nonzero_byte(chunk: u64) {
+  spec first = chunk.trailing_zeros() >> 3
+
+  claim every i in 0..8 {
+    if i <= first { (byte_of(chunk, i) != 0) == (i == first) }
+  } by bits
+}
+
+proof fn first_different_byte(a: u64, b: u64) {
+  spec first = (a ^ b).trailing_zeros() >> 3
+
+  claim every i in 0..8 {
+    if i <= first { (byte_of(a, i) != byte_of(b, i)) == (i == first) }
+  } by bits
+
+  claim every i in 0..8 {
+    if i == first {
+      (a.swap_bytes() < b.swap_bytes()) == (byte_of(a, i) < byte_of(b, i))
+    }
+  } by bits
+}
+
+// The first `simple` bytes from `at` go into the key as they are, apart from their case.
+proof fn reads_simple_run(text: [u8], at: Int, end: Int, simple: Int) {
+  require 0 <= at < end <= text.size - padding, is_utf8(text[at..end])
+  require simple == min(special_bytes(text.load_le64(at)).trailing_zeros() >> 3, end - at)
+  claim 0 <= simple <= 8 and is_utf8(text[at + simple..end])
+  claim key_of(text[at..end])
+    == text[at..at + simple].lower_ascii() + key_of(text[at + simple..end])
+  claim simple == 8 or at + simple == end or not is_simple(text[at + simple])
+
+  bytes_of_load(text, at)
+  first_nonzero_byte(special_bytes(text.load_le64(at)))
+  prove every i in 0..simple { is_simple(text[at + i]) }
+  key_after_simple_run(text[at..end], simple)
+}
+
+proof fn finds_difference(text: [u8], at: Int, key: [u8], matched: Int, agreed: Int) {
+  spec ours = lower_bytes(text.load_le64(at))
+  spec theirs = key.load_le64(matched)
+
+  require 0 <= at <= text.size - 8, 0 <= matched <= key.size - 8
+  require agreed == (ours ^ theirs).trailing_zeros() >> 3
+
+  claim 0 <= agreed <= 8 and every i in 0..agreed { text[at + i].lower_ascii() == key[matched + i] }
+  claim if agreed < 8 {
+    (a, b) = (text[at + agreed].lower_ascii(), key[matched + agreed])
+    a != b and (ours.swap_bytes() < theirs.swap_bytes()) == (a < b)
+  }
+
+  bytes_of_load(text, at)
+  bytes_of_load(key, matched)
+  first_different_byte(ours, theirs)
+}
