@@ -40,7 +40,23 @@ inline fn Scheme.first_escaped(self) -> Int {
   Int(@short_count) + (escape - Int(@short_count)) * 256
 }
 
+pub spec fn Scheme.code(self, rank: Int) -> [u8] {
+  opaque
+
+  claim result.size >= 1
+
+  if rank < @short_count {
+    [u8.wrap(rank)]
+  } else if rank < @first_escaped() {
+    big_endian_bytes(@short_count * 255 + rank, 2)
+  } else {
+    [u8(escape)] + leb128.encoding(rank - @first_escaped())
+  }
+}
+
 pub fn Scheme.put(self, rank: Size, edit out: List<u8>) {
+  claim out == old out + @code(rank)
+
   if rank < @short_count {
     out.push(u8(rank))
   } else if rank < @first_escaped() {
@@ -54,6 +70,12 @@ pub fn Scheme.put(self, rank: Size, edit out: List<u8>) {
 // Returns the rank whose code starts at `at`, and moves `at` past it. Short and long codes come in
 // no order, so this reads both without a branch, and needs a spare byte after the last code.
 pub inline fn Scheme.read(self, codes: [u8], edit at: Int) -> Int {
+  claim every rank: Size {
+    if appears_at(codes, @code(rank), old at) { result == rank and at == old at + @code(rank).size }
+  } by {
+    decodes(self, codes, old at, rank)
+  }
+
   pair = Int(codes.load_be16(at))
   first = pair >> 8
   at += 1
@@ -64,4 +86,24 @@ pub inline fn Scheme.read(self, codes: [u8], edit at: Int) -> Int {
   is_long = Int(first >= @short_count)
   at += is_long
   first + ((pair - Int(@short_count) * 255 - first) & -is_long)
+}
+
+proof fn decodes(scheme: Scheme, codes: [u8], at: Int, rank: Size) {
+  claim if appears_at(codes, scheme.code(rank), at) {
+    size = scheme.code(rank).size
+    if rank < scheme.short_count {
+      size == 1 and codes[at] == rank
+    } else if rank < scheme.first_escaped() {
+      size == 2 and 256 * codes[at] + codes[at + 1] == scheme.short_count * 255 + rank
+    } else {
+      codes[at] == escape
+        and leb128.end(codes[at + 1..], 0) == size - 1
+        and leb128.first(codes[at + 1..]) == rank - scheme.first_escaped()
+    }
+  }
+
+  unfold scheme.code(rank)
+  if appears_at(codes, scheme.code(rank), at) and rank >= scheme.first_escaped() {
+    leb128.reads_back(codes[at + 1..], u64(rank - scheme.first_escaped()))
+  }
 }
