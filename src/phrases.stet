@@ -5,6 +5,8 @@
 // it's read. That lets a word at the end of one text share a code with the same word inside
 // another.
 
+part proofs/phrases
+
 import ./codes { Scheme }
 import ./loose { Order, Wanted }
 import ./sampled { Sampled }
@@ -12,6 +14,7 @@ import ./sampled { Sampled }
 // Words are copied this many bytes at a time, into a buffer that's large enough for most texts.
 const copy_size = 16
 const buffer_size = 256
+const spare_bytes = max(copy_size, loose.padding)
 
 pub type Phrases {
   // The vocabulary, with the commonest word first and padding at the end.
@@ -20,60 +23,179 @@ pub type Phrases {
   scheme: Scheme,
   codes: List<u8>,
   code_starts: Sampled,
+
+  // What those stand for: each text, each rank's word, and the ranks of each text's words.
+  pub readonly texts: ProofOnly<List<List<u8>>>,
+  vocabulary: ProofOnly<List<List<u8>>>,
+  ranks: ProofOnly<List<List<Int>>>,
 }
+  claim are_words(@vocabulary)
+  claim is_laid_out(@words, @word_starts.numbers, @vocabulary, spare_bytes)
+  claim @ranks.size == @texts.size
+  claim is_laid_out(@codes, @code_starts.numbers, @ranks.map(ranks => coded(@scheme, ranks)), 1)
+  claim every i, text in @texts { is_utf8(text) and spells(@vocabulary, @ranks[i], text + " ") }
 
 pub fn Phrases.new(texts: [Str]) -> Phrases {
-  spaced = texts.map(text => "{text} ")
+  claim result.texts == texts
 
-  // Words are numbered as they're met, so that each use of one is hashed only once.
-  var ids = Map<Str, Int>(), uses = List<Int>(), used_ids = List<Int>(), text_ends = List<Int>()
-  for text in spaced {
-    for word in split_words(text) {
-      id = ids.get_or_insert(word, uses.size)
-      if id == uses.size { uses.push(0) }
+  spaced = texts.map(text => "{text} ")
+  numbered = number_words(spaced)
+  (ranked, rank_of) = rank_words(numbered.uses)
+  (words, word_starts) = join_words(ranked.map(id => numbered.words[id]))
+  scheme = Scheme.best_for(ranked.map(id => numbered.uses[id]))
+  (codes, code_starts) = code_texts(numbered, rank_of, scheme)
+
+  spec vocabulary: List<List<u8>> = ranked.map(id => numbered.words[id].bytes)
+  spec ranks = range_list(0, texts.size).map(i => ranks_of(numbered.ids_of(i), rank_of))
+  prove every i in 0..texts.size { spells(vocabulary, ranks[i], texts[i] + " ") } by {
+    same_spelling(numbered.words, numbered.ids_of(i), vocabulary, ranks[i], spaced[i])
+  }
+
+  Phrases {
+    words,
+    word_starts,
+    scheme,
+    codes,
+    code_starts,
+    texts: proof_only(texts),
+    vocabulary: proof_only(vocabulary),
+    ranks: proof_only(ranks),
+  }
+}
+
+// Texts as the ids of their words. `words` and `uses` have an item for each id.
+data Numbered { words: List<Str>, uses: List<Int>, used_ids: List<Int>, text_starts: List<Int> }
+
+// Words are numbered as they're met, so that each use of one is hashed only once.
+fn number_words(texts: [Text]) -> Numbered {
+  proved require every text in texts { text.size > 0 }
+  claim result.uses.size == result.words.size and are_words(result.words)
+  claim result.text_starts.size == texts.size + 1
+  claim every i, text in texts { spells(result.words, result.ids_of(i), text) }
+
+  var ids = Map<Str, Int>(), words = List<Str>(), uses = List<Int>()
+  var used_ids = List<Int>(), text_starts: List<Int> = [0]
+  for done, text in texts {
+    invariant uses.size == words.size and are_words(words)
+    invariant every word, id in ids { 0 <= id < words.size and words[id] == word }
+    invariant text_starts.size == done + 1 and text_starts[done] == used_ids.size
+    invariant every start in text_starts { 0 <= start <= used_ids.size }
+    invariant every i in 0..done { spells(words, part_of(used_ids, text_starts, i), texts[i]) }
+
+    spec (old_words, old_ids, old_starts) = (words, used_ids, text_starts)
+    pieces = split_words(text)
+    for at, word in pieces {
+      invariant uses.size == words.size and are_words(words)
+      invariant every known, id in ids { 0 <= id < words.size and words[id] == known }
+      invariant old_words.is_prefix_of(words) and old_ids.is_prefix_of(used_ids)
+      invariant used_ids.size == old_ids.size + at
+      invariant every k in 0..at { words.get(used_ids[old_ids.size + k]) == pieces[k] }
+
+      id = ids.get_or_insert(word, words.size)
+      if id == words.size {
+        words.push(word)
+        uses.push(0)
+      }
+
       uses[id] += 1
       used_ids.push(id)
     }
 
-    text_ends.push(used_ids.size)
+    text_starts.push(used_ids.size)
+    proof spells_pieces(words, part_of(used_ids, text_starts, done), pieces)
+    prove every i in 0..done { spells(words, part_of(used_ids, text_starts, i), texts[i]) } by {
+      earlier = part_of(old_ids, old_starts, i)
+      prove part_of(used_ids, text_starts, i) == earlier
+      same_spelling(old_words, earlier, words, earlier, texts[i])
+    }
   }
 
-  var ranked = ids.entry_list()
-  ranked.sort_by_int(entry => -uses[entry.value])
-  var words = List<u8>(), word_starts: List<u64> = [0], rank_of = List.filled(uses.size, 0)
-  for rank, entry in ranked {
-    rank_of[entry.value] = rank
-    words.extend(entry.key)
-    word_starts.push(u64(words.size))
+  Numbered { words, uses, used_ids, text_starts }
+}
+
+// Returns the ids with the commonest first, and each id's place in that order.
+fn rank_words(uses: [Int]) -> (List<Int>, List<Size>) {
+  claim result.0.size == uses.size and result.1.size == uses.size
+  claim every id in result.0 { 0 <= id < uses.size }
+  claim every id, rank in result.1 { result.0.get(rank) == id }
+
+  var ranked = List.filled_by(uses.size, id => id)
+  spec unranked = ranked
+  ranked.sort_by_int(id => -uses[id])
+  proof permutation_has_same_items(ranked, unranked)
+  prove every id in 0..uses.size { ranked.has(id) } by { prove unranked[id] == id }
+
+  var rank_of = List.filled(uses.size, Size(0))
+  for rank, id in ranked {
+    invariant rank_of.size == uses.size
+    invariant every earlier in 0..rank { ranked.get(rank_of[ranked[earlier]]) == ranked[earlier] }
+
+    rank_of[id] = rank
   }
 
-  scheme = Scheme.best_for(ranked.map(entry => uses[entry.value]))
-  var codes = List<u8>(), code_starts: List<u64> = [0], start = 0
-  for end in text_ends {
-    for id in used_ids[start..end] { scheme.put(rank_of[id], edit codes) }
-    code_starts.push(u64(codes.size))
-    start = end
+  (ranked, rank_of)
+}
+
+fn join_words(vocabulary: [Str]) -> (List<u8>, Sampled) {
+  claim is_laid_out(result.0, result.1.numbers, vocabulary, spare_bytes)
+
+  var words = List<u8>(), starts: List<u64> = [0]
+  for rank, word in vocabulary {
+    invariant is_laid_out(words, starts, vocabulary[..rank], 0)
+
+    proof lays_out_another(words, starts, vocabulary[..rank], word)
+    words.extend(word)
+    starts.push(u64(words.size))
   }
 
-  words.grow_by(max(copy_size, loose.padding), 0)
-  codes.push(0)  // Scheme.read looks one byte ahead.
+  spec unpadded = words
+  words.grow_by(spare_bytes, 0)
+  proof pads_layout(unpadded, words, starts, vocabulary)
   words.shrink_to_fit()
-  codes.shrink_to_fit()
-  Phrases {
-    words,
-    word_starts: Sampled(word_starts),
-    scheme,
-    codes,
-    code_starts: Sampled(code_starts),
+  (words, Sampled(starts))
+}
+
+fn code_texts(numbered: Numbered, rank_of: [Size], scheme: Scheme) -> (List<u8>, Sampled) {
+  spec count = numbered.text_starts.size - 1
+  spec pieces = range_list(0, count).map(i => coded(scheme, ranks_of(numbered.ids_of(i), rank_of)))
+
+  proved require count >= 0
+  claim is_laid_out(result.0, result.1.numbers, pieces, 1)
+
+  var codes = List<u8>(), starts: List<u64> = [0]
+  for text in 0..numbered.text_starts.size - 1 {
+    invariant is_laid_out(codes, starts, pieces[..text], 0)
+
+    spec before = codes
+    ids = numbered.used_ids[numbered.text_starts[text]..numbered.text_starts[text + 1]]
+    for at, id in ids {
+      invariant codes == before + coded(scheme, ranks_of(ids[..at], rank_of))
+
+      scheme.put(rank_of[id], edit codes)
+    }
+
+    starts.push(u64(codes.size))
+    proof lays_out_another(before, starts[..text + 1], pieces[..text], pieces[text])
   }
+
+  spec unpadded = codes
+  codes.push(0)  // Scheme.read looks one byte ahead.
+  proof pads_layout(unpadded, codes, starts, pieces)
+  codes.shrink_to_fit()
+  (codes, Sampled(starts))
 }
 
 const separators = ascii_set_where(c => c is not 'a'..='z' | 'A'..='Z' | '0'..='9')
 
 // A word ends after a run of separators, or where a capital follows a small letter, as in readFile.
 fn split_words(text: Str) -> List<Str> {
+  claim joined(result) == text
+  claim if text.size > 0 { are_words(result) }
+
   var words = List<Str>(), start = 0
   for at in 1..text.size {
+    invariant 0 <= start < at and joined(words) == text.bytes[..start] and are_words(words)
+
     (previous, next) = (text[at - 1], text[at])
     if (separators.has(previous) and not separators.has(next))
         or (previous is 'a'..='z' and next is 'A'..='Z') {

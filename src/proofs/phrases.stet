@@ -1,0 +1,79 @@
+part of phrases
+
+spec fn are_words(words: [[u8]]) -> Bool {
+  every word in words { word.size > 0 and is_utf8(word) }
+}
+
+spec fn joined(words: [[u8]]) -> [u8] { words.flat_map(word => word) }
+
+spec fn spelled(words: [[u8]], ids: [Int]) -> [u8] { ids.flat_map(id => words.get(id) else []) }
+
+// The words that have these ids make up the text.
+spec fn spells(words: [[u8]], ids: [Int], text: [u8]) -> Bool {
+  opaque
+  (every id in ids { 0 <= id < words.size }) and spelled(words, ids) == text
+}
+
+spec fn coded(scheme: Scheme, ranks: [Int]) -> [u8] { ranks.flat_map(rank => scheme.code(rank)) }
+
+spec fn ranks_of(ids: [Int], rank_of: [Size]) -> List<Int> {
+  ids.map(id => Int(rank_of.get(id) else 0))
+}
+
+spec fn part_of(ids: [Int], starts: [Int], i: Int) -> [Int] {
+  if 0 <= i < starts.size - 1 and 0 <= starts[i] <= starts[i + 1] <= ids.size {
+    ids[starts[i]..starts[i + 1]]
+  } else {
+    []
+  }
+}
+
+spec fn Numbered.ids_of(self, text: Int) -> [Int] { part_of(@used_ids, @text_starts, text) }
+
+// The bytes are the pieces end to end, and then some spare ones.
+spec fn is_laid_out(bytes: [u8], starts: [u64], pieces: [[u8]], spare: Int) -> Bool {
+  opaque
+  starts.size == pieces.size + 1
+    and starts[pieces.size] + spare == bytes.size
+    and every i, piece in pieces {
+      starts[i] <= starts[i + 1] <= bytes.size - spare
+        and starts[i + 1] <= bytes.size
+        and bytes[starts[i]..starts[i + 1]] == piece
+    }
+}
+
+proof fn lays_out_another(bytes: [u8], starts: [u64], pieces: [[u8]], piece: [u8]) {
+  require is_laid_out(bytes, starts, pieces, 0)
+  claim if bytes.size + piece.size <= u64.max_value() {
+    is_laid_out(bytes + piece, starts + [u64(bytes.size + piece.size)], pieces + [piece], 0)
+  }
+}
+
+proof fn pads_layout(bytes: [u8], padded: [u8], starts: [u64], pieces: [[u8]]) {
+  require is_laid_out(bytes, starts, pieces, 0), bytes.is_prefix_of(padded)
+  claim is_laid_out(padded, starts, pieces, padded.size - bytes.size)
+}
+
+proof fn spells_pieces(words: [[u8]], ids: [Int], pieces: [[u8]]) {
+  require ids.size == pieces.size, every k, id in ids { words.get(id) == pieces[k] }
+  claim spells(words, ids, joined(pieces))
+
+  flat_map_same(ids, id => words.get(id) else [], pieces, word => word)
+}
+
+proof fn same_spelling(
+  words: [[u8]],
+  ids: [Int],
+  other_words: [[u8]],
+  other_ids: [Int],
+  text: [u8],
+) {
+  require spells(words, ids, text), ids.size == other_ids.size
+  require every k, id in ids {
+    if 0 <= id < words.size { other_words.get(other_ids[k]) == words[id] }
+  }
+
+  claim spells(other_words, other_ids, text)
+
+  flat_map_same(ids, id => words.get(id) else [], other_ids, id => other_words.get(id) else [])
+}
