@@ -13,6 +13,10 @@ pub inline fn order_of(stored: Int, wanted: Int) -> Order {
   if stored == wanted { :same } else if stored < wanted { :before } else { :after }
 }
 
+pub spec fn key_order(stored: [u8], wanted: [u8]) -> Order {
+  if stored == wanted { :same } else if stored.less(wanted) { :before } else { :after }
+}
+
 // What the claims mean by a name's key.
 pub spec fn key_of(name: [u8]) -> [u8] {
   opaque
@@ -106,24 +110,17 @@ pub inline fn Wanted.compare_piece(
   end: Int,
   edit matched: Int,
 ) -> Order {
-  spec is_valid = 0 <= start <= end <= text.size - padding
-    and is_utf8(text[start..end])
-    and 0 <= old matched <= @size
+  spec piece = key_of(text[start..end])
 
-  claim if is_valid {
-    piece = key_of(text[start..end])
-    result == piece_order(piece, @bytes()[old matched..])
-      and if result == :same { matched == old matched + piece.size <= @size }
-  }
+  proved require 0 <= start <= end <= text.size - padding and is_utf8(text[start..end])
+  proved require 0 <= matched <= @size
+  claim result == piece_order(piece, @bytes()[old matched..])
+  claim if result == :same { matched == old matched + piece.size <= @size }
 
   var at = start
   while at < end {
-    invariant if is_valid {
-      start <= at <= end
-        and old matched <= matched <= @size
-        and is_utf8(text[at..end])
-        and key_of(text[start..end]) == @bytes()[old matched..matched] + key_of(text[at..end])
-    }
+    invariant start <= at <= end and old matched <= matched <= @size and is_utf8(text[at..end])
+    invariant piece == @bytes()[old matched..matched] + key_of(text[at..end])
 
     chunk = text.load_le64(at)
     simple = min(special_bytes(chunk).trailing_zeros() >> 3, end - at)
@@ -131,39 +128,26 @@ pub inline fn Wanted.compare_piece(
     theirs = @padded.load_le64(matched)
     agreed = (ours ^ theirs).trailing_zeros() >> 3
     left = @size - matched
-    proof if is_valid {
+    proof {
       reads_simple_run(text, at, end, simple)
       finds_difference(text, at, @padded, matched, agreed)
-      skips_common_start(@bytes()[old matched..matched], key_of(text[at..end]), @bytes()[matched..])
-      prove @bytes()[old matched..] == @bytes()[old matched..matched] + @bytes()[matched..]
-      if min(agreed, left) < simple {
-        stops_at(key_of(text[at..end]), @bytes()[matched..], min(agreed, left))
-      } else {
-        prove @bytes()[matched..matched + simple] == text[at..at + simple].lower_ascii()
-        prove @bytes()[old matched..matched + simple]
-          == @bytes()[old matched..matched] + @bytes()[matched..matched + simple]
-      }
+      skips_matched(@bytes(), old matched, matched, key_of(text[at..end]))
     }
 
     if min(agreed, left) < simple {
+      proof stops_at(key_of(text[at..end]), @bytes()[matched..], min(agreed, left))
       if left <= agreed { return :after }
       return if ours.swap_bytes() < theirs.swap_bytes() { :before } else { :after }
     }
 
+    prove @bytes()[old matched..matched + simple]
+      == @bytes()[old matched..matched] + text[at..at + simple].lower_ascii()
     matched += simple
     at += simple
     if simple < 8 and at < end {
-      proof if is_valid {
-        skips_common_start(
-          @bytes()[old matched..matched],
-          key_of(text[at..end]),
-          @bytes()[matched..],
-        )
-        prove @bytes()[old matched..] == @bytes()[old matched..matched] + @bytes()[matched..]
-        if text[at] < 0x80 { key_after_ascii(text[at..end]) }
-      }
-
+      proof skips_matched(@bytes(), old matched, matched, key_of(text[at..end]))
       if text[at] >= 0x80 { return @compare_unicode(text[at..end], edit matched) }
+      proof key_after_ascii(text[at..end])
       at += 1
     }
   }

@@ -8,7 +8,7 @@
 part proofs/phrases
 
 import ./codes { Scheme }
-import ./loose { Order, Wanted }
+import ./loose { Order, Wanted, key_of }
 import ./sampled { Sampled }
 
 // Words are copied this many bytes at a time, into a buffer that's large enough for most texts.
@@ -210,35 +210,70 @@ fn split_words(text: Str) -> List<Str> {
 
 // Returns the span of the word whose code starts at `at`, and moves `at` to the next code.
 inline fn Phrases.next_word(self, edit at: Int) -> (Int, Int) {
+  claim every rank, word in @vocabulary {
+    if appears_at(@codes, @scheme.code(rank), old at) {
+      at == old at + @scheme.code(rank).size
+        and 0 <= result.0 <= result.1 <= @words.size - spare_bytes
+        and @words[result.0..result.1] == word
+    }
+  }
+
   @word_starts.span(@scheme.read(@codes, edit at))
 }
 
 pub fn Phrases.append(self, index: Int, edit out: Text) {
+  claim 0 <= index < @texts.size and out == old out + @texts[index]
+
   (start, end) = @code_starts.span(index)
   var buffer = [u8(0); buffer_size + copy_size], size = 0, at = start
+  spec var rest = @ranks[index]
+  proof starts_text(self, index)
   while at < end {
+    invariant @has_codes(at, end, rest) and 0 <= size <= buffer_size
+    invariant buffer[..size] + spelled(@vocabulary, rest) == @texts[index] + " "
+
+    proof takes_word(self, at, end, rest)
     (word_start, word_end) = @next_word(edit at)
     word_size = word_end - word_start
-    if size + word_size > buffer_size { return @append_long(start, end, edit out) }
+    if size + word_size > buffer_size { return @append_long(index, edit out) }
+
+    spec before = buffer[..size]
 
     // Copying too much is faster than copying just enough, and the next word overwrites the excess.
     for done in 0..word_size by copy_size {
+      invariant buffer[..size] == before
+      invariant every i in 0..min(done, word_size) { buffer[size + i] == @words[word_start + i] }
+
       buffer[size + done..][..copy_size].copy_from(@words[word_start + done..][..copy_size])
     }
 
     size += word_size
+    prove buffer[..size] == before + @vocabulary[rest[0]]
+    spec rest = rest[1..]
   }
 
+  proof takes_word(self, at, end, rest)
   out.add(as_text(buffer[..size - 1]))
 }
 
-fn Phrases.append_long(self, start: Int, end: Int, edit out: Text) {
+fn Phrases.append_long(self, index: Int, edit out: Text) {
+  claim 0 <= index < @texts.size and out == old out + @texts[index]
+
+  (start, end) = @code_starts.span(index)
   var at = start
+  spec var rest = @ranks[index]
+  proof starts_text(self, index)
   while at < end {
+    invariant @has_codes(at, end, rest)
+    invariant out + spelled(@vocabulary, rest) == old out + @texts[index] + " "
+
+    proof takes_word(self, at, end, rest)
     (word_start, word_end) = @next_word(edit at)
     out.add(as_text(@words[word_start..word_end]))
+    spec rest = rest[1..]
   }
 
+  proof takes_word(self, at, end, rest)
   out.truncate(out.size - 1)
 }
 
@@ -246,10 +281,21 @@ inline fn as_text(words: [u8]) -> Str { words.utf8() else panic("words are whole
 
 // Says whether a text is spelled exactly like this, without decoding it into a buffer.
 pub fn Phrases.equals(self, index: Int, text: Str) -> Bool {
+  claim 0 <= index < @texts.size and result == (text == @texts[index])
+
   (start, end) = @code_starts.span(index)
   var at = start, rest = text.bytes
+  spec var ranks = @ranks[index]
+  proof starts_text(self, index)
   loop {
+    invariant at < end and @has_codes(at, end, ranks)
+    invariant (text == @texts[index]) == (rest + " " == spelled(@vocabulary, ranks))
+    invariant spelled(@vocabulary, ranks).last() == ' '
+
+    proof takes_word(self, at, end, ranks)
     (word_start, word_end) = @next_word(edit at)
+    spec ranks = ranks[1..]
+    proof takes_word(self, at, end, ranks)
     if at == end { return rest == @words[word_start..word_end - 1] }
     rest = rest.strip_prefix(@words[word_start..word_end]) else return false
   }
@@ -257,12 +303,39 @@ pub fn Phrases.equals(self, index: Int, text: Str) -> Bool {
 
 // Compares a text's loose key with `key`, a word at a time, and stops at the first difference.
 pub fn Phrases.compare(self, index: Int, key: Wanted) -> Order {
+  claim 0 <= index < @texts.size and result == loose.key_order(key_of(@texts[index]), key.bytes())
+
   (start, end) = @code_starts.span(index)
   var at = start, matched = 0
+  spec var rest = @ranks[index]
+  proof {
+    starts_text(self, index)
+    loose.keys_join(@texts[index], [' '])
+    loose.key_of_ascii(' ')
+  }
+
   while at < end {
+    invariant @has_codes(at, end, rest) and 0 <= matched <= key.size
+    invariant key.bytes()[..matched] + key_of(spelled(@vocabulary, rest)) == key_of(@texts[index])
+
+    proof {
+      takes_word(self, at, end, rest)
+      word = @vocabulary[rest[0]]
+      later = spelled(@vocabulary, rest[1..])
+      loose.keys_join(word, later)
+      loose.piece_decides(key.bytes(), matched, key_of(word), key_of(later))
+    }
+
     (word_start, word_end) = @next_word(edit at)
     order = key.compare_piece(@words, word_start, word_end, edit matched)
     if order != :same { return order }
+    spec rest = rest[1..]
+  }
+
+  proof {
+    takes_word(self, at, end, rest)
+    prove key_of(@texts[index]) == key.bytes()[..matched] by { unfold key_of([]) }
+    less_past(key_of(@texts[index]), key.bytes(), matched)
   }
 
   if matched == key.size { :same } else { :before }

@@ -70,10 +70,13 @@ proof fn folds_each_char(text: [u8]) {
   unfold unicode.folded(text)
 }
 
-pub proof fn skips_common_start(common: [u8], piece: [u8], rest: [u8]) {
-  claim piece_order(common + piece, common + rest) == piece_order(piece, rest)
+proof fn skips_matched(key: [u8], start: Int, matched: Int, piece: [u8]) {
+  require 0 <= start <= matched <= key.size
+  claim piece_order(key[start..matched] + piece, key[start..]) == piece_order(piece, key[matched..])
 
-  less_past(common + piece, common + rest, common.size)
+  prove key[start..] == key[start..matched] + key[matched..]
+
+  less_past(key[start..matched] + piece, key[start..], matched - start)
 }
 
 // A comparison is settled by the first byte of the piece that the rest doesn't have.
@@ -172,4 +175,37 @@ proof fn finds_difference(text: [u8], at: Int, key: [u8], matched: Int, agreed: 
   bytes_of_load(text, at)
   bytes_of_load(key, matched)
   first_different_byte(ours, theirs)
+}
+
+// Once a key has matched up to `matched`, its next piece either matches too or settles the order.
+pub proof fn piece_decides(wanted: [u8], matched: Int, piece: [u8], later: [u8]) {
+  spec order = piece_order(piece, wanted[matched..])
+
+  require 0 <= matched <= wanted.size
+
+  claim if order == :same {
+    matched + piece.size <= wanted.size
+      and wanted[..matched + piece.size] == wanted[..matched] + piece
+  } else {
+    key_order(wanted[..matched] + piece + later, wanted) == order
+  }
+
+  rest = wanted[matched..]
+  less_past(wanted[..matched] + piece + later, wanted, matched)
+  prove (wanted[..matched] + piece + later)[matched..] == piece + later
+  if order != :same { later_bytes_are_ignored(piece, later, rest) }
+}
+
+proof fn later_bytes_are_ignored(piece: [u8], later: [u8], rest: [u8]) {
+  require not rest.starts_with(piece)
+  claim piece + later != rest and (piece + later).less(rest) == piece.less(rest)
+
+  size = min(piece.size, rest.size)
+  if piece[..size] == rest[..size] {
+    less_past(piece, rest, size)
+    less_past(piece + later, rest, size)
+  } else {
+    less_before(piece, rest, size)
+    less_before(piece + later, rest, size)
+  }
 }

@@ -77,3 +77,46 @@ proof fn same_spelling(
 
   flat_map_same(ids, id => words.get(id) else [], other_ids, id => other_words.get(id) else [])
 }
+
+// The codes from `at` to `end` are those of these ranks.
+spec fn Phrases.has_codes(self, at: Int, end: Int, ranks: [Int]) -> Bool {
+  opaque
+  0 <= at <= end < @codes.size
+    and @codes[at..end] == coded(@scheme, ranks)
+    and every rank in ranks { 0 <= rank < @vocabulary.size }
+}
+
+proof fn starts_text(phrases: Phrases, index: Int) {
+  spec starts = phrases.code_starts.numbers
+
+  require 0 <= index < starts.size - 1
+
+  claim index < phrases.texts.size and starts[index] < starts[index + 1]
+  claim phrases.has_codes(starts[index], starts[index + 1], phrases.ranks[index])
+  claim spelled(phrases.vocabulary, phrases.ranks[index]) == phrases.texts[index] + " "
+
+  prove phrases.has_codes(starts[index], starts[index + 1], phrases.ranks[index])
+  takes_word(phrases, starts[index], starts[index + 1], phrases.ranks[index])
+}
+
+// What a reader finds next: either the end, or the first rank's code and then the others'.
+proof fn takes_word(phrases: Phrases, at: Int, end: Int, ranks: [Int]) {
+  require phrases.has_codes(at, end, ranks)
+  claim 0 <= at <= end < phrases.codes.size and (at == end) == ranks.is_empty()
+  claim if at == end { spelled(phrases.vocabulary, ranks) == [] }
+  claim if at < end {
+    code = phrases.scheme.code(ranks[0])
+    phrases.vocabulary.get(ranks[0]) is some(word)
+      and word.size > 0
+      and is_utf8(word)
+      and appears_at(phrases.codes, code, at)
+      and phrases.has_codes(at + code.size, end, ranks[1..])
+      and spelled(phrases.vocabulary, ranks) == word + spelled(phrases.vocabulary, ranks[1..])
+  }
+
+  if ranks.size > 0 {
+    prove ranks == [ranks[0]] + ranks[1..]
+    prove coded(phrases.scheme, ranks)
+      == phrases.scheme.code(ranks[0]) + coded(phrases.scheme, ranks[1..])
+  }
+}
