@@ -84,14 +84,15 @@ pub fn build(symbols: [Symbol]) -> Table fails Refusal {
   names = sorted.map(symbol => symbol.name[..])
   series = formulas.find_series(numbers, names)
   singles = positions_outside(series, sorted.size)
-  hashes = singles.map(i => xxh.xxh64(keys[i]))
+  single_keys = singles.map(i => keys[i][..])
+  hashes = single_keys.map(key => xxh.xxh64(key))
 
   Table {
     size: symbols.size,
     series: SeriesTable(series),
     numbering: Numbering(singles.map(i => numbers[i])),
     names: Phrases(singles.map(i => names[i])),
-    by_key: Ordering(hashes, (a, b) => keys[singles[a]] < keys[singles[b]]),
+    by_key: Ordering(hashes, single_keys),
   }
 }
 

@@ -2,7 +2,7 @@ import ./loose
 
 test "it finds what a search from the start would" (given: List<u8>, multiplier: u64) {
   keys = Set.of(given).keys()
-  ordering = Ordering(keys.map(key => u64(key) *% multiplier), (a, b) => keys[a] < keys[b])
+  ordering = Ordering(keys.map(key => u64(key) *% multiplier), keys)
   for key in 0..256 {
     found = ordering.find(u64(key) *% multiplier, item => loose.order_of(keys[item], key))
     expect found == keys.find(u8(key))
@@ -10,7 +10,7 @@ test "it finds what a search from the start would" (given: List<u8>, multiplier:
 }
 
 test "a search is short even if every hash is the same" {
-  ordering = Ordering(List.filled(1000, u64.max_value()), (a, b) => a > b)
+  ordering = Ordering(List.filled(1000, u64.max_value()), List.filled_by(1000, item => -item))
   for wanted in 0..1000 {
     var comparisons = 0
     found = ordering.find(u64.max_value(), item => {

@@ -52,7 +52,7 @@ pub fn SeriesTable.new(all: [Series]) -> SeriesTable {
 
   SeriesTable {
     shapes: shapes.keys(),
-    by_key: Ordering(hashes, (a, b) => sort_keys[a] < sort_keys[b]),
+    by_key: Ordering(hashes, sort_keys),
     first_numbers: Sampled(formulas.map(formula => formula.first_number)),
     number_steps: Packed(formulas.map(formula => formula.number_step)),
     counts: Packed(all.map(series => u64(series.count))),
