@@ -4,6 +4,11 @@
 // A counter has a fixed number of digits, so "row 1" to "row 500" is three series. That way a name
 // can be matched without guessing whether it was padded.
 
+part proofs/formulas
+
+import ./loose { key_of }
+import ./numbering { rise }
+
 // A shorter series saves little, and each new kind of series adds to the cost of a failed lookup.
 const min_members = 8
 
@@ -16,12 +21,25 @@ pub table Digits | radix: Int | alphabet: Str {
   lower_hex      | 16         | "0123456789abcdef"
 }
 
+pub type Counter = Int where it >= 0
 pub type Width = Int where 1 <= it <= max_width
 
+pub spec fn Digits.spelling(self, counter: Int, width: Int) -> [u8] {
+  decreases width
+  claim result.size == max(width, 0)
+
+  if width <= 0 { return [] }
+  @spelling(counter.floor_div(@radix), width - 1) + [@alphabet[counter.floor_mod(@radix)]]
+}
+
 // Adds the last `width` digits of a counter, with zeros in front if it has fewer.
-pub fn Digits.append(self, counter: Int, width: Width, edit out: Text) {
+pub fn Digits.append(self, counter: Counter, width: Width, edit out: Text) {
+  claim out == old out + @spelling(counter, width)
+
   var digits = [u8(0); max_width], left = counter
   for at in reverse 0..width {
+    invariant left >= 0 and @spelling(left, at) + digits[at..width] == @spelling(counter, width)
+
     // Each radix is spelled out, since dividing by a constant is much faster.
     (rest, digit) = if self is :decimal { (left / 10, left % 10) } else { (left / 16, left % 16) }
     digits[at] = @alphabet[digit]
@@ -36,12 +54,20 @@ pub data Formula {
   suffix: Str,
   digits: Digits,
   width: Width,
-  first_counter: Int,
+  first_counter: Counter,
   first_number: u64,
   number_step: u64,
 }
 
-pub fn Formula.name(self, member: Int) -> Text {
+pub spec fn Formula.number_of(self, member: Int) -> Int { @first_number + @number_step * member }
+
+pub spec fn Formula.name_of(self, member: Int) -> [u8] {
+  @prefix + @digits.spelling(@first_counter + member, @width) + @suffix
+}
+
+fn Formula.name(self, member: Size) -> Text {
+  claim result == @name_of(member)
+
   var name: Text = @prefix
   @digits.append(@first_counter + member, @width, edit name)
   name + @suffix
@@ -58,19 +84,29 @@ pub spec fn are_in_order(all: [Series]) -> Bool {
   }
 }
 
-spec fn Formula.gives(self, member: Int, number: u64, name: Str) -> Bool {
-  number == @first_number + @number_step * member and name == @name(member)
+pub spec fn Formula.gives(self, member: Int, number: u64, name: Str) -> Bool {
+  number == @number_of(member) and name == @name_of(member)
 }
 
-spec fn Series.is_true_of(self, numbers: [u64], names: [Str]) -> Bool {
+// It has members, and no two of them have the same number or the same counter.
+pub spec fn Series.is_well_formed(self) -> Bool {
+  @count > 0
+    and @formula.number_step > 0
+    and @formula.first_counter + @count <= @formula.digits.radix.power(@formula.width)
+}
+
+pub spec fn Series.is_true_of(self, numbers: [u64], names: [Str]) -> Bool {
   @start + @count <= min(numbers.size, names.size)
     and every i in 0..@count { @formula.gives(i, numbers[@start + i], names[@start + i]) }
 }
 
-// Returns the series among some symbols, in order. The numbers have to rise.
+// Returns the series among some symbols, in order.
 pub fn find_series(numbers: [u64], names: [Str]) -> List<Series> {
   require numbers.size == names.size
-  claim every series in result { series.is_true_of(numbers, names) }
+  proved require rise(numbers)
+  claim every series in result {
+    series.is_well_formed() and series.is_true_of(numbers, names)
+  }
 
   // No symbol is in two series.
   claim are_in_order(result)
@@ -96,6 +132,8 @@ pub fn find_series(numbers: [u64], names: [Str]) -> List<Series> {
 // Proposes a formula from the first two symbols. Adding one always changes a counter's last digit,
 // so the counter ends where the two names last differ.
 fn guess(numbers: [u64], names: [Str], digits: Digits) -> Formula? {
+  claim if result is some(formula) { formula.number_step == numbers[1] - numbers[0] }
+
   name = names[0]
   if name.size != names[1].size { return none }
   end = name.size - name.bytes.common_suffix(names[1]).size
@@ -119,6 +157,7 @@ fn guess(numbers: [u64], names: [Str], digits: Digits) -> Formula? {
 fn count_members(formula: Formula, numbers: [u64], names: [Str]) -> Size {
   require numbers.size == names.size
   claim result <= names.size
+  claim result == 0 or formula.first_counter + result <= formula.digits.radix.power(formula.width)
   claim every i in 0..result { formula.gives(i, numbers[i], names[i]) }
 
   counters_left = formula.digits.radix.pow(formula.width) - formula.first_counter
