@@ -83,6 +83,7 @@ pub fn build(symbols: [Symbol]) -> Table fails Refusal {
   numbers = sorted.map(symbol => symbol.number)
   names = sorted.map(symbol => symbol.name[..])
   series = formulas.find_series(numbers, names)
+  proof series_table.found_series_are_apart(series, numbers, names)
   singles = positions_outside(series, sorted.size)
   single_keys = singles.map(i => keys[i][..])
   hashes = single_keys.map(key => xxh.xxh64(key))

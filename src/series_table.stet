@@ -1,8 +1,11 @@
 // Stores series as their formulas, and looks up their members in both directions.
 
+part proofs/series_table
+
 import xxh
-import ./formulas { Digits, Series, Width }
-import ./loose { Order, Wanted, order_of }
+import ./formulas { Digits, Formula, Series, Width, are_in_order }
+import ./loose { Order, Wanted, key_of, order_of }
+import ./numbering { rise }
 import ./ordering { Ordering }
 import ./packed { Packed }
 import ./phrases { Phrases }
@@ -31,15 +34,59 @@ pub type SeriesTable {
 
   // Each series' prefix, and then its suffix.
   affixes: Phrases,
+
+  pub readonly all: ProofOnly<List<Series>>,
+}
+  claim are_apart(@all)
+
+  // Every part of every formula is stored in full.
+  claim @first_numbers.numbers == @all.map(series => series.formula.first_number)
+  claim @number_steps.numbers == @all.map(series => series.formula.number_step)
+  claim @counts.size == @all.size and @first_counters.size == @all.size
+  claim @shape_ids.size == @all.size and @affixes.texts.size == 2 * @all.size
+  claim every i, series in @all {
+    @counts.numbers[i] == series.count
+      and @first_counters.numbers[i] == series.formula.first_counter
+      and @shapes.get(@shape_ids.numbers[i]) is some(shape)
+      and shape.describes(series.formula)
+      and @affixes.texts[2 * i] == series.formula.prefix
+      and @affixes.texts[2 * i + 1] == series.formula.suffix
+  }
+
+spec fn Shape.describes(self, formula: Formula) -> Bool {
+  @digits == formula.digits
+    and @width == formula.width
+    and @suffix_size == key_of(formula.suffix).size
+}
+
+// Each series' numbers all come before the next one's.
+pub spec fn are_apart(all: [Series]) -> Bool {
+  (every series in all { series.is_well_formed() }) and every j in 0..all.size {
+    every i in 0..j {
+      all[i].formula.number_of(all[i].count - 1) < all[j].formula.first_number
+    }
+  }
 }
 
 pub fn SeriesTable.new(all: [Series]) -> SeriesTable {
+  proved require are_apart(all)
+  claim result.all == all
+
   formulas = all.map(series => series.formula)
   prefix_keys = formulas.map(formula => loose.key(formula.prefix))
   suffix_keys = formulas.map(formula => loose.key(formula.suffix))
 
   var shapes = Map<Shape, Int>(), shape_ids = List<Int>(), affixes = List<Str>()
   for i, formula in formulas {
+    invariant every shape, id in shapes { shapes.keys().get(id) == shape }
+    invariant shape_ids.size == i and affixes.size == 2 * i
+    invariant every j in 0..i {
+      shapes.keys().get(shape_ids[j]) is some(shape)
+        and shape.describes(formulas[j])
+        and affixes[2 * j] == formulas[j].prefix
+        and affixes[2 * j + 1] == formulas[j].suffix
+    }
+
     shape = Shape { digits: formula.digits, width: formula.width, suffix_size: suffix_keys[i].size }
     shape_ids.push(shapes.get_or_insert(shape, shapes.size))
     affixes.extend([formula.prefix, formula.suffix])
@@ -59,16 +106,36 @@ pub fn SeriesTable.new(all: [Series]) -> SeriesTable {
     first_counters: Packed(formulas.map(formula => u64(formula.first_counter))),
     shape_ids: Packed(shape_ids.map(id => u64(id))),
     affixes: Phrases(affixes),
+    all: proof_only(all),
   }
 }
 
 // Adds the name of the member that has this number. Returns false if there's none.
 pub fn SeriesTable.append_name(self, number: u64, edit out: Text) -> Bool {
+  claim every series in @all {
+    every member in 0..series.count {
+      if series.formula.number_of(member) == number {
+        result and out == old out + series.formula.name_of(member)
+      }
+    }
+  } by {
+    is_only_place(@all, series, member, number)
+  }
+
+  claim if result {
+    any series in @all {
+      any member in 0..series.count { series.formula.number_of(member) == number }
+    }
+  } else {
+    out == old out
+  }
+
   series = @first_numbers.last_at_most(number) else return false
   offset = number - @first_numbers.get(series)
   step = @number_steps.get(series)
   if offset % step != 0 or offset / step >= @counts.get(series) { return false }
 
+  prove @all[series].formula.number_of(offset / step) == number
   shape = @shapes[Int(@shape_ids.get(series))]
   @affixes.append(2 * series, edit out)
   shape.digits.append(Int(@first_counters.get(series) + offset / step), shape.width, edit out)
