@@ -83,7 +83,11 @@ pub fn build(symbols: [Symbol]) -> Table fails Refusal {
   numbers = sorted.map(symbol => symbol.number)
   names = sorted.map(symbol => symbol.name[..])
   series = formulas.find_series(numbers, names)
-  proof series_table.found_series_are_apart(series, numbers, names)
+  proof {
+    series_table.found_series_are_apart(series, numbers, names)
+    series_table.found_series_have_distinct_keys(series, numbers, names)
+  }
+
   singles = positions_outside(series, sorted.size)
   single_keys = singles.map(i => keys[i][..])
   hashes = single_keys.map(key => xxh.xxh64(key))
@@ -193,7 +197,10 @@ pub fn Table.loose_number_of(self, name: Str) -> u64? {
 }
 
 fn Table.position_of(self, key: Wanted) -> Int? {
-  @by_key.find(xxh.xxh64(key.bytes()), position => @names.compare(position, key))
+  match @by_key.find(xxh.xxh64(key.bytes()), position => @names.compare(position, key)) {
+    :found(position) => position
+    :between(_, _) => none
+  }
 }
 
 // Returns how many series were replaced by formulas.

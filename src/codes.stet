@@ -70,10 +70,16 @@ pub fn Scheme.put(self, rank: Size, edit out: List<u8>) {
 // Returns the rank whose code starts at `at`, and moves `at` past it. Short and long codes come in
 // no order, so this reads both without a branch, and needs a spare byte after the last code.
 pub inline fn Scheme.read(self, codes: [u8], edit at: Int) -> Int {
+  proved require at + 1 < codes.size and any rank: Size { appears_at(codes, @code(rank), at) }
+  claim never panics
   claim every rank: Size {
     if appears_at(codes, @code(rank), old at) { result == rank and at == old at + @code(rank).size }
+  }
+
+  prove every rank: Size {
+    if appears_at(codes, @code(rank), at) { @is_code_at(codes, at, rank) }
   } by {
-    decodes(self, codes, old at, rank)
+    decodes(self, codes, at, rank)
   }
 
   pair = Int(codes.load_be16(at))
@@ -88,19 +94,22 @@ pub inline fn Scheme.read(self, codes: [u8], edit at: Int) -> Int {
   first + ((pair - Int(@short_count) * 255 - first) & -is_long)
 }
 
-proof fn decodes(scheme: Scheme, codes: [u8], at: Int, rank: Size) {
-  claim if appears_at(codes, scheme.code(rank), at) {
-    size = scheme.code(rank).size
-    if rank < scheme.short_count {
-      size == 1 and codes[at] == rank
-    } else if rank < scheme.first_escaped() {
-      size == 2 and 256 * codes[at] + codes[at + 1] == scheme.short_count * 255 + rank
-    } else {
-      codes[at] == escape
-        and leb128.end(codes[at + 1..], 0) == size - 1
-        and leb128.first(codes[at + 1..]) == rank - scheme.first_escaped()
-    }
+// What `read` sees where a rank's code is.
+spec fn Scheme.is_code_at(self, codes: [u8], at: Int, rank: Size) -> Bool {
+  size = @code(rank).size
+  if at < 0 or at + size > codes.size { return false }
+  if rank < @short_count { return size == 1 and codes[at] == rank }
+  if rank < @first_escaped() {
+    return size == 2 and 256 * codes[at] + codes[at + 1] == @short_count * 255 + rank
   }
+
+  codes[at] == escape
+    and leb128.end(codes[at + 1..], 0) == size - 1
+    and leb128.first(codes[at + 1..]) == rank - @first_escaped()
+}
+
+proof fn decodes(scheme: Scheme, codes: [u8], at: Int, rank: Size) {
+  claim if appears_at(codes, scheme.code(rank), at) { scheme.is_code_at(codes, at, rank) }
 
   unfold scheme.code(rank)
   if appears_at(codes, scheme.code(rank), at) and rank >= scheme.first_escaped() {

@@ -63,6 +63,7 @@ const key_bytes = List.filled_by(256, byte => u8(byte != ' ' and byte != '-'))
 
 // Calls `search` with a name's key. A short ASCII name needs no allocation, and no branch per byte.
 pub inline fn with_key<R: Owned>(name: Str, search: fn(Wanted) -> R) -> R {
+  proof key_has_no_capitals(name)
   if name.size > max_stack_key or not name.bytes.is_ascii() {
     padded = concat([key(name), [u8(0); padding]])
     return search(Wanted { padded, size: padded.size - padding })

@@ -125,18 +125,22 @@ inline fn sort_part<K: Ordered>(edit items: [Int], start: Int, end: Int, keys: [
   proof permutation_has_same_items(items[start..end], (old items)[start..end])
 }
 
-// Returns the item whose key is the wanted one. `compare` says where an item's key sorts beside it.
-pub inline fn Ordering.find(self, hash: u64, compare: fn(Int) -> Order) -> Int? {
-  claim if result is some(item) { 0 <= item < @hashes.size and compare(item) == :same }
+// A search that fails ends between two items, or at the edge of a bucket. Proofs are told which.
+pub type Outcome = found(Int) | between(ProofOnly<Int?>, ProofOnly<Int?>)
 
-  // The wanted item is only missed if `compare` disagrees with the order that `new` was given.
-  claim every item, own in @hashes {
-    if result is none and own == hash and compare(item) == :same {
-      any other in 0..@hashes.size {
-        (@precedes(other, item) and compare(other) == :after)
-          or (@precedes(item, other) and compare(other) == :before)
+// Finds the item whose key is the wanted one. `compare` says where an item's key sorts beside it.
+pub inline fn Ordering.find(self, hash: u64, compare: fn(Int) -> Order) -> Outcome {
+  claim if result is :found(item) { 0 <= item < @hashes.size and compare(item) == :same }
+
+  // It only gives up once `compare` has ruled out every item that has the hash.
+  claim if result is :between(below, above) {
+    (if below is some(item) { 0 <= item < @hashes.size and compare(item) == :before })
+      and (if above is some(item) { 0 <= item < @hashes.size and compare(item) == :after })
+      and every item, own in @hashes {
+        own != hash
+          or (below is some(last) and (item == last or @precedes(item, last)))
+          or (above is some(first) and (item == first or @precedes(first, item)))
       }
-    }
   }
 
   (start, end) = @bucket_starts.span(Int(hash.mul_high(@bucket_count)))
@@ -149,7 +153,7 @@ pub inline fn Ordering.find(self, hash: u64, compare: fn(Int) -> Order) -> Int? 
     middle = (low + high) >> 1
     item = Int(@items.get(middle))
     match compare(item) {
-      :same => return item
+      :same => return :found(item)
       :before => low = middle + 1
       :after => high = middle
     }
@@ -164,7 +168,10 @@ pub inline fn Ordering.find(self, hash: u64, compare: fn(Int) -> Order) -> Int? 
     }
   }
 
-  none
+  :between(
+    proof_only(if low > start { Int(items[low - 1]) } else { none }),
+    proof_only(if high < end { Int(items[high]) } else { none }),
+  )
 }
 
 pub fn Ordering.byte_size(self) -> Int { @bucket_starts.byte_size() + @items.byte_size() }

@@ -1,11 +1,15 @@
 import ./loose
 
+fn Outcome.item(self) -> Int? {
+  if self is :found(item) { item } else { none }
+}
+
 test "it finds what a search from the start would" (given: List<u8>, multiplier: u64) {
   keys = Set.of(given).keys()
   ordering = Ordering(keys.map(key => u64(key) *% multiplier), keys)
   for key in 0..256 {
     found = ordering.find(u64(key) *% multiplier, item => loose.order_of(keys[item], key))
-    expect found == keys.find(u8(key))
+    expect found.item() == keys.find(u8(key))
   }
 }
 
@@ -18,6 +22,6 @@ test "a search is short even if every hash is the same" {
       loose.order_of(-item, -wanted)
     })
 
-    expect found == wanted and comparisons <= 10
+    expect found.item() == wanted and comparisons <= 10
   }
 }

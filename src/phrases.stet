@@ -210,6 +210,9 @@ fn split_words(text: Str) -> List<Str> {
 
 // Returns the span of the word whose code starts at `at`, and moves `at` to the next code.
 inline fn Phrases.next_word(self, edit at: Int) -> (Int, Int) {
+  proved require at + 1 < @codes.size
+  proved require any rank in 0..@vocabulary.size { appears_at(@codes, @scheme.code(rank), at) }
+  claim never panics
   claim every rank, word in @vocabulary {
     if appears_at(@codes, @scheme.code(rank), old at) {
       at == old at + @scheme.code(rank).size
@@ -303,7 +306,10 @@ pub fn Phrases.equals(self, index: Int, text: Str) -> Bool {
 
 // Compares a text's loose key with `key`, a word at a time, and stops at the first difference.
 pub fn Phrases.compare(self, index: Int, key: Wanted) -> Order {
-  claim 0 <= index < @texts.size and result == loose.key_order(key_of(@texts[index]), key.bytes())
+  require 0 <= index < @size()
+  claim never panics
+  claim terminates
+  claim result == loose.key_order(key_of(@texts[index]), key.bytes())
 
   (start, end) = @code_starts.span(index)
   var at = start, matched = 0
@@ -339,6 +345,12 @@ pub fn Phrases.compare(self, index: Int, key: Wanted) -> Order {
   }
 
   if matched == key.size { :same } else { :before }
+}
+
+pub inline fn Phrases.size(self) -> Int {
+  claim result == @texts.size
+
+  @code_starts.size() - 1
 }
 
 pub fn Phrases.byte_size(self) -> Int {

@@ -3,8 +3,8 @@
 part proofs/series_table
 
 import xxh
-import ./formulas { Digits, Formula, Series, Width, are_in_order }
-import ./loose { Order, Wanted, key_of, order_of }
+import ./formulas { Counter, Digits, Formula, Series, Width, are_in_order }
+import ./loose { Order, Wanted, key_of, key_order, order_of }
 import ./numbering { rise }
 import ./ordering { Ordering }
 import ./packed { Packed }
@@ -17,7 +17,9 @@ import ./sampled { Sampled }
 data Shape { digits: Digits, width: Width, suffix_size: Size }
 
 // All the members of a series have the same hash, since it leaves out the counter.
-fn hash_of(shape_id: Int, prefix_key: [u8], suffix_key: [u8]) -> u64 {
+fn hash_of(shape_id: Size, prefix_key: [u8], suffix_key: [u8]) -> u64 {
+  claim result == hash_for(shape_id, prefix_key, suffix_key)
+
   xxh.xxh64(suffix_key, xxh.xxh64(prefix_key, u64(shape_id)))
 }
 
@@ -37,7 +39,7 @@ pub type SeriesTable {
 
   pub readonly all: ProofOnly<List<Series>>,
 }
-  claim are_apart(@all)
+  claim are_apart(@all) and have_distinct_keys(@all)
 
   // Every part of every formula is stored in full.
   claim @first_numbers.numbers == @all.map(series => series.formula.first_number)
@@ -51,6 +53,28 @@ pub type SeriesTable {
       and shape.describes(series.formula)
       and @affixes.texts[2 * i] == series.formula.prefix
       and @affixes.texts[2 * i + 1] == series.formula.suffix
+  }
+
+  // The ordering has each series under the hash and in the order that `find` expects.
+  claim @by_key.hashes.size == @all.size
+  claim every i, series in @all {
+    @by_key.hashes[i] == hash_for(
+      @shape_ids.numbers[i],
+      key_of(series.formula.prefix),
+      key_of(series.formula.suffix),
+    )
+  }
+  claim every a in 0..@all.size {
+    every b in 0..@all.size {
+      if @by_key.precedes(a, b) {
+        not sorts_before(
+          @shape_ids.numbers[b],
+          @all[b].formula,
+          @shape_ids.numbers[a],
+          @all[a].formula,
+        )
+      }
+    }
   }
 
 spec fn Shape.describes(self, formula: Formula) -> Bool {
@@ -68,8 +92,21 @@ pub spec fn are_apart(all: [Series]) -> Bool {
   }
 }
 
+pub spec fn have_distinct_keys(all: [Series]) -> Bool {
+  opaque
+  every j, later in all {
+    every i in 0..j {
+      every a in 0..all[i].count {
+        every b in 0..later.count {
+          key_of(all[i].formula.name_of(a)) != key_of(later.formula.name_of(b))
+        }
+      }
+    }
+  }
+}
+
 pub fn SeriesTable.new(all: [Series]) -> SeriesTable {
-  proved require are_apart(all)
+  proved require are_apart(all) and have_distinct_keys(all)
   claim result.all == all
 
   formulas = all.map(series => series.formula)
@@ -145,19 +182,75 @@ pub fn SeriesTable.append_name(self, number: u64, edit out: Text) -> Bool {
 
 // Returns the number of the member that has this loose key.
 pub fn SeriesTable.find(self, key: Wanted) -> u64? {
+  proved require every byte in key.bytes() { byte is not 'A'..='Z' }
+  claim if result is some(number) {
+    any series in @all {
+      any member in 0..series.count {
+        key_of(series.formula.name_of(member)) == key.bytes()
+          and series.formula.number_of(member) == number
+      }
+    }
+  } else {
+    every series in @all { not has_key(series, key.bytes()) }
+  }
+
   for id, shape in @shapes {
+    invariant every i, series in @all {
+      @shape_ids.numbers[i] >= id or not has_key(series, key.bytes())
+    }
+
+    prove every i, series in @all {
+      if @shape_ids.numbers[i] == id and has_key(series, key.bytes()) { @leads_to(i, key.bytes()) }
+    } by {
+      key_leads_to_series(self, i, key.bytes())
+    }
+
     end = key.size - shape.suffix_size
     start = end - shape.width
     if start < 0 { continue }
     counter = key.bytes()[start..end].parse_digits(shape.digits.radix) else continue
     (prefix, suffix) = (key.part(0, start), key.part(end, key.size))
-    hash = hash_of(id, prefix.bytes(), suffix.bytes())
-    series = @by_key.find(hash, other => @compare(other, id, prefix, suffix, counter)) else continue
+    series = @search(id, prefix, suffix, counter) else continue
+    proof match_is_member(self, series, id, key.bytes(), counter)
     member = u64(counter) - @first_counters.get(series)
     return @first_numbers.get(series) + member * @number_steps.get(series)
   }
 
   none
+}
+
+// Returns the series that has this shape and these affixes, and whose counters include this one.
+inline fn SeriesTable.search(
+  self,
+  shape_id: Size,
+  prefix: Wanted,
+  suffix: Wanted,
+  counter: Counter,
+) -> Int? {
+  claim if result is some(i) {
+    0 <= i < @all.size and @order(i, shape_id, prefix.bytes(), suffix.bytes(), counter) == :same
+  } else {
+    every i in 0..@all.size {
+      not @is_found(i, shape_id, prefix.bytes(), suffix.bytes(), counter)
+    }
+  }
+
+  hash = hash_of(shape_id, prefix.bytes(), suffix.bytes())
+  match @by_key.find(hash, series => @compare(series, shape_id, prefix, suffix, counter)) {
+    :found(series) => series
+    :between(below, above) => {
+      // A proof only knows the comparisons that were made, so it has to be shown which.
+      prove if below is some(i) {
+        @order(i, shape_id, prefix.bytes(), suffix.bytes(), counter) == :before
+      }
+
+      prove if above is some(i) {
+        @order(i, shape_id, prefix.bytes(), suffix.bytes(), counter) == :after
+      }
+
+      none
+    }
+  }
 }
 
 // This has to follow the order of the sort keys in `new`. Two series that agree up to their
@@ -168,8 +261,13 @@ fn SeriesTable.compare(
   shape_id: Int,
   prefix: Wanted,
   suffix: Wanted,
-  counter: Int,
+  counter: Counter,
 ) -> Order {
+  require 0 <= series < @size()
+  claim never panics
+  claim terminates
+  claim result == @order(series, shape_id, prefix.bytes(), suffix.bytes(), counter)
+
   var order = order_of(Int(@shape_ids.get(series)), shape_id)
   if order == :same { order = @affixes.compare(2 * series, prefix) }
   if order == :same { order = @affixes.compare(2 * series + 1, suffix) }
