@@ -2,6 +2,8 @@
 
 pub module
 
+part src/proofs/symbolnames
+
 import xxh
 import ./src/formulas { Series }
 import ./src/loose { Wanted, key_of }
@@ -36,7 +38,23 @@ pub type Table {
   numbering: Numbering,
   names: Phrases,
   by_key: Ordering,
+
+  // What it was built from, for claims to read. This takes no memory.
+  pub readonly symbols: ProofOnly<List<Symbol>>,
 }
+  claim @size == @symbols.size and are_distinct(@symbols)
+
+  // It stores every symbol, and nothing else.
+  claim stores_just(@symbols, @numbering.numbers, @names.texts, @series.all)
+
+  // The ordering has each name under the hash and in the order that `position_of` expects.
+  claim @by_key.hashes.size == @names.texts.size
+  claim every i, name in @names.texts { @by_key.hashes[i] == xxh.xxh64_spec(key_of(name), 0) }
+  claim every a, first in @names.texts {
+    every b, second in @names.texts {
+      if @by_key.precedes(a, b) { not key_of(second).less(key_of(first)) }
+    }
+  }
 
 // Returns what's left of a name after ignoring case, spaces and hyphens. No two names in a table
 // have the same key, so use it to weed out or rename those that `build` would refuse.
@@ -62,11 +80,38 @@ pub fn build(symbols: [Symbol]) -> Table fails Refusal {
     symbols.has(a) and symbols.has(b) and a.number != b.number and key_of(a.name) == key_of(b.name)
   }
 
-  tested claim if succeeds {
-    every symbol in symbols {
-      result.name_of(symbol.number) == symbol.name
-        and result.number_of(symbol.name) == symbol.number
-        and result.loose_number_of(loose_key(symbol.name)) == symbol.number
+  claim if succeeds { result.symbols == symbols and result.size == symbols.size }
+
+  // Every name comes back exactly as it was given, and a number that wasn't given finds nothing.
+  claim if succeeds {
+    every number: u64 {
+      if result.name_of(number) returns found {
+        (every symbol in symbols {
+          if symbol.number == number { found == symbol.name }
+        }) and (found is none or any symbol in symbols { symbol.number == number })
+      }
+    }
+  }
+
+  // A name leads to its own number, and one that wasn't given finds nothing.
+  claim if succeeds {
+    every name: Text {
+      if result.number_of(name) returns found {
+        (every symbol in symbols {
+          if symbol.name == name { found == symbol.number }
+        }) and (found is none or any symbol in symbols { symbol.name == name })
+      }
+    }
+  }
+
+  // The same is true of a loose lookup, for names that have the same key.
+  claim if succeeds {
+    every name: Text {
+      if result.loose_number_of(name) returns found {
+        (every symbol in symbols {
+          if key_of(symbol.name) == key_of(name) { found == symbol.number }
+        }) and (found is none or any symbol in symbols { key_of(symbol.name) == key_of(name) })
+      }
     }
   }
 
@@ -79,25 +124,39 @@ pub fn build(symbols: [Symbol]) -> Table fails Refusal {
   }
 
   refuse_clashes(sorted, keys)
+  Table.of_sorted(sorted, keys, proof_only(symbols))
+}
+
+fn Table.of_sorted(sorted: [Symbol], keys: [Text], symbols: ProofOnly<List<Symbol>>) -> Table {
+  proved require is_permutation(sorted, symbols) and are_distinct(symbols) and are_distinct(sorted)
+  proved require are_sorted_with_keys(sorted, keys)
+  claim result.symbols == symbols
 
   numbers = sorted.map(symbol => symbol.number)
   names = sorted.map(symbol => symbol.name[..])
   series = formulas.find_series(numbers, names)
-  proof {
-    series_table.found_series_are_apart(series, numbers, names)
-    series_table.found_series_have_distinct_keys(series, numbers, names)
-  }
-
   singles = positions_outside(series, sorted.size)
+  single_numbers = singles.map(i => numbers[i])
+  single_names = singles.map(i => names[i])
   single_keys = singles.map(i => keys[i][..])
   hashes = single_keys.map(key => xxh.xxh64(key))
 
+  proof {
+    series_table.found_series_are_apart(series, numbers, names)
+    series_table.found_series_have_distinct_keys(series, numbers, names)
+    singles_and_series_are_all(symbols, sorted, numbers, names, singles, series)
+    prove stores_just(symbols, single_numbers, single_names, series)
+    prove every i, name in single_names { single_keys[i] == key_of(name) }
+    prove every i, name in single_names { hashes[i] == xxh.xxh64_spec(key_of(name), 0) }
+  }
+
   Table {
-    size: symbols.size,
+    size: sorted.size,
     series: SeriesTable(series),
-    numbering: Numbering(singles.map(i => numbers[i])),
-    names: Phrases(singles.map(i => names[i])),
+    numbering: Numbering(single_numbers),
+    names: Phrases(single_names),
     by_key: Ordering(hashes, single_keys),
+    symbols,
   }
 }
 
@@ -140,8 +199,7 @@ spec fn is_in_series(position: Int, all: [Series]) -> Bool {
 }
 
 fn refuse_clashes(sorted: [Symbol], keys: [Text]) fails Refusal {
-  proved require sorted.sorted((a, b) => a.number < b.number)
-  proved require keys.size == sorted.size and every i, key in keys { key == key_of(sorted[i].name) }
+  proved require are_sorted_with_keys(sorted, keys)
   claim succeeds == are_distinct(sorted)
   claim if fails :same_number(a, b) { sorted.has(a) and sorted.has(b) and a.number == b.number }
   claim if fails :same_name(a, b) {
@@ -164,6 +222,12 @@ fn refuse_clashes(sorted: [Symbol], keys: [Text]) fails Refusal {
 
 // Returns a number's name, exactly as it was given.
 pub fn Table.name_of(self, number: u64) -> Text? {
+  claim every symbol in @symbols {
+    if symbol.number == number { result == symbol.name }
+  }
+
+  claim result is none or any symbol in @symbols { symbol.number == number }
+
   var name = ""
   if @append_name(number, edit name) { name } else { none }
 }
@@ -171,6 +235,13 @@ pub fn Table.name_of(self, number: u64) -> Text? {
 // Adds a number's name to `out`, so that a caller with many to show can reuse one buffer. If the
 // number has no name, this returns false and leaves `out` alone.
 pub fn Table.append_name(self, number: u64, edit out: Text) -> Bool {
+  claim result == any symbol in @symbols { symbol.number == number }
+  claim every symbol in @symbols {
+    if symbol.number == number { out == old out + symbol.name }
+  }
+
+  claim result or out == old out
+
   position = @numbering.position_of(number) else return @series.append_name(number, edit out)
   @names.append(position, edit out)
   true
@@ -178,6 +249,12 @@ pub fn Table.append_name(self, number: u64, edit out: Text) -> Bool {
 
 // Returns the number of the name that's spelled exactly like this.
 pub fn Table.number_of(self, name: Str) -> u64? {
+  claim every symbol in @symbols {
+    if symbol.name == name { result == symbol.number }
+  }
+
+  claim result is none or any symbol in @symbols { symbol.name == name }
+
   loose.with_key(name, key => {
     if @position_of(key) is some(position) {
       return if @names.equals(position, name) { @numbering.number_at(position) } else { none }
@@ -190,6 +267,12 @@ pub fn Table.number_of(self, name: Str) -> u64? {
 
 // Returns the number of the name that's the same as this one apart from case, spaces and hyphens.
 pub fn Table.loose_number_of(self, name: Str) -> u64? {
+  claim every symbol in @symbols {
+    if key_of(symbol.name) == key_of(name) { result == symbol.number }
+  }
+
+  claim result is none or any symbol in @symbols { key_of(symbol.name) == key_of(name) }
+
   loose.with_key(name, key => {
     position = @position_of(key) else return @series.find(key)
     @numbering.number_at(position)
@@ -197,9 +280,20 @@ pub fn Table.loose_number_of(self, name: Str) -> u64? {
 }
 
 fn Table.position_of(self, key: Wanted) -> Int? {
+  claim if result is some(position) {
+    0 <= position < @names.texts.size and key_of(@names.texts[position]) == key.bytes()
+  } else {
+    every name in @names.texts { key_of(name) != key.bytes() }
+  }
+
   match @by_key.find(xxh.xxh64(key.bytes()), position => @names.compare(position, key)) {
     :found(position) => position
-    :between(_, _) => none
+    :between(below, above) => {
+      // A proof only knows the comparisons that were made, so it has to be shown which.
+      prove if below is some(i) { key_of(@names.texts[i]).less(key.bytes()) }
+      prove if above is some(i) { key.bytes().less(key_of(@names.texts[i])) }
+      none
+    }
   }
 }
 

@@ -1,0 +1,67 @@
+part of symbolnames
+
+spec fn are_sorted_with_keys(symbols: [Symbol], keys: [Text]) -> Bool {
+  symbols.sorted((a, b) => a.number < b.number)
+    and keys.size == symbols.size
+    and every i, key in keys { key == key_of(symbols[i].name) }
+}
+
+spec fn is_given(symbols: [Symbol], number: Int, name: [u8]) -> Bool {
+  any symbol in symbols { symbol.number == number and symbol.name == name }
+}
+
+// The single symbols, which have these numbers and names, and the series' members are the symbols.
+spec fn stores_just(symbols: [Symbol], numbers: [u64], names: [[u8]], all: [Series]) -> Bool {
+  opaque
+  numbers.size == names.size
+    and (every i, name in names { is_given(symbols, numbers[i], name) })
+    and (every series in all {
+      every member in 0..series.count {
+        is_given(symbols, series.formula.number_of(member), series.formula.name_of(member))
+      }
+    })
+    and every symbol in symbols {
+      (any i in 0..names.size { numbers[i] == symbol.number and names[i] == symbol.name })
+        or any series in all { has_member(series, symbol) }
+    }
+}
+
+spec fn has_member(series: Series, symbol: Symbol) -> Bool {
+  any member in 0..series.count { series.formula.gives(member, symbol.number, symbol.name) }
+}
+
+proof fn singles_and_series_are_all(
+  symbols: [Symbol],
+  sorted: [Symbol],
+  numbers: [u64],
+  names: [Str],
+  singles: [Int],
+  all: [Series],
+) {
+  require is_permutation(sorted, symbols), are_those_outside(singles, all, sorted.size)
+  require numbers.size == sorted.size, names.size == sorted.size
+  require every i, symbol in sorted { numbers[i] == symbol.number and names[i] == symbol.name }
+  require every series in all { series.is_true_of(numbers, names) }
+  claim stores_just(symbols, singles.map(i => numbers[i]), singles.map(i => names[i].bytes), all)
+
+  permutation_has_same_items(sorted, symbols)
+  prove every i in 0..sorted.size { is_given(symbols, numbers[i], names[i]) } by {
+    prove symbols.has(sorted[i])
+  }
+
+  prove every series in all {
+    every member in 0..series.count {
+      is_given(symbols, series.formula.number_of(member), series.formula.name_of(member))
+    }
+  } by {
+    prove series.formula.gives(member, numbers[series.start + member], names[series.start + member])
+  }
+
+  prove every i, symbol in sorted {
+    every series in all {
+      if series.start <= i < series.end() { has_member(series, symbol) }
+    }
+  } by {
+    prove series.formula.gives(i - series.start, numbers[i], names[i])
+  }
+}
