@@ -222,6 +222,8 @@ fn refuse_clashes(sorted: [Symbol], keys: [Text]) fails Refusal {
 
 // Returns a number's name, exactly as it was given.
 pub fn Table.name_of(self, number: u64) -> Text? {
+  claim never panics
+  claim terminates
   claim every symbol in @symbols {
     if symbol.number == number { result == symbol.name }
   }
@@ -235,6 +237,8 @@ pub fn Table.name_of(self, number: u64) -> Text? {
 // Adds a number's name to `out`, so that a caller with many to show can reuse one buffer. If the
 // number has no name, this returns false and leaves `out` alone.
 pub fn Table.append_name(self, number: u64, edit out: Text) -> Bool {
+  claim never panics
+  claim terminates
   claim result == any symbol in @symbols { symbol.number == number }
   claim every symbol in @symbols {
     if symbol.number == number { out == old out + symbol.name }
@@ -249,6 +253,8 @@ pub fn Table.append_name(self, number: u64, edit out: Text) -> Bool {
 
 // Returns the number of the name that's spelled exactly like this.
 pub fn Table.number_of(self, name: Str) -> u64? {
+  claim never panics
+  claim terminates
   claim every symbol in @symbols {
     if symbol.name == name { result == symbol.number }
   }
@@ -267,6 +273,8 @@ pub fn Table.number_of(self, name: Str) -> u64? {
 
 // Returns the number of the name that's the same as this one apart from case, spaces and hyphens.
 pub fn Table.loose_number_of(self, name: Str) -> u64? {
+  claim never panics
+  claim terminates
   claim every symbol in @symbols {
     if key_of(symbol.name) == key_of(name) { result == symbol.number }
   }

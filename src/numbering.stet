@@ -9,7 +9,7 @@ pub type Numbering {
   first_positions: Sampled,
   pub readonly numbers: ProofOnly<List<u64>>,
 }
-  claim rise(@numbers)
+  claim rise(@numbers) and @numbers.size <= Size.max_items()
   claim @first_positions.numbers.size == @first_numbers.numbers.size + 1
   claim @first_positions.numbers[0] == 0 and @first_positions.numbers.last() == @numbers.size
   claim every run, first in @first_numbers.numbers {
@@ -56,6 +56,8 @@ pub fn Numbering.new(numbers: [u64]) -> Numbering {
 }
 
 pub fn Numbering.position_of(self, number: u64) -> Int? {
+  claim never panics
+  claim terminates
   claim if result is some(position) { @numbers.get(position) == number }
   claim if result is none { not @numbers.has(number) }
 
@@ -66,9 +68,15 @@ pub fn Numbering.position_of(self, number: u64) -> Int? {
 }
 
 pub fn Numbering.number_at(self, position: Int) -> u64 {
-  claim if 0 <= position < @numbers.size { result == @numbers[position] }
+  proved require 0 <= position < @numbers.size
+  claim never panics
+  claim terminates
+  claim result == @numbers[position]
 
   run = @first_positions.last_at_most(u64(position)) else panic("the first run starts at 0")
+  prove run < @first_numbers.numbers.size and position < @first_positions.numbers[run + 1]
+  prove @numbers[position]
+    == @first_numbers.numbers[run] + (position - @first_positions.numbers[run])
   @first_numbers.get(run) + (u64(position) - @first_positions.get(run))
 }
 

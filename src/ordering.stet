@@ -143,6 +143,7 @@ pub inline fn Ordering.find(self, hash: u64, compare: fn(Int) -> Order) -> Outco
       }
   }
 
+  prove hash.mul_high(@bucket_count) < @bucket_count
   (start, end) = @bucket_starts.span(Int(hash.mul_high(@bucket_count)))
   var low = start, high = end
   while low < high {

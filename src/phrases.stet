@@ -225,7 +225,10 @@ inline fn Phrases.next_word(self, edit at: Int) -> (Int, Int) {
 }
 
 pub fn Phrases.append(self, index: Int, edit out: Text) {
-  claim 0 <= index < @texts.size and out == old out + @texts[index]
+  require 0 <= index < @size()
+  claim never panics
+  claim terminates
+  claim out == old out + @texts[index]
 
   (start, end) = @code_starts.span(index)
   var buffer = [u8(0); buffer_size + copy_size], size = 0, at = start
@@ -260,7 +263,10 @@ pub fn Phrases.append(self, index: Int, edit out: Text) {
 }
 
 fn Phrases.append_long(self, index: Int, edit out: Text) {
-  claim 0 <= index < @texts.size and out == old out + @texts[index]
+  require 0 <= index < @size()
+  claim never panics
+  claim terminates
+  claim out == old out + @texts[index]
 
   (start, end) = @code_starts.span(index)
   var at = start
@@ -284,7 +290,10 @@ inline fn as_text(words: [u8]) -> Str { words.utf8() else panic("words are whole
 
 // Says whether a text is spelled exactly like this, without decoding it into a buffer.
 pub fn Phrases.equals(self, index: Int, text: Str) -> Bool {
-  claim 0 <= index < @texts.size and result == (text == @texts[index])
+  require 0 <= index < @size()
+  claim never panics
+  claim terminates
+  claim result == (text == @texts[index])
 
   (start, end) = @code_starts.span(index)
   var at = start, rest = text.bytes

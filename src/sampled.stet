@@ -45,6 +45,8 @@ pub inline fn Sampled.span(self, index: Int) -> (Int, Int) {
 
 // Returns the index of the last number that's at most `limit`.
 pub fn Sampled.last_at_most(self, limit: u64) -> Int? {
+  claim never panics
+  claim terminates
   claim if result is some(last) { 0 <= last < @numbers.size }
   claim every i, number in @numbers { (number <= limit) == (i <= (result else -1)) }
 

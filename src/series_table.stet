@@ -85,11 +85,14 @@ spec fn Shape.describes(self, formula: Formula) -> Bool {
 
 // Each series' numbers all come before the next one's.
 pub spec fn are_apart(all: [Series]) -> Bool {
-  (every series in all { series.is_well_formed() }) and every j in 0..all.size {
-    every i in 0..j {
-      all[i].formula.number_of(all[i].count - 1) < all[j].formula.first_number
+  (every series in all {
+    series.is_well_formed() and series.formula.number_of(series.count - 1) <= u64.max_value()
+  })
+    and every j in 0..all.size {
+      every i in 0..j {
+        all[i].formula.number_of(all[i].count - 1) < all[j].formula.first_number
+      }
     }
-  }
 }
 
 pub spec fn have_distinct_keys(all: [Series]) -> Bool {
@@ -149,6 +152,8 @@ pub fn SeriesTable.new(all: [Series]) -> SeriesTable {
 
 // Adds the name of the member that has this number. Returns false if there's none.
 pub fn SeriesTable.append_name(self, number: u64, edit out: Text) -> Bool {
+  claim never panics
+  claim terminates
   claim every series in @all {
     every member in 0..series.count {
       if series.formula.number_of(member) == number {
@@ -173,6 +178,7 @@ pub fn SeriesTable.append_name(self, number: u64, edit out: Text) -> Bool {
   if offset % step != 0 or offset / step >= @counts.get(series) { return false }
 
   prove @all[series].formula.number_of(offset / step) == number
+  proof counters_fit(@all[series])
   shape = @shapes[Int(@shape_ids.get(series))]
   @affixes.append(2 * series, edit out)
   shape.digits.append(Int(@first_counters.get(series) + offset / step), shape.width, edit out)
@@ -183,6 +189,8 @@ pub fn SeriesTable.append_name(self, number: u64, edit out: Text) -> Bool {
 // Returns the number of the member that has this loose key.
 pub fn SeriesTable.find(self, key: Wanted) -> u64? {
   proved require every byte in key.bytes() { byte is not 'A'..='Z' }
+  claim never panics
+  claim terminates
   claim if result is some(number) {
     any series in @all {
       any member in 0..series.count {
@@ -213,6 +221,7 @@ pub fn SeriesTable.find(self, key: Wanted) -> u64? {
     series = @search(id, prefix, suffix, counter) else continue
     proof match_is_member(self, series, id, key.bytes(), counter)
     member = u64(counter) - @first_counters.get(series)
+    proof mul_monotonic(member, @all[series].count - 1, @all[series].formula.number_step)
     return @first_numbers.get(series) + member * @number_steps.get(series)
   }
 

@@ -162,9 +162,7 @@ proof fn cuts_member(series: Series, member: Int) {
   formulas.counter_reads_back(formula.digits, formula.first_counter + member, formula.width)
   prove key[start..start + formula.width]
     == key_of(formula.digits.spelling(formula.first_counter + member, formula.width))
-  prove formula.digits.radix.power(formula.width) <= 1 << 60 by {
-    cases formula.digits, formula.width
-  }
+  counters_fit(series)
 }
 
 // A later series with the same affixes can't start among this one's counters, or the two would
@@ -212,4 +210,16 @@ proof fn match_is_member(table: SeriesTable, i: Int, id: Int, key: [u8], counter
   formulas.key_of_member(table.all[i].formula, counter - table.all[i].formula.first_counter)
   formulas.counter_has_one_key(shape.digits, key[start..end])
   prove key == key[..start] + key[start..end] + key[end..]
+}
+
+proof fn counters_fit(series: Series) {
+  spec formula = series.formula
+
+  require series.is_well_formed()
+
+  claim formula.first_counter + series.count <= 1 << 60
+
+  prove formula.digits.radix.power(formula.width) <= 1 << 60 by {
+    cases formula.digits, formula.width
+  }
 }
