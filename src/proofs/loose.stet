@@ -8,7 +8,7 @@ pub proof fn keys_join(a: [u8], b: [u8]) {
   flat_map_join(utf8_chars(a), utf8_chars(b), char => key_of_char(char))
 }
 
-proof fn key_of_one_char(char: Char) {
+pub proof fn key_of_one_char(char: Char) {
   claim key_of_char(Int(char))
     == if char is ' ' | '-' { [] } else { utf8_of(Int(unicode.fold_char(char))) }
 
