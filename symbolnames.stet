@@ -71,6 +71,9 @@ spec fn are_distinct(symbols: [Symbol]) -> Bool {
 
 // Builds a table of the symbols, which may be in any order.
 pub fn build(symbols: [Symbol]) -> Table fails Refusal {
+  claim never panics
+  claim terminates
+
   // It's refused if two symbols have the same number or the same key, and for no other reason.
   claim succeeds == are_distinct(symbols)
 

@@ -15,8 +15,17 @@ pub data Scheme { short_count: u8 }
 
 // Returns the scheme that takes the fewest bytes, given how often each rank is used.
 pub fn Scheme.best_for(uses: [Int]) -> Scheme {
+  proved require (every count in uses { count >= 0 }) and uses.sum() <= Size.max_items()
+  claim never panics
+
   var uses_from = List.filled(uses.size + 1, 0)
-  for rank in reverse 0..uses.size { uses_from[rank] = uses_from[rank + 1] + uses[rank] }
+  for rank in reverse 0..uses.size {
+    invariant uses_from.size == uses.size + 1 and uses_from[rank] == uses[rank..].sum()
+    invariant every total in uses_from { 0 <= total <= Size.max_items() }
+
+    prove uses[..rank].sum() >= 0 and uses.sum() == uses[..rank].sum() + uses[rank..].sum()
+    uses_from[rank] = uses_from[rank + 1] + uses[rank]
+  }
 
   schemes = List.filled_by(escape + 1, n => Scheme { short_count: u8(n) })
   schemes.min_by(scheme => scheme.extra_bytes(uses_from)) else panic("there are 256 schemes")
@@ -24,11 +33,16 @@ pub fn Scheme.best_for(uses: [Int]) -> Scheme {
 
 // Counts the bytes after each code's first. uses_from[rank] is the uses of that rank and above.
 fn Scheme.extra_bytes(self, uses_from: [Int]) -> Int {
+  proved require every total in uses_from { 0 <= total <= Size.max_items() }
+  claim never panics
+
   var total = uses_from.get(@short_count) else 0
 
   // Past the two-byte codes, a code gains a byte for every seven bits.
   var step = 1 << 7
   while uses_from.get(@first_escaped() + step) is some(uses) {
+    invariant any n in 1..=7 { step == 1 << (7 * n) and 0 <= total <= n * Size.max_items() }
+
     total += uses
     step <<= 7
   }

@@ -42,7 +42,9 @@ pub fn Phrases.new(texts: [Str]) -> Phrases {
   numbered = number_words(spaced)
   (ranked, rank_of) = rank_words(numbered.uses)
   (words, word_starts) = join_words(ranked.map(id => numbered.words[id]))
-  scheme = Scheme.best_for(ranked.map(id => numbered.uses[id]))
+  uses = ranked.map(id => numbered.uses[id])
+  prove uses == ranked.map(id => numbered.uses.get(id) else 0)
+  scheme = Scheme.best_for(uses)
   (codes, code_starts) = code_texts(numbered, rank_of, scheme)
 
   spec vocabulary: List<List<u8>> = ranked.map(id => numbered.words[id].bytes)
@@ -70,13 +72,17 @@ data Numbered { words: List<Str>, uses: List<Int>, used_ids: List<Int>, text_sta
 fn number_words(texts: [Text]) -> Numbered {
   proved require every text in texts { text.size > 0 }
   claim result.uses.size == result.words.size and are_words(result.words)
-  claim result.text_starts.size == texts.size + 1
+  claim result.text_starts.size == texts.size + 1 and result.text_starts.is_sorted()
+  claim every start in result.text_starts { 0 <= start <= result.used_ids.size }
+  claim are_counts(result.uses, result.used_ids.size)
+  claim never panics
   claim every i, text in texts { spells(result.words, result.ids_of(i), text) }
 
   var ids = Map<Str, Int>(), words = List<Str>(), uses = List<Int>()
   var used_ids = List<Int>(), text_starts: List<Int> = [0]
   for done, text in texts {
     invariant uses.size == words.size and are_words(words)
+    invariant are_counts(uses, used_ids.size) and text_starts.is_sorted()
     invariant every word, id in ids { 0 <= id < words.size and words[id] == word }
     invariant text_starts.size == done + 1 and text_starts[done] == used_ids.size
     invariant every start in text_starts { 0 <= start <= used_ids.size }
@@ -86,6 +92,7 @@ fn number_words(texts: [Text]) -> Numbered {
     pieces = split_words(text)
     for at, word in pieces {
       invariant uses.size == words.size and are_words(words)
+      invariant are_counts(uses, used_ids.size)
       invariant every known, id in ids { 0 <= id < words.size and words[id] == known }
       invariant old_words.is_prefix_of(words) and old_ids.is_prefix_of(used_ids)
       invariant used_ids.size == old_ids.size + at
@@ -115,6 +122,9 @@ fn number_words(texts: [Text]) -> Numbered {
 
 // Returns the ids with the commonest first, and each id's place in that order.
 fn rank_words(uses: [Int]) -> (List<Int>, List<Size>) {
+  proved require every count in uses { count >= 0 }
+  claim never panics
+  claim result.0.map(id => uses.get(id) else 0).sum() == uses.sum()
   claim result.0.size == uses.size and result.1.size == uses.size
   claim every id in result.0 { 0 <= id < uses.size }
   claim every id, rank in result.1 { result.0.get(rank) == id }
@@ -123,6 +133,8 @@ fn rank_words(uses: [Int]) -> (List<Int>, List<Size>) {
   spec unranked = ranked
   ranked.sort_by_int(id => -uses[id])
   proof permutation_has_same_items(ranked, unranked)
+  proof permutation_sum(ranked, unranked, id => uses.get(id) else 0)
+  prove unranked.map(id => uses.get(id) else 0) == uses
   prove every id in 0..uses.size { ranked.has(id) } by { prove unranked[id] == id }
 
   var rank_of = List.filled(uses.size, Size(0))
@@ -159,7 +171,13 @@ fn code_texts(numbered: Numbered, rank_of: [Size], scheme: Scheme) -> (List<u8>,
   spec count = numbered.text_starts.size - 1
   spec pieces = range_list(0, count).map(i => coded(scheme, ranks_of(numbered.ids_of(i), rank_of)))
 
-  proved require count >= 0
+  proved require count >= 0 and numbered.text_starts.is_sorted()
+  proved require every start in numbered.text_starts { 0 <= start <= numbered.used_ids.size }
+  proved require every i in 0..count {
+    every id in numbered.ids_of(i) { 0 <= id < rank_of.size }
+  }
+
+  claim never panics
   claim is_laid_out(result.0, result.1.numbers, pieces, 1)
 
   var codes = List<u8>(), starts: List<u64> = [0]

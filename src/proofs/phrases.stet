@@ -4,6 +4,10 @@ spec fn are_words(words: [[u8]]) -> Bool {
   every word in words { word.size > 0 and is_utf8(word) }
 }
 
+spec fn are_counts(counts: [Int], total: Int) -> Bool {
+  counts.sum() == total and every count in counts { 0 <= count <= total }
+}
+
 spec fn joined(words: [[u8]]) -> [u8] { words.flat_map(word => word) }
 
 spec fn spelled(words: [[u8]], ids: [Int]) -> [u8] { ids.flat_map(id => words.get(id) else []) }
