@@ -22,12 +22,6 @@ pub proof fn only_case_is_ignored(before: Str, a: Char, b: Char, after: Str) {
 
   keys_around(before, a, after)
   keys_around(before, b, after)
-  (x, y) = (utf8_of(Int(unicode.fold_char(a))), utf8_of(Int(unicode.fold_char(b))))
-  utf8_one(Int(unicode.fold_char(a)))
-  utf8_one(Int(unicode.fold_char(b)))
-  start = key_of(before).size
-  prove (key_of(before) + x + key_of(after))[start..start + x.size] == x
-  prove (key_of(before) + y + key_of(after))[start..start + y.size] == y
 }
 
 // Nor can it be taken out.
@@ -36,7 +30,6 @@ pub proof fn other_characters_count(before: Str, char: Char, after: Str) {
   claim key_of("{before}{char}{after}") != key_of(before + after)
 
   keys_around(before, char, after)
-  loose.keys_join(before, after)
 }
 
 proof fn keys_around(before: Str, char: Char, after: Str) {
@@ -46,7 +39,5 @@ proof fn keys_around(before: Str, char: Char, after: Str) {
 
   utf8_one(Int(char))
   loose.key_of_one_char(char)
-  prove key_of(utf8_of(Int(char))) == own
   loose.keys_join(utf8_of(Int(char)), after)
-  loose.keys_join(before, utf8_of(Int(char)) + after)
 }

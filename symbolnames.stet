@@ -120,12 +120,6 @@ pub fn build(symbols: [Symbol]) -> Table fails Refusal {
 
   sorted = symbols.sorted_by(symbol => symbol.number)
   keys = sorted.map(symbol => loose.key(symbol.name))
-  proof {
-    permutation_distinct(sorted, symbols, symbol => symbol.number)
-    permutation_distinct(sorted, symbols, symbol => key_of(symbol.name))
-    permutation_has_same_items(sorted, symbols)
-  }
-
   refuse_clashes(sorted, keys)
   Table.of_sorted(sorted, keys, proof_only(symbols))
 }
@@ -150,7 +144,6 @@ fn Table.of_sorted(sorted: [Symbol], keys: [Text], symbols: ProofOnly<List<Symbo
     singles_and_series_are_all(symbols, sorted, numbers, names, singles, series)
     prove stores_just(symbols, single_numbers, single_names, series)
     prove every i, name in single_names { single_keys[i] == key_of(name) }
-    prove every i, name in single_names { hashes[i] == xxh.xxh64_spec(key_of(name), 0) }
   }
 
   Table {
@@ -170,23 +163,15 @@ fn positions_outside(all: [Series], size: Size) -> List<Int> {
   var positions = List<Int>(), next = 0
   for i, series in all {
     invariant next == if i == 0 { 0 } else { all[i - 1].end() }
+
+    // All that's before `next` is settled.
     invariant are_those_outside(positions, all, next)
 
-    for position in next..series.start {
-      invariant are_those_outside(positions, all, position)
-
-      positions.push(position)
-    }
-
+    for position in next..series.start { positions.push(position) }
     next = series.start + series.count
   }
 
-  for position in next..size {
-    invariant are_those_outside(positions, all, position)
-
-    positions.push(position)
-  }
-
+  for position in next..size { positions.push(position) }
   positions
 }
 
@@ -213,9 +198,6 @@ fn refuse_clashes(sorted: [Symbol], keys: [Text]) fails Refusal {
   for i, symbol in sorted {
     invariant every key, first in first_with_key { 0 <= first < i and keys[first] == key }
     invariant every j in 0..i { first_with_key.get(keys[j]) == j }
-    invariant every j in 0..i {
-      every k in 0..j { sorted[k].number < sorted[j].number }
-    }
 
     if i > 0 and sorted[i - 1].number == symbol.number { fail :same_number(sorted[i - 1], symbol) }
     first = first_with_key.get_or_insert(keys[i], i)

@@ -90,12 +90,6 @@ pub inline fn Scheme.read(self, codes: [u8], edit at: Int) -> Int {
     if appears_at(codes, @code(rank), old at) { result == rank and at == old at + @code(rank).size }
   }
 
-  prove every rank: Size {
-    if appears_at(codes, @code(rank), at) { @is_code_at(codes, at, rank) }
-  } by {
-    decodes(self, codes, at, rank)
-  }
-
   pair = Int(codes.load_be16(at))
   first = pair >> 8
   at += 1
@@ -106,27 +100,4 @@ pub inline fn Scheme.read(self, codes: [u8], edit at: Int) -> Int {
   is_long = Int(first >= @short_count)
   at += is_long
   first + ((pair - Int(@short_count) * 255 - first) & -is_long)
-}
-
-// What `read` sees where a rank's code is.
-spec fn Scheme.is_code_at(self, codes: [u8], at: Int, rank: Size) -> Bool {
-  size = @code(rank).size
-  if at < 0 or at + size > codes.size { return false }
-  if rank < @short_count { return size == 1 and codes[at] == rank }
-  if rank < @first_escaped() {
-    return size == 2 and 256 * codes[at] + codes[at + 1] == @short_count * 255 + rank
-  }
-
-  codes[at] == escape
-    and leb128.end(codes[at + 1..], 0) == size - 1
-    and leb128.first(codes[at + 1..]) == rank - @first_escaped()
-}
-
-proof fn decodes(scheme: Scheme, codes: [u8], at: Int, rank: Size) {
-  claim if appears_at(codes, scheme.code(rank), at) { scheme.is_code_at(codes, at, rank) }
-
-  unfold scheme.code(rank)
-  if appears_at(codes, scheme.code(rank), at) and rank >= scheme.first_escaped() {
-    leb128.reads_back(codes[at + 1..], u64(rank - scheme.first_escaped()))
-  }
 }

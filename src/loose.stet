@@ -83,7 +83,6 @@ inline fn write_ascii_key(name: [u8], edit buffer: [u8; max_stack_key + padding]
     invariant 0 <= size <= at and buffer[..size] == key_of(name[..at])
 
     proof {
-      utf8_ascii(name[..at])
       keys_join(name[..at], [byte])
       key_of_ascii(byte)
     }
@@ -120,6 +119,7 @@ pub inline fn Wanted.compare_piece(
 
   var at = start
   while at < end {
+    // `at` is always between two characters, and what's before it has matched.
     invariant start <= at <= end and old matched <= matched <= @size and is_utf8(text[at..end])
     invariant piece == @bytes()[old matched..matched] + key_of(text[at..end])
 

@@ -58,10 +58,7 @@ pub fn Ordering.new<K: Ordered>(hashes: [u64], keys: [K]) -> Ordering {
   bucket_count = u64(hashes.size / items_per_bucket + 1)
   buckets = hashes.map(hash => Int(hash.mul_high(bucket_count)))
   var items = List.filled_by(hashes.size, item => item)
-  spec all = items
   items.sort_by_int(item => buckets[item])
-  proof permutation_has_same_items(items, all)
-  prove every item in 0..hashes.size { items.has(item) } by { prove all[item] == item }
   prove every bucket in buckets { 0 <= bucket < bucket_count }
 
   var bucket_starts: List<u64> = [0], start = 0
@@ -89,10 +86,7 @@ pub fn Ordering.new<K: Ordered>(hashes: [u64], keys: [K]) -> Ordering {
       end += 1
     }
 
-    spec unsorted = items
     sort_part(edit items, start, end, keys)
-    prove every place, item in items { buckets[item] == buckets[unsorted[place]] }
-    prove every place in 0..start { buckets[items[place]] < bucket }
     bucket_starts.push(u64(end))
     start = end
   }

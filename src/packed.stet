@@ -26,9 +26,10 @@ pub fn Packed.new(numbers: [u64]) -> Packed {
 
   // The eight spare bytes let the last number be read like the others.
   var bytes = List.filled(numbers.size * width / 8 + 8, u8(0))
-  proof zeros_are_clear(bytes)
   for i, number in numbers {
     invariant every j in 0..i { holds(bytes, j * width, width, numbers[j]) }
+
+    // The bits that are still to be written are zeros, so an `|` is enough to write them.
     invariant is_clear_from(bytes, i * width)
 
     spec before = bytes
@@ -36,7 +37,6 @@ pub fn Packed.new(numbers: [u64]) -> Packed {
     bytes.store_le64(bit / 8, bytes.load_le64(bit / 8) | (number << (bit % 8)))
     proof store_appends(before, bytes, bit, width, number)
     prove every j in 0..i { holds(bytes, j * width, width, numbers[j]) } by {
-      mul_monotonic(j + 1, i, width)
       still_holds(before, bytes, bit, j * width, width, numbers[j])
     }
   }

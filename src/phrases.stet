@@ -134,12 +134,10 @@ fn rank_words(uses: [Int]) -> (List<Int>, List<Size>) {
   ranked.sort_by_int(id => -uses[id])
   proof permutation_has_same_items(ranked, unranked)
   proof permutation_sum(ranked, unranked, id => uses.get(id) else 0)
-  prove unranked.map(id => uses.get(id) else 0) == uses
   prove every id in 0..uses.size { ranked.has(id) } by { prove unranked[id] == id }
 
   var rank_of = List.filled(uses.size, Size(0))
   for rank, id in ranked {
-    invariant rank_of.size == uses.size
     invariant every earlier in 0..rank { ranked.get(rank_of[ranked[earlier]]) == ranked[earlier] }
 
     rank_of[id] = rank
@@ -155,14 +153,11 @@ fn join_words(vocabulary: [Str]) -> (List<u8>, Sampled) {
   for rank, word in vocabulary {
     invariant is_laid_out(words, starts, vocabulary[..rank], 0)
 
-    proof lays_out_another(words, starts, vocabulary[..rank], word)
     words.extend(word)
     starts.push(u64(words.size))
   }
 
-  spec unpadded = words
   words.grow_by(spare_bytes, 0)
-  proof pads_layout(unpadded, words, starts, vocabulary)
   words.shrink_to_fit()
   (words, Sampled(starts))
 }
@@ -193,12 +188,9 @@ fn code_texts(numbered: Numbered, rank_of: [Size], scheme: Scheme) -> (List<u8>,
     }
 
     starts.push(u64(codes.size))
-    proof lays_out_another(before, starts[..text + 1], pieces[..text], pieces[text])
   }
 
-  spec unpadded = codes
   codes.push(0)  // Scheme.read looks one byte ahead.
-  proof pads_layout(unpadded, codes, starts, pieces)
   codes.shrink_to_fit()
   (codes, Sampled(starts))
 }

@@ -10,7 +10,6 @@ proof fn key_of_last_digit(digits: Digits, counter: Int, width: Int) {
   claim digit_of(last.lower_ascii()) == counter % digits.radix
 
   is_ascii(digits, counter / digits.radix, width - 1)
-  loose.keys_join(rest, [last])
   loose.key_of_ascii(last)
 }
 
@@ -19,10 +18,7 @@ proof fn is_ascii(digits: Digits, counter: Int, width: Int) {
   claim every byte in digits.spelling(counter, width) { byte < 128 }
   claim is_utf8(digits.spelling(counter, width))
 
-  prove every byte in digits.alphabet.bytes { byte < 128 } by { cases digits }
-
   if width > 0 { is_ascii(digits, counter.floor_div(digits.radix), width - 1) }
-  utf8_ascii(digits.spelling(counter, width))
 }
 
 // A counter can be read from its part of a key.
@@ -38,8 +34,6 @@ pub proof fn counter_reads_back(digits: Digits, counter: Int, width: Int) {
   if width > 0 {
     counter_reads_back(digits, counter / digits.radix, width - 1)
     key_of_last_digit(digits, counter, width)
-  } else {
-    unfold key_of([])
   }
 }
 
@@ -64,6 +58,4 @@ pub proof fn key_of_member(formula: Formula, member: Int) {
     == key_of(formula.prefix) + key_of(counter) + key_of(formula.suffix)
 
   is_ascii(formula.digits, formula.first_counter + member, formula.width)
-  loose.keys_join(counter, formula.suffix)
-  loose.keys_join(formula.prefix, counter + formula.suffix)
 }

@@ -3,9 +3,6 @@ part of loose
 pub proof fn keys_join(a: [u8], b: [u8]) {
   require is_utf8(a)
   claim key_of(a + b) == key_of(a) + key_of(b)
-
-  utf8_chars_join(a, b)
-  flat_map_join(utf8_chars(a), utf8_chars(b), char => key_of_char(char))
 }
 
 pub proof fn key_of_one_char(char: Char) {
@@ -13,7 +10,6 @@ pub proof fn key_of_one_char(char: Char) {
     == if char is ' ' | '-' { [] } else { utf8_of(Int(unicode.fold_char(char))) }
 
   utf8_one(Int(char))
-  prove unicode.utf8_of_chars([Int(char)]) == utf8_of(Int(char))
   unfold unicode.folded(utf8_of(Int(char)))
 }
 
@@ -21,10 +17,7 @@ pub proof fn key_of_ascii(byte: u8) {
   require byte < 128
   claim key_of([byte]) == if byte is ' ' | '-' { [] } else { [byte.lower_ascii()] }
 
-  prove utf8_chars([byte]) == [Int(byte)]
   prove unicode.utf8_of_chars([Int(byte)]) == [byte]
-
-  folds_ascii(byte)
 }
 
 proof fn folds_ascii(byte: u8) {
@@ -51,14 +44,9 @@ proof fn folds_to_no_capital(char: Int) {
 
   code = Char.of(u32(char)) else never
   key_of_one_char(code)
-  utf8_one(char)
   forms.mapping_is_idempotent(:fold, utf8_of(char))
   folded = Int(unicode.fold_char(code))
-  utf8_one(folded)
-  folds_each_char(utf8_of(char))
   folds_each_char(utf8_of(folded))
-  prove unicode.folded(utf8_of(char)) == utf8_of(folded)
-  prove utf8_chars(unicode.folded(utf8_of(folded))) == [folded]
   if 'A' <= folded <= 'Z' { folds_ascii(u8(folded)) }
 }
 
@@ -67,16 +55,11 @@ proof fn folds_each_char(text: [u8]) {
   claim utf8_chars(unicode.folded(text)) == forms.apply_mapping(:fold, utf8_chars(text))
 
   forms.mapping_matches_utf8(:fold, text)
-  unfold unicode.folded(text)
 }
 
 proof fn skips_matched(key: [u8], start: Int, matched: Int, piece: [u8]) {
   require 0 <= start <= matched <= key.size
   claim piece_order(key[start..matched] + piece, key[start..]) == piece_order(piece, key[matched..])
-
-  prove key[start..] == key[start..matched] + key[matched..]
-
-  less_past(key[start..matched] + piece, key[start..], matched - start)
 }
 
 // A comparison is settled by the first byte of the piece that the rest doesn't have.
@@ -85,8 +68,6 @@ proof fn stops_at(piece: [u8], rest: [u8], at: Int) {
   require at == rest.size or piece[at] != rest[at]
   claim piece_order(piece, rest)
     == if at < rest.size and piece[at] < rest[at] { Order.before } else { :after }
-
-  less_past(piece, rest, at)
 }
 
 spec fn is_simple(byte: u8) -> Bool { byte < 0x80 and byte is not ' ' | '-' }
@@ -97,11 +78,7 @@ proof fn key_after_ascii(text: [u8]) {
   claim key_of(text)
     == (if is_simple(text[0]) { [text[0].lower_ascii()] } else { [] }) + key_of(text[1..])
 
-  utf8_rest(text)
-  utf8_ascii([text[0]])
-  keys_join([text[0]], text[1..])
   key_of_ascii(text[0])
-  prove text == [text[0]] + text[1..]
 }
 
 proof fn key_after_simple_run(text: [u8], size: Int) {
@@ -112,8 +89,6 @@ proof fn key_after_simple_run(text: [u8], size: Int) {
   if size > 0 {
     key_after_simple_run(text, size - 1)
     key_after_ascii(text[size - 1..])
-    prove text[..size].lower_ascii()
-      == text[..size - 1].lower_ascii() + [text[size - 1].lower_ascii()]
   }
 }
 
@@ -155,7 +130,6 @@ proof fn reads_simple_run(text: [u8], at: Int, end: Int, simple: Int) {
 
   bytes_of_load(text, at)
   first_nonzero_byte(special_bytes(text.load_le64(at)))
-  prove every i in 0..simple { is_simple(text[at + i]) }
   key_after_simple_run(text[at..end], simple)
 }
 
@@ -190,22 +164,5 @@ pub proof fn piece_decides(wanted: [u8], matched: Int, piece: [u8], later: [u8])
     key_order(wanted[..matched] + piece + later, wanted) == order
   }
 
-  rest = wanted[matched..]
-  less_past(wanted[..matched] + piece + later, wanted, matched)
   prove (wanted[..matched] + piece + later)[matched..] == piece + later
-  if order != :same { later_bytes_are_ignored(piece, later, rest) }
-}
-
-proof fn later_bytes_are_ignored(piece: [u8], later: [u8], rest: [u8]) {
-  require not rest.starts_with(piece)
-  claim piece + later != rest and (piece + later).less(rest) == piece.less(rest)
-
-  size = min(piece.size, rest.size)
-  if piece[..size] == rest[..size] {
-    less_past(piece, rest, size)
-    less_past(piece + later, rest, size)
-  } else {
-    less_before(piece, rest, size)
-    less_before(piece + later, rest, size)
-  }
 }

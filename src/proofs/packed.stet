@@ -18,36 +18,15 @@ spec fn agree_before(a: [u8], b: [u8], bit: Int) -> Bool {
   every at in 0..bit { bit_at(a, at) == bit_at(b, at) }
 }
 
-proof fn zeros_are_clear(bytes: [u8]) {
-  require every byte in bytes { byte == 0 }
-  claim is_clear_from(bytes, 0)
-}
-
 proof fn still_holds(before: [u8], after: [u8], end: Int, bit: Int, width: Int, number: u64) {
   require agree_before(before, after, end), holds(before, bit, width, number)
   require 0 <= bit, bit + width <= end
   claim holds(after, bit, width, number)
 }
 
-proof fn bits_of_or(word: u64, number: u64, shift: Int, k: Int) {
-  require 0 <= shift < 8, 0 <= k < 64
-  claim has_bit(word | (number <<% shift), k)
-    == (has_bit(word, k) or has_bit(number, k - shift)) by bits
-}
-
 proof fn bits_of_small(number: u64, width: Int, k: Int) {
   require 0 <= width <= k < 64, number <= low_bits.low_mask(width)
   claim not has_bit(number, k) by bits
-}
-
-proof fn bits_of_masked(word: u64, width: Int, k: Int) {
-  require 0 <= width <= 64, 0 <= k < 64
-  claim has_bit(word & low_bits.low_mask(width), k) == (k < width and has_bit(word, k)) by bits
-}
-
-proof fn same_bits(a: u64, b: u64) {
-  require every k in 0..64 { has_bit(a, k) == has_bit(b, k) }
-  claim a == b by bits
 }
 
 // One pass of `new` adds a number, and leaves alone what's before and after it.
@@ -67,10 +46,6 @@ proof fn store_appends(before: [u8], after: [u8], bit: Int, width: Int, number: 
   prove every k in width..64 { not has_bit(number, k) } by { bits_of_small(number, width, k) }
   prove every p in 0..8 * after.size {
     (bit_at(after, p) == 1) == (bit_at(before, p) == 1 or has_bit(number, p - bit))
-  } by {
-    if 8 * at <= p < 8 * at + 64 {
-      bits_of_or(before.load_le64(at), number, bit % 8, p - 8 * at)
-    }
   }
 }
 
@@ -80,7 +55,6 @@ proof fn reads_back(packed: Packed, index: Int) {
   claim packed.at_bit(index * packed.width) == packed.numbers[index]
 
   bit = index * packed.width
-  mul_monotonic(index, packed.size, packed.width)
   field_reads_back(packed.bytes, bit, packed.width, packed.numbers[index])
 }
 
@@ -89,13 +63,5 @@ proof fn field_reads_back(bytes: [u8], bit: Int, width: Int, number: u64) {
   require holds(bytes, bit, width, number)
   claim (bytes.load_le64(bit / 8) >> (bit % 8)) & low_bits.low_mask(width) == number
 
-  word = bytes.load_le64(bit / 8) >> (bit % 8)
   low_bits.shifted_load_matches(bytes, bit)
-  prove every k in 0..64 {
-    has_bit(word & low_bits.low_mask(width), k) == has_bit(number, k)
-  } by {
-    bits_of_masked(word, width, k)
-  }
-
-  same_bits(word & low_bits.low_mask(width), number)
 }

@@ -46,18 +46,6 @@ spec fn is_laid_out(bytes: [u8], starts: [u64], pieces: [[u8]], spare: Int) -> B
     }
 }
 
-proof fn lays_out_another(bytes: [u8], starts: [u64], pieces: [[u8]], piece: [u8]) {
-  require is_laid_out(bytes, starts, pieces, 0)
-  claim if bytes.size + piece.size <= u64.max_value() {
-    is_laid_out(bytes + piece, starts + [u64(bytes.size + piece.size)], pieces + [piece], 0)
-  }
-}
-
-proof fn pads_layout(bytes: [u8], padded: [u8], starts: [u64], pieces: [[u8]]) {
-  require is_laid_out(bytes, starts, pieces, 0), bytes.is_prefix_of(padded)
-  claim is_laid_out(padded, starts, pieces, padded.size - bytes.size)
-}
-
 proof fn spells_pieces(words: [[u8]], ids: [Int], pieces: [[u8]]) {
   require ids.size == pieces.size, every k, id in ids { words.get(id) == pieces[k] }
   claim spells(words, ids, joined(pieces))
@@ -100,7 +88,6 @@ proof fn starts_text(phrases: Phrases, index: Int) {
   claim spelled(phrases.vocabulary, phrases.ranks[index]) == phrases.texts[index] + " "
 
   prove phrases.has_codes(starts[index], starts[index + 1], phrases.ranks[index])
-  takes_word(phrases, starts[index], starts[index + 1], phrases.ranks[index])
 }
 
 // What a reader finds next: either the end, or the first rank's code and then the others'.
@@ -118,9 +105,5 @@ proof fn takes_word(phrases: Phrases, at: Int, end: Int, ranks: [Int]) {
       and spelled(phrases.vocabulary, ranks) == word + spelled(phrases.vocabulary, ranks[1..])
   }
 
-  if ranks.size > 0 {
-    prove ranks == [ranks[0]] + ranks[1..]
-    prove coded(phrases.scheme, ranks)
-      == phrases.scheme.code(ranks[0]) + coded(phrases.scheme, ranks[1..])
-  }
+  if ranks.size > 0 { prove ranks == [ranks[0]] + ranks[1..] }
 }

@@ -24,9 +24,6 @@ pub proof fn found_series_are_apart(all: [Series], numbers: [u64], names: [Str])
   prove every series in all {
     numbers[series.start] == series.formula.first_number
       and numbers[series.end() - 1] == series.formula.number_of(series.count - 1)
-  } by {
-    prove series.formula.gives(0, numbers[series.start], names[series.start])
-    prove series.formula.gives(series.count - 1, numbers[series.end() - 1], names[series.end() - 1])
   }
 }
 
@@ -34,12 +31,6 @@ pub proof fn found_series_have_distinct_keys(all: [Series], numbers: [u64], name
   require names.all_distinct(name => key_of(name)), are_in_order(all)
   require every series in all { series.is_true_of(numbers, names) }
   claim have_distinct_keys(all)
-
-  prove every series in all {
-    every member in 0..series.count {
-      series.formula.name_of(member) == names[series.start + member]
-    }
-  }
 }
 
 spec fn hash_for(shape_id: Int, prefix_key: [u8], suffix_key: [u8]) -> u64 {
@@ -135,7 +126,6 @@ proof fn member_leads_to_series(table: SeriesTable, i: Int, member: Int) {
   counter = formula.first_counter + member
   (prefix, suffix) = (key_of(formula.prefix), key_of(formula.suffix))
   cuts_member(table.all[i], member)
-  prove table.order(i, id, prefix, suffix, counter) == :same
   prove every other in 0..table.all.size {
     order = table.order(other, id, prefix, suffix, counter)
     not (table.by_key.precedes(other, i) and order == :after)
@@ -160,8 +150,6 @@ proof fn cuts_member(series: Series, member: Int) {
 
   formulas.key_of_member(formula, member)
   formulas.counter_reads_back(formula.digits, formula.first_counter + member, formula.width)
-  prove key[start..start + formula.width]
-    == key_of(formula.digits.spelling(formula.first_counter + member, formula.width))
   counters_fit(series)
 }
 
@@ -187,11 +175,6 @@ proof fn points_to_series(table: SeriesTable, i: Int, other: Int, counter: Int) 
   member = theirs.first_counter - formula.first_counter
   formulas.key_of_member(theirs, 0)
   formulas.key_of_member(formula, member)
-  prove if other != i and 0 <= member < table.all[i].count {
-    key_of(theirs.name_of(0)) != key_of(formula.name_of(member))
-  } by {
-    unfold have_distinct_keys(table.all)
-  }
 }
 
 proof fn match_is_member(table: SeriesTable, i: Int, id: Int, key: [u8], counter: Int) {
@@ -209,7 +192,6 @@ proof fn match_is_member(table: SeriesTable, i: Int, id: Int, key: [u8], counter
 
   formulas.key_of_member(table.all[i].formula, counter - table.all[i].formula.first_counter)
   formulas.counter_has_one_key(shape.digits, key[start..end])
-  prove key == key[..start] + key[start..end] + key[end..]
 }
 
 proof fn counters_fit(series: Series) {
@@ -218,8 +200,4 @@ proof fn counters_fit(series: Series) {
   require series.is_well_formed()
 
   claim formula.first_counter + series.count <= 1 << 60
-
-  prove formula.digits.radix.power(formula.width) <= 1 << 60 by {
-    cases formula.digits, formula.width
-  }
 }

@@ -44,24 +44,9 @@ proof fn singles_and_series_are_all(
   require every series in all { series.is_true_of(numbers, names) }
   claim stores_just(symbols, singles.map(i => numbers[i]), singles.map(i => names[i].bytes), all)
 
-  permutation_has_same_items(sorted, symbols)
-  prove every i in 0..sorted.size { is_given(symbols, numbers[i], names[i]) } by {
-    prove symbols.has(sorted[i])
-  }
-
-  prove every series in all {
-    every member in 0..series.count {
-      is_given(symbols, series.formula.number_of(member), series.formula.name_of(member))
-    }
-  } by {
-    prove series.formula.gives(member, numbers[series.start + member], names[series.start + member])
-  }
-
   prove every i, symbol in sorted {
     every series in all {
       if series.start <= i < series.end() { has_member(series, symbol) }
     }
-  } by {
-    prove series.formula.gives(i - series.start, numbers[i], names[i])
   }
 }
