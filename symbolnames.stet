@@ -248,7 +248,7 @@ pub fn Table.number_of(self, name: Str) -> u64? {
 
   loose.with_key(name, key => {
     if @position_of(key) is some(position) {
-      return if @names.equals(position, name) { @numbering.number_at(position) } else { none }
+      return if @names.is_spelled(position, name) { @numbering.number_at(position) } else { none }
     }
 
     number = try @series.find(key)

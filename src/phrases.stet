@@ -299,7 +299,7 @@ fn Phrases.append_long(self, index: Int, edit out: Text) {
 inline fn as_text(words: [u8]) -> Str { words.utf8() else panic("words are whole characters") }
 
 // Says whether a text is spelled exactly like this, without decoding it into a buffer.
-pub fn Phrases.equals(self, index: Int, text: Str) -> Bool {
+pub fn Phrases.is_spelled(self, index: Int, text: Str) -> Bool {
   require 0 <= index < @size()
   claim never panics
   claim terminates

@@ -24,7 +24,7 @@ test "a coded text compares as the text and its key would" (texts: List<List<pla
   keys = spelled.map(text => plain.key(text))
   for index, own in keys {
     for text in spelled {
-      expect phrases.equals(index, text) == (text == spelled[index])
+      expect phrases.is_spelled(index, text) == (text == spelled[index])
     }
 
     for key in keys {
