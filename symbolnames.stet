@@ -127,6 +127,7 @@ pub fn build(symbols: [Symbol]) -> Table fails Refusal {
 fn Table.of_sorted(sorted: [Symbol], keys: [Text], symbols: ProofOnly<List<Symbol>>) -> Table {
   proved require is_permutation(sorted, symbols) and are_distinct(symbols) and are_distinct(sorted)
   proved require are_sorted_with_keys(sorted, keys)
+  claim never panics
   claim result.symbols == symbols
 
   numbers = sorted.map(symbol => symbol.number)

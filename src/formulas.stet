@@ -102,8 +102,7 @@ pub spec fn Series.is_true_of(self, numbers: [u64], names: [Str]) -> Bool {
 
 // Returns the series among some symbols, in order.
 pub fn find_series(numbers: [u64], names: [Str]) -> List<Series> {
-  require numbers.size == names.size
-  proved require rise(numbers)
+  proved require numbers.size == names.size and rise(numbers)
   claim every series in result {
     series.is_well_formed() and series.is_true_of(numbers, names)
   }
@@ -155,7 +154,7 @@ fn guess(numbers: [u64], names: [Str], digits: Digits) -> Formula? {
 // Returns how many of the first symbols a formula reproduces. It stops before the counter would run
 // out of digits, so that no two members have the same counter.
 fn count_members(formula: Formula, numbers: [u64], names: [Str]) -> Size {
-  require numbers.size == names.size
+  proved require numbers.size == names.size
   claim result <= names.size
   claim result == 0 or formula.first_counter + result <= formula.digits.radix.power(formula.width)
   claim every i in 0..result { formula.gives(i, numbers[i], names[i]) }

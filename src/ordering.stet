@@ -46,8 +46,8 @@ pub spec fn Ordering.precedes(self, a: Int, b: Int) -> Bool {
 }
 
 // Item i has hashes[i] and keys[i].
-pub fn Ordering.new<K: Ordered>(hashes: [u64], keys: [K]) -> Ordering {
-  require keys.size == hashes.size
+pub fn Ordering.new<K: Ordered + Copy>(hashes: [u64], keys: [K]) -> Ordering {
+  proved require keys.size == hashes.size
   claim result.hashes == hashes
   claim every a in 0..keys.size {
     every b in 0..keys.size {
@@ -99,7 +99,7 @@ pub fn Ordering.new<K: Ordered>(hashes: [u64], keys: [K]) -> Ordering {
   }
 }
 
-inline fn sort_part<K: Ordered>(edit items: [Int], start: Int, end: Int, keys: [K]) {
+inline fn sort_part<K: Ordered + Copy>(edit items: [Int], start: Int, end: Int, keys: [K]) {
   proved require 0 <= start <= end <= items.size and every item in items { 0 <= item < keys.size }
   claim every item in old items { items.has(item) }
   claim every place, item in items {
@@ -115,7 +115,7 @@ inline fn sort_part<K: Ordered>(edit items: [Int], start: Int, end: Int, keys: [
     every i in start..j { not keys[items[j]] < keys[items[i]] }
   }
 
-  items[start..end].sort_with((a, b) => keys[a] < keys[b])
+  items[start..end].sort_by(item => keys[item])
   proof permutation_has_same_items(items[start..end], (old items)[start..end])
 }
 

@@ -110,13 +110,14 @@ pub spec fn have_distinct_keys(all: [Series]) -> Bool {
 
 pub fn SeriesTable.new(all: [Series]) -> SeriesTable {
   proved require are_apart(all) and have_distinct_keys(all)
+  claim never panics
   claim result.all == all
 
   formulas = all.map(series => series.formula)
   prefix_keys = formulas.map(formula => loose.key(formula.prefix))
   suffix_keys = formulas.map(formula => loose.key(formula.suffix))
 
-  var shapes = Map<Shape, Int>(), shape_ids = List<Int>(), affixes = List<Str>()
+  var shapes = Map<Shape, Size>(), shape_ids = List<Size>(), affixes = List<Str>()
   for i, formula in formulas {
     invariant every shape, id in shapes { shapes.keys().get(id) == shape }
     invariant shape_ids.size == i and affixes.size == 2 * i
@@ -132,7 +133,17 @@ pub fn SeriesTable.new(all: [Series]) -> SeriesTable {
     affixes.extend([formula.prefix, formula.suffix])
   }
 
-  hashes = List.filled_by(all.size, i => hash_of(shape_ids[i], prefix_keys[i], suffix_keys[i]))
+  // This can't be a `filled_by`, for the reason that test/const_table.stet gives.
+  var hashes = List<u64>()
+  for i, id in shape_ids {
+    invariant hashes.size == i
+    invariant every j in 0..i {
+      hashes[j] == hash_for(shape_ids[j], prefix_keys[j], suffix_keys[j])
+    }
+
+    hashes.push(hash_of(id, prefix_keys[i], suffix_keys[i]))
+  }
+
   sort_keys = List.filled_by(all.size, i => {
     (shape_ids[i], prefix_keys[i][..], suffix_keys[i][..], formulas[i].first_counter)
   })

@@ -1,0 +1,24 @@
+// Builds a table in a constant, as README.md suggests. `stet prove` covers this file too, which
+// matters because a program that does this has to prove the package's claims for its constant.
+//
+// Stet reports "code that isn't covered" here if `build` reaches a function that has a plain
+// `require` and goes on to hash, order or search a text. `List.filled_by` and `sort_with` count as
+// such functions. Write a `proved require`, a loop or `sort_by` instead.
+
+import symbolnames { Symbol }
+
+fn some_symbols() -> List<Symbol> {
+  rows = List.filled_by(20, i => Symbol { number: u64(100 + i), name: "ROW {10 + i}" })
+  rows + [Symbol { number: 1, name: "ONE" }, Symbol { number: 2, name: "TWO" }]
+}
+
+const names = symbolnames.build(some_symbols()) catch e { panic("{e}") }
+
+fn main() -> u8 {
+  is_right = names.series_count() == 1
+    and names.name_of(1) == "ONE"
+    and names.name_of(3) is none
+    and names.number_of("TWO") == 2
+    and names.loose_number_of("row-29") == 119
+  if is_right { 0 } else { 1 }
+}
