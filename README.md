@@ -52,7 +52,24 @@ demo/main.stet is a tiny symbol picker. Build it with `stet build demo/main.stet
 Six pairs of Unicode's names differ only by a hyphen, so the lists leave out one of each. The lookups were timed in random order, on a shared server. test/full_size.py repeats the measurements, and bench/main.stet takes a list of your own.
 
 ## What's proved, and what's tested
-- **Checked each time a table is built:** a series' formula is compared with the name and number of each member, and the series ends at the first that differs. It's proved that the search returns no series without that check, and none that overlap. Writing a counter's digits, and storing a formula and reading it back, are only tested.
-- **Proved:** the two bit tricks in a loose comparison, which lower the case of eight bytes at once and find their spaces, hyphens and non-ASCII bytes, are right for all bytes.
-- **Tested:** everything else, including that names come back exactly, that lookups find the right symbol or none, that just the clashes are refused, and the table's size. The tests compare the package with a plain list on generated symbols and series, and check every answer for the lists above.
-- Indexes and arithmetic that the compiler can't prove safe are checked at run time.
+**Proved, for any symbols,** of the packed table itself, series included. The claims are on `build` and the lookups, in symbolnames.stet.
+- Every name comes back exactly as it was given, from `name_of` and `append_name`.
+- A name leads to its own number. In a loose lookup, so does any name with the same key.
+- A number or a name that was never given finds nothing, and `append_name` then leaves your text alone. A loose lookup finds nothing unless a given name has the same key.
+- A series' stored formula gives each member's name and number, and no others.
+- `build` fails if two symbols have the same number or the same key, and for no other reason.
+- Neither `build` nor a lookup can panic or run forever, unless memory runs out.
+- Adding or dropping a space or a hyphen, or changing a character's case, leaves a key as it was. Dropping any other character, or swapping it for one that isn't the same apart from case, changes the key. These laws are in proved.stet.
+
+**Where the proofs stop.** They rely on what Stet's own libraries claim of their sorts, maps, hashes and text. "Case" means whatever the `unicode` module's simple folding says. They say nothing of size or speed, so a table that noticed no series would pass them.
+
+**Only tested:**
+- That a table is much smaller than its names, on the lists above and some smaller ones.
+- That `byte_size()` counts everything. It's compared with what a copy of the table takes on the heap.
+- That the commonest words get the shortest codes.
+- That series are noticed, and what `series_count()` says.
+- Which two symbols a refusal names, and its wording.
+
+The tests also compare the package with a plain list on generated symbols and series, and check every answer for the lists above. Some indexes and sums are still checked at run time, though the proofs show that those checks can't fail in `build` or a lookup.
+
+A program that uses the package proves some of its claims again. That adds about a minute to the program's first `stet prove` or release.
