@@ -39,5 +39,4 @@ proof fn keys_around(before: Str, char: Char, after: Str) {
 
   utf8_one(Int(char))
   loose.key_of_one_char(char)
-  loose.keys_join(utf8_of(Int(char)), after)
 }

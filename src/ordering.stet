@@ -116,7 +116,6 @@ inline fn sort_part<K: Ordered + Copy>(edit items: [Int], start: Int, end: Int, 
   }
 
   items[start..end].sort_by(item => keys[item])
-  proof permutation_has_same_items(items[start..end], (old items)[start..end])
 }
 
 // A search that fails ends between two items, or at the edge of a bucket. Proofs are told which.

@@ -132,7 +132,6 @@ fn rank_words(uses: [Int]) -> (List<Int>, List<Size>) {
   var ranked = List.filled_by(uses.size, id => id)
   spec unranked = ranked
   ranked.sort_by_int(id => -uses[id])
-  proof permutation_has_same_items(ranked, unranked)
   proof permutation_sum(ranked, unranked, id => uses.get(id) else 0)
   prove every id in 0..uses.size { ranked.has(id) } by { prove unranked[id] == id }
 

@@ -163,6 +163,4 @@ pub proof fn piece_decides(wanted: [u8], matched: Int, piece: [u8], later: [u8])
   } else {
     key_order(wanted[..matched] + piece + later, wanted) == order
   }
-
-  prove (wanted[..matched] + piece + later)[matched..] == piece + later
 }

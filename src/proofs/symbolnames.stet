@@ -43,10 +43,4 @@ proof fn singles_and_series_are_all(
   require every i, symbol in sorted { numbers[i] == symbol.number and names[i] == symbol.name }
   require every series in all { series.is_true_of(numbers, names) }
   claim stores_just(symbols, singles.map(i => numbers[i]), singles.map(i => names[i].bytes), all)
-
-  prove every i, symbol in sorted {
-    every series in all {
-      if series.start <= i < series.end() { has_member(series, symbol) }
-    }
-  }
 }
