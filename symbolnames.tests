@@ -267,3 +267,19 @@ test "names that share words take under a third of their size" {
 
   expect 3 * heap_size(build(symbols)) < symbols.sum(given => given.name.size)
 }
+
+// Returns a symbol for each way to pick three of the words in turn.
+fn phrases_of(words: [Text], between: Str) -> List<Symbol> {
+  names = words.flat_map(a => words.flat_map(b => words.map(c => [a, b, c].join(between))))
+  List.filled_by(names.size, i => symbol(u64(i), names[i]))
+}
+
+test "Russian names in camel case and Japanese names with middle dots share their words" {
+  (words, between) = each(
+    ("Получить Значение Текущего Элемента Списка Документа", ""),
+    ("ラテン スモール レター ウィズ リング アバブ", "・"),
+  )
+
+  symbols = phrases_of(words.words().map(word => "{word}"), between)
+  expect 3 * heap_size(build(symbols)) < symbols.sum(given => given.name.size)
+}
