@@ -1,3 +1,4 @@
+import random
 import sim
 import unicode
 import ./src/plain
@@ -282,4 +283,39 @@ test "Russian names in camel case and Japanese names with middle dots share thei
 
   symbols = phrases_of(words.words().map(word => "{word}"), between)
   expect 3 * heap_size(build(symbols)) < symbols.sum(given => given.name.size)
+}
+
+// Draws a character from one of these Unicode categories, so that the small ones come up as well.
+fn draw_char(categories: [Str], edit rng: random.Rng) -> Char {
+  ranges = unicode.category_ranges(categories[rng.below(categories.size)]) else panic("a category")
+  at = 2 * rng.below(ranges.size / 2)
+  Char.of(u32(ranges[at] + rng.below(ranges[at + 1] - ranges[at] + 1))) else panic("a character")
+}
+
+fn draw_text(categories: [Str], edit rng: random.Rng) -> Text {
+  Text.from_chars(List.filled_by(8, _ => draw_char(categories, edit rng)))
+}
+
+// A table needs each word twice, since it may end a name or not, and a few bytes for each name.
+fn expect_shared_words(words: [Text], between: Str) {
+  symbols = phrases_of(words, between)
+  names = build(symbols)
+  expect heap_size(names) <= 2 * words.sum(word => word.size) + 8 * symbols.size
+  for given in symbols {
+    expect names.name_of(given.number) == given.name and names.number_of(given.name) == given.number
+  }
+}
+
+test "words in any script are shared, whatever space or punctuation is between them" (seed: u64) {
+  var rng = random.new(seed)
+  words = List.filled_by(6, i => draw_text(["Ll", "Lo", "Lm", "M", "N"], edit rng) + "{i * i}z")
+  between = draw_char(["Z", "Pc", "Pd", "Ps", "Pe", "Pi", "Pf", "Po", "Cc", "Cf"], edit rng)
+  expect_shared_words(words, "{between}")
+}
+
+test "words in camel case are shared in any alphabet" (seed: u64) {
+  var rng = random.new(seed)
+  words =
+    List.filled_by(6, i => "{draw_char(["Lu"], edit rng)}{i * i}{draw_text(["Ll"], edit rng)}")
+  expect_shared_words(words, "")
 }
