@@ -38,7 +38,7 @@ const names = symbolnames.build([Symbol { number: 1, name: "ONE" }]) catch e { p
 demo/main.stet is a tiny symbol picker. Build it with `stet build demo/main.stet -o tmp/demo`, and try `tmp/demo snow-man U+6C34`.
 
 ## How it stays small
-- **Words.** Each word is stored once. The commonest have one-byte codes, and most others take two.
+- **Words.** A word ends after spaces or punctuation, or where a capital follows a small letter, in any script. Each is stored once. The commonest have one-byte codes, and most others take two.
 - **Series.** Eight or more neighbors with evenly spaced numbers, whose names differ only by a decimal or hexadecimal counter that goes up by one, are stored as a formula. Where the counter gains a digit, a new series starts.
 - **From a number.** Runs of numbers give a name's position, and sampled offsets lead to its codes.
 - **From a name.** A bit-packed ordering, by hash and then by loose key, leads to one or two candidates. They're compared as coded words, and no keys are stored.

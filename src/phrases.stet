@@ -7,6 +7,7 @@
 
 part proofs/phrases
 
+import unicode
 import ./codes { Scheme }
 import ./loose { Order, Wanted, key_of }
 import ./sampled { Sampled }
@@ -194,23 +195,52 @@ fn code_texts(numbered: Numbered, rank_of: [Size], scheme: Scheme) -> (List<u8>,
   (codes, Sampled(starts))
 }
 
-const separators = ascii_set_where(c => c is not 'a'..='z' | 'A'..='Z' | '0'..='9')
+// What a character means for where words end.
+type Kind = separator | small | capital | other
+
+// Symbols outside ASCII, such as emoji, aren't separators. They're often unique to one name, and
+// would keep the word before them from being shared.
+inline fn kind_of(char: Char) -> Kind {
+  match char {
+    'a'..='z' => :small
+    'A'..='Z' => :capital
+    '0'..='9' => :other
+    '\u{0}'..='\u{7f}' => :separator
+    else => kind_of_category(unicode.category(char))
+  }
+}
+
+table kind_of_category(category: unicode.Category) -> Kind {
+  :lowercase_letter                          => :small
+  :uppercase_letter or :titlecase_letter     => :capital
+  :space_separator or :line_separator or :paragraph_separator => :separator
+  :connector_punctuation or :dash_punctuation or :other_punctuation => :separator
+  :open_punctuation or :close_punctuation    => :separator
+  :initial_punctuation or :final_punctuation => :separator
+  :control or :format                        => :separator
+  else                                       => :other
+}
 
 // A word ends after a run of separators, or where a capital follows a small letter, as in readFile.
 fn split_words(text: Str) -> List<Str> {
   claim joined(result) == text
   claim if text.size > 0 { are_words(result) }
 
-  var words = List<Str>(), start = 0
-  for at in 1..text.size {
-    invariant 0 <= start < at and joined(words) == text.bytes[..start] and are_words(words)
+  var words = List<Str>(), start = 0, at = 0, previous = Kind.other
+  for char in text.chars {
+    invariant 0 <= at <= text.size and text.bytes[at..] == _rest and text.is_boundary(start)
+    invariant start < at or (start == 0 and at == 0 and previous == :other)
+    invariant joined(words) == text.bytes[..start] and are_words(words)
 
-    (previous, next) = (text[at - 1], text[at])
-    if (separators.has(previous) and not separators.has(next))
-        or (previous is 'a'..='z' and next is 'A'..='Z') {
+    next = kind_of(char)
+    if (previous == :separator and next != :separator)
+        or (previous == :small and next == :capital) {
       words.push(text[start..at])
       start = at
     }
+
+    previous = next
+    at += char.utf8_size()
   }
 
   words.push(text[start..])

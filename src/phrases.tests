@@ -6,6 +6,9 @@ test split_words {
   "LEFT-TO  RIGHT "   => ["LEFT-", "TO  ", "RIGHT "]
   "_std::readFile() " => ["_", "std::", "read", "File() "]
   "café é "           => ["café ", "é "]
+  "étéÉté «Да» "      => ["été", "Été «", "Да» "]
+  "ア・イ\u{3000}ウ " => ["ア・", "イ\u{3000}", "ウ "]
+  "SUN ☀ हिंदी "       => ["SUN ", "☀ ", "हिंदी "]
   " "                 => [" "]
 }
 
