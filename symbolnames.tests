@@ -232,6 +232,21 @@ test "series of any form give the plain answers" (runs: List<Run>) {
   expect_plain_answers(symbols.reversed())
 }
 
+test "any eight or more names that count up are stored as one series" (run: Run, first: u32) {
+  radix = if run.is_hex { 16 } else { 10 }
+  (prefix, suffix) = (plain.spell(run.prefix), plain.spell(run.suffix))
+  count = 8 + Int(run.count)
+  width = (Int(first) + count - 1).to_radix(radix, run.padding % 20).size
+  symbols = series_of(count, u64(run.gap), 1 + u64(run.step), i => {
+    digits = (Int(first) + i).to_radix(radix, width)
+    "{prefix}{if run.is_upper { digits.upper_ascii() } else { digits }}{suffix}"
+  })
+
+  // Nothing is stored but the prefix and the suffix.
+  names = build(symbols)
+  expect names.series_count() == 1 and names.names.size() == 0
+}
+
 test "a series may have the widest counter" {
   symbols = series_of(20, 7, 3, i => "page {(0xfff_ffff_ffff_ffec + i).hex(15)}")
   expect build(symbols).series_count() == 1
