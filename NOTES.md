@@ -5,7 +5,14 @@
   the package does so. Unicode 14's own list has six such pairs, as in TIBETAN LETTER A and TIBETAN
   LETTER -A, so a caller has to rename or leave out one name of each.
 - **Which characters are spaces and hyphens?** Only U+0020 and U+002D are taken to be. Underscores,
-  tabs and other dashes count, so `_start` and `start` can share a table.
+  tabs and other dashes count, so `_start` and `start` can share a table. But then a typed
+  hyphen doesn't match U+2010 or U+2011, nor a typed space U+00A0.
+- **Should STRASSE find Straße?** It doesn't, and both can be in one table. For about 100 letters,
+  such as ß, ΐ and ﬁ, putting a name in capitals breaks rule 2. Full folding would mend that, except
+  for Turkish ı and İ, but would refuse a table that has both Maße and Masse.
+- **Is it a series if the numbers are uneven?** SPEC.md asks only that names differ by a counter.
+  The package also needs evenly spaced numbers and a counter that goes up by one. So `handler0` to
+  `handler49999` at scattered addresses get no formula, and take 1.8 times their text.
 
 ## Rules that must always hold
 1. Every name comes back exactly as I gave it.

@@ -41,7 +41,7 @@ demo/main.stet is a tiny symbol picker. Build it with `stet build demo/main.stet
 - **Words.** A word ends after spaces or punctuation, or where a capital follows a small letter, in any script. Each is stored once. The commonest have one-byte codes, and most others take two.
 - **Series.** Eight or more neighbors with evenly spaced numbers, whose names differ only by a decimal or hexadecimal counter that goes up by one, are stored as a formula. Where the counter gains a digit, a new series starts.
 - **From a number.** Runs of numbers give a name's position, and sampled offsets lead to its codes.
-- **From a name.** A bit-packed ordering, by hash and then by loose key, leads to one or two candidates. They're compared as coded words, and no keys are stored.
+- **From a name.** A bit-packed ordering, by hash and then by loose key, leads to one or two candidates. They're compared as coded words, and no keys are stored. Series are then searched once for each form that they take, which is a kind of counter, its width and the length of what follows it. So a table with thousands of forms is slow.
 
 | Names | Count | Text | Table | Build | `name_of` | `loose_number_of` |
 |-|-:|-:|-:|-:|-:|-:|
@@ -51,6 +51,8 @@ demo/main.stet is a tiny symbol picker. Build it with `stet build demo/main.stet
 
 Six pairs of Unicode's names differ only by a hyphen, so the lists leave out one of each. The lookups were timed in random order, on a shared server. test/full_size.py repeats the measurements, and bench/main.stet takes a list of your own.
 
+A name that shares no words costs about ten bytes more than its text, so a table of short, unrelated names is larger than they are. Words that run together, as in `strncpy` or in Chinese, count as one. One number that's far from the rest can add up to eight bytes for every scattered symbol.
+
 ## What's proved, and what's tested
 **Proved, for any symbols,** of the packed table itself, series included. The claims are on `build` and the lookups, in symbolnames.stet.
 - Every name comes back exactly as it was given, from `name_of` and `append_name`.
@@ -59,14 +61,14 @@ Six pairs of Unicode's names differ only by a hyphen, so the lists leave out one
 - A series' stored formula gives each member's name and number, and no others.
 - `build` fails if two symbols have the same number or the same key, and for no other reason.
 - Neither `build` nor a lookup can panic or run forever, unless memory runs out.
-- Adding or dropping a space or a hyphen, or changing a character's case, leaves a key as it was. Dropping any other character, or swapping it for one that isn't the same apart from case, changes the key. These laws are in proved.stet.
+- Adding or dropping an ASCII space or hyphen leaves a key as it was, and so does swapping a letter for one that folds alike, such as É for é. Dropping or swapping any other character changes the key. These laws are in proved.stet.
 
-**Where the proofs stop.** They rely on what Stet's own libraries claim of their sorts, maps, hashes and text. "Case" means whatever the `unicode` module's simple folding says. They say nothing of size or speed, so a table that noticed no series would pass them.
+**Where the proofs stop.** They rely on what Stet's own libraries claim of their sorts, maps, hashes and text. "Case" means the `unicode` module's simple folding, so STRASSE doesn't find Straße, and IŞIK doesn't find ışık. The proofs say nothing of size or speed, so a table that shared no words and noticed no series would pass them.
 
 **Only tested:**
 - That a table is much smaller than its names, on the lists above and some smaller ones.
 - That `byte_size()` counts everything. It's compared with what a copy of the table takes on the heap.
-- That the commonest words get the shortest codes.
+- That words are shared in any script, and that the commonest get the shortest codes.
 - That series are noticed, and what `series_count()` says.
 - Which two symbols a refusal names, and its wording.
 
