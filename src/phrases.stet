@@ -230,6 +230,8 @@ fn split_words(text: Str) -> List<Str> {
   for char in text.chars {
     invariant 0 <= at <= text.size and text.bytes[at..] == _rest and text.is_boundary(start)
     invariant start < at or (start == 0 and at == 0 and previous == :other)
+
+    // The words so far spell all that's before `start`.
     invariant joined(words) == text.bytes[..start] and are_words(words)
 
     next = kind_of(char)
