@@ -51,7 +51,7 @@ demo/main.stet is a tiny symbol picker. Build it with `stet build demo/main.stet
 
 Six pairs of Unicode's names differ only by a hyphen, so the lists leave out one of each. The lookups were timed in random order, on a shared server. test/full_size.py repeats the measurements, and bench/main.stet takes a list of your own.
 
-A name that shares no words costs about ten bytes more than its text, so a table of short, unrelated names is larger than they are. Words that run together, as in `strncpy` or in Chinese, count as one. One number that's far from the rest can add up to eight bytes for every scattered symbol.
+A name that shares no words costs five to fifteen bytes more than its text, so a table of short, unrelated names is larger than they are. Words that run together, as in `strncpy` or in Chinese, count as one. One number that's far from the rest can add up to eight bytes for every scattered symbol.
 
 ## What's proved, and what's tested
 **Proved, for any symbols,** of the packed table itself, series included. The claims are on `build` and the lookups, in symbolnames.stet.
