@@ -63,6 +63,7 @@ test "names that differ only in case, spaces and hyphens are refused" {
     ("RING", "RING"),
     ("RING ABOVE", "ring-above"),
     ("O-E", "OE"),
+    ("TIBETAN LETTER A", "TIBETAN LETTER -A"),
     ("AB C", "A BC"),
     ("École", "éCOLE"),
     ("", " - "),
@@ -72,6 +73,13 @@ test "names that differ only in case, spaces and hyphens are refused" {
     symbol(1, a),
     symbol(9, b),
   )
+}
+
+test "ß isn't ss, and U+2011 isn't a hyphen" {
+  names = build([symbol(1, "Maße"), symbol(2, "Masse"), symbol(3, "a-b"), symbol(4, "a\u{2011}b")])
+  expect names.loose_number_of("MASSE") == 2 and names.loose_number_of("MAßE") == 1
+  expect names.loose_number_of("A B") == 3 and names.loose_number_of("A\u{2011}B") == 4
+  expect names.loose_number_of("a\u{a0}b") is none
 }
 
 test "a number can't be given twice" {
