@@ -342,3 +342,26 @@ test "words in camel case are shared in any alphabet" (seed: u64) {
     List.filled_by(6, i => "{draw_char(["Lu"], edit rng)}{i * i}{draw_text(["Ll"], edit rng)}")
   expect_shared_words(words, "")
 }
+
+// Functions differ in length, so their addresses are uneven.
+fn address_of(first: u64, function: Int) -> u64 {
+  first + u64(256 * function + 16 * (function * function % 13))
+}
+
+fn kernel_list() -> List<Symbol> {
+  words = ["read", "write", "open", "close", "file", "page", "lock", "node", "queue", "timer"]
+  List.filled_by(100_000, i => {
+    name = i.zero_pad(5).bytes.map(digit => words[digit - '0']).join("_")
+    symbol(address_of(0xffff_ffff_8100_0000, i), name)
+  })
+}
+
+test "a symbol at 0 adds at most 1% to a kernel's table" {
+  kernel = kernel_list()
+  names = build(kernel + [symbol(0, "start")])
+  expect 100 * names.byte_size() <= 101 * build(kernel).byte_size()
+  expect names.name_of(0) == "start" and names.number_of("start") == 0
+  for given in kernel.first_items(40) {
+    expect names.name_of(given.number) == given.name and names.number_of(given.name) == given.number
+  }
+}
