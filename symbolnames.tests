@@ -365,3 +365,46 @@ test "a symbol at 0 adds at most 1% to a kernel's table" {
     expect names.name_of(given.number) == given.name and names.number_of(given.name) == given.number
   }
 }
+
+// The kinds of list that a table stores in different ways.
+type Layout = scattered | runs | short_series
+
+fn Layout.symbol(self, first: u64, i: Int) -> Symbol {
+  match self {
+    :scattered => symbol(address_of(first, i), "word {i % 61} of {i % 67}")
+    :runs => symbol(first + u64(i + i / 3), "word {i % 61} of {i % 67}")
+    :short_series => symbol(first + u64(4 * i), "bank {i / 8} register {i % 8}")
+  }
+}
+
+// Expects that adding the far symbols costs a fixed amount, however many others there are.
+fn expect_little_more(near: [Symbol], far: [Symbol], allowance: Int) {
+  names = build(near + far)
+  expect heap_size(names) <= heap_size(build(near)) + allowance
+  for given in near.first_items(20) + near.last_items(20) + far {
+    expect names.name_of(given.number) == given.name and names.number_of(given.name) == given.number
+  }
+}
+
+test "a few far numbers cost little, wherever they fall" (layout: Layout, seed: u64) {
+  var rng = random.new(seed)
+
+  // The others are in one or two clusters, so that far numbers fall below, between and above them.
+  firsts = [u64(0x401000), 1 << 40, 0xffff_ffff_8100_0000]
+  halves = [firsts[rng.below(3)], firsts[rng.below(3)]]
+  near = List.filled_by(3000 + rng.below(128), i => layout.symbol(halves[i / 1600], i))
+  places = [u64(0), 1 << 32, 1 << 56, 1 << 63, u64.max_value() - 2]
+  far = List.filled_by(1 + rng.below(3), i => symbol(places[rng.below(5)] + u64(i), "far {i}"))
+  expect_little_more(near, far, 400 * far.size)
+}
+
+test "one series with far numbers or a large counter costs the others nothing" {
+  (step, counter) = each((u64(1) << 60, 0), (u64(1), 100_000_000_000_000))
+  near = List.filled_by(8000, i => Layout.short_series.symbol(0, i))
+  expect_little_more(near, series_of(8, 1 << 20, step, i => "far {counter + i}"), 400)
+}
+
+test "one very long name costs the others nothing" {
+  near = List.filled_by(3000, i => Layout.scattered.symbol(1, i))
+  expect_little_more(near, [symbol(0, "x.".repeat(30_000))], 30_000 + 400)
+}
