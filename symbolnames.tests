@@ -356,9 +356,10 @@ fn kernel_list() -> List<Symbol> {
   })
 }
 
-test "a symbol at 0 adds at most 1% to a kernel's table" {
+test "a symbol at 0, or a run of two, adds at most 1% to a kernel's table" {
   kernel = kernel_list()
-  names = build(kernel + [symbol(0, "start")])
+  far = [symbol(0, "start"), symbol(1, "next")]
+  names = build(kernel + far.first_items(each(1, 2)))
   expect 100 * names.byte_size() <= 101 * build(kernel).byte_size()
   expect names.name_of(0) == "start" and names.number_of("start") == 0
   for given in kernel.first_items(40) {

@@ -6,7 +6,9 @@ import cursor/low_bits { bit_at }
 
 // A number is read by one 64-bit load from the byte that it starts in, which leaves room for 57
 // bits. Wider numbers take all 64, so that they start on a byte.
-type Width = Int where 0 <= it <= 57 or it == 64
+pub const max_narrow_width = 57
+
+type Width = Int where 0 <= it <= max_narrow_width or it == 64
 
 pub type Packed {
   bytes: List<u8>,
@@ -45,10 +47,10 @@ pub fn Packed.new(numbers: [u64]) -> Packed {
   Packed { bytes, width, mask, size: numbers.size, numbers: proof_only(numbers) }
 }
 
-fn width_for(largest: u64) -> Width {
+pub fn width_for(largest: u64) -> Width {
   claim largest <= low_bits.low_mask(result)
 
-  if largest.bit_width() > 57 { 64 } else { largest.bit_width() }
+  if largest.bit_width() > max_narrow_width { 64 } else { largest.bit_width() }
 }
 
 pub inline fn Packed.get(self, index: Int) -> u64 {

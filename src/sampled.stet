@@ -1,14 +1,19 @@
 // A fixed list of numbers that never fall, such as offsets. Every sixteenth is kept whole, as a
 // sample, and each number is stored as its distance from the sample at or before it.
 
-import ./packed { Packed, never_fall }
+import ./packed { never_fall }
+import ./patched { Patched }
 
 const block_bits = 4
 const block_size = 1 << block_bits
 
-pub type Sampled { samples: Packed, distances: Packed, pub readonly numbers: ProofOnly<List<u64>> }
+pub type Sampled {
+  samples: Patched,
+  distances: Patched,
+  pub readonly numbers: ProofOnly<List<u64>>,
+}
   claim never_fall(@numbers)
-  claim @distances.size == @numbers.size and @samples.size == @numbers.size.ceil_div(block_size)
+  claim @distances.size() == @numbers.size and @samples.size() == @numbers.size.ceil_div(block_size)
   claim every block, sample in @samples.numbers { sample == @numbers[block * block_size] }
   claim every i, number in @numbers {
     number == @samples.numbers[i / block_size] + @distances.numbers[i]
@@ -20,13 +25,13 @@ pub fn Sampled.new(numbers: [u64]) -> Sampled {
 
   samples = List.filled_by(numbers.size.ceil_div(block_size), i => numbers[i * block_size])
   distances = List.filled_by(numbers.size, i => numbers[i] - samples[i / block_size])
-  Sampled { samples: Packed(samples), distances: Packed(distances), numbers: proof_only(numbers) }
+  Sampled { samples: Patched(samples), distances: Patched(distances), numbers: proof_only(numbers) }
 }
 
 pub fn Sampled.size(self) -> Size {
   claim result == @numbers.size
 
-  @distances.size
+  @distances.size()
 }
 
 pub inline fn Sampled.get(self, index: Int) -> u64 {
@@ -51,7 +56,7 @@ pub fn Sampled.last_at_most(self, limit: u64) -> Int? {
   claim every i, number in @numbers { (number <= limit) == (i <= (result else -1)) }
 
   if @size() == 0 or limit < @samples.get(0) { return none }
-  block = @samples.last_at_most(limit, 0, @samples.size)
+  block = @samples.last_at_most(limit, 0, @samples.size())
   start = block * block_size
   @distances.last_at_most(limit - @samples.get(block), start, min(start + block_size, @size()))
 }

@@ -7,7 +7,7 @@ import ./formulas { Counter, Digits, Formula, Series, Width, are_in_order }
 import ./loose { Order, Wanted, key_of, key_order, order_of }
 import ./numbering { rise }
 import ./ordering { Ordering }
-import ./packed { Packed }
+import ./patched { Patched }
 import ./phrases { Phrases }
 import ./sampled { Sampled }
 
@@ -29,10 +29,10 @@ pub type SeriesTable {
 
   // Each of these has an item for each series, in number order.
   first_numbers: Sampled,
-  number_steps: Packed,
-  counts: Packed,
-  first_counters: Packed,
-  shape_ids: Packed,
+  number_steps: Patched,
+  counts: Patched,
+  first_counters: Patched,
+  shape_ids: Patched,
 
   // Each series' prefix, and then its suffix.
   affixes: Phrases,
@@ -44,8 +44,8 @@ pub type SeriesTable {
   // Every part of every formula is stored in full.
   claim @first_numbers.numbers == @all.map(series => series.formula.first_number)
   claim @number_steps.numbers == @all.map(series => series.formula.number_step)
-  claim @counts.size == @all.size and @first_counters.size == @all.size
-  claim @shape_ids.size == @all.size and @affixes.texts.size == 2 * @all.size
+  claim @counts.size() == @all.size and @first_counters.size() == @all.size
+  claim @shape_ids.size() == @all.size and @affixes.texts.size == 2 * @all.size
   claim every i, series in @all {
     @counts.numbers[i] == series.count
       and @first_counters.numbers[i] == series.formula.first_counter
@@ -152,10 +152,10 @@ pub fn SeriesTable.new(all: [Series]) -> SeriesTable {
     shapes: shapes.keys(),
     by_key: Ordering(hashes, sort_keys),
     first_numbers: Sampled(formulas.map(formula => formula.first_number)),
-    number_steps: Packed(formulas.map(formula => formula.number_step)),
-    counts: Packed(all.map(series => u64(series.count))),
-    first_counters: Packed(formulas.map(formula => u64(formula.first_counter))),
-    shape_ids: Packed(shape_ids.map(id => u64(id))),
+    number_steps: Patched(formulas.map(formula => formula.number_step)),
+    counts: Patched(all.map(series => u64(series.count))),
+    first_counters: Patched(formulas.map(formula => u64(formula.first_counter))),
+    shape_ids: Patched(shape_ids.map(id => u64(id))),
     affixes: Phrases(affixes),
     all: proof_only(all),
   }
@@ -297,7 +297,7 @@ fn SeriesTable.compare(
   if member < 0 { :after } else if member < Int(@counts.get(series)) { :same } else { :before }
 }
 
-pub fn SeriesTable.size(self) -> Size { @counts.size }
+pub fn SeriesTable.size(self) -> Size { @counts.size() }
 
 // A Shape is three fields, each of at most eight bytes.
 const shape_bytes = 24

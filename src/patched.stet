@@ -1,0 +1,129 @@
+// A fixed list of numbers, each stored in as many bits as most of them need. The few that need more
+// are kept aside as outliers, so that they don't widen the rest.
+
+import ./packed { Packed, never_fall }
+
+data Outlier { index: Int, number: u64 }
+
+const outlier_bytes = 16
+
+// A number that's over the cap is an outlier, and the cap is packed in its place.
+pub type Patched {
+  cap: u64,
+  capped: Packed,
+  outliers: List<Outlier>,
+  pub readonly numbers: ProofOnly<List<u64>>,
+}
+  claim @capped.numbers == @numbers.map(number => min(number, @cap))
+  claim are_outliers(@outliers, @numbers, @cap)
+
+// These are all the numbers that are over the cap, in order.
+spec fn are_outliers(outliers: [Outlier], numbers: [u64], cap: u64) -> Bool {
+  outliers.strictly_sorted((a, b) => a.index < b.index)
+    and (every outlier in outliers { numbers.get(outlier.index) == outlier.number })
+    and every i, number in numbers {
+      number <= cap or any outlier in outliers { outlier.index == i }
+    }
+}
+
+pub fn Patched.new(numbers: [u64]) -> Patched {
+  claim result.numbers == numbers
+
+  cap = best_cap(numbers)
+  var outliers = List<Outlier>()
+  for index, number in numbers {
+    invariant are_outliers(outliers, numbers[..index], cap)
+
+    if number > cap { outliers.push(Outlier { index, number }) }
+  }
+
+  outliers.shrink_to_fit()
+  Patched {
+    cap,
+    capped: Packed(numbers.map(number => min(number, cap))),
+    outliers,
+    numbers: proof_only(numbers),
+  }
+}
+
+// Returns the cap that takes the fewest bits in all. Any other would give the same answers.
+fn best_cap(numbers: [u64]) -> u64 {
+  var counts = [0; 65]
+  for number in numbers { counts[number.bit_width()] += 1 }
+
+  var cap = u64.max_value(), outliers = numbers.size
+  var fewest_bits = numbers.size * packed.width_for(numbers.max() else 0)
+  for width in 0..=packed.max_narrow_width {
+    outliers -= counts[width]
+    bits = numbers.size * width + outliers * outlier_bytes * 8
+    if bits < fewest_bits {
+      cap = (u64(1) << width) - 1
+      fewest_bits = bits
+    }
+  }
+
+  cap
+}
+
+pub inline fn Patched.size(self) -> Size {
+  claim result == @numbers.size
+
+  @capped.size
+}
+
+pub inline fn Patched.get(self, index: Int) -> u64 {
+  require 0 <= index < @size()
+  claim result == @numbers[index]
+
+  number = @capped.get(index)
+  if number < @cap { number } else { @uncapped(index) }
+}
+
+// A number that's packed as the cap is either an outlier or the cap itself.
+fn Patched.uncapped(self, index: Int) -> u64 {
+  proved require 0 <= index < @numbers.size and @numbers[index] >= @cap
+  claim never panics
+  claim terminates
+  claim result == @numbers[index]
+
+  at = @outliers.partition_point(outlier => outlier.index < index)
+  if @outliers.get(at) is some(outlier) and outlier.index == index { outlier.number } else { @cap }
+}
+
+// Returns the last index in start..end whose number is at most `limit`, or `start` if there's none.
+// The numbers there have to be in order.
+pub inline fn Patched.last_at_most(self, limit: u64, start: Int, end: Int) -> Int {
+  proved require 0 <= start < end <= @numbers.size
+  proved require never_fall(@numbers[start..end])
+  claim start <= result < end
+  claim result == start or @numbers[result] <= limit
+  claim every i in result + 1..end { limit < @numbers[i] }
+
+  // Below the cap, an outlier and the cap that stands for it are both too large.
+  if limit < @cap { return @capped.last_at_most(limit, start, end) }
+  @search_with_outliers(limit, start, end)
+}
+
+fn Patched.search_with_outliers(self, limit: u64, start: Int, end: Int) -> Int {
+  proved require 0 <= start < end <= @numbers.size
+  proved require never_fall(@numbers[start..end])
+  claim never panics
+  claim terminates
+  claim start <= result < end
+  claim result == start or @numbers[result] <= limit
+  claim every i in result + 1..end { limit < @numbers[i] }
+
+  var low = start, high = end
+  while high - low > 1 {
+    invariant start <= low < high <= end
+    invariant low == start or @numbers[low] <= limit
+    invariant every i in high..end { limit < @numbers[i] }
+
+    middle = (low + high) >> 1
+    if @get(middle) <= limit { low = middle } else { high = middle }
+  }
+
+  low
+}
+
+pub fn Patched.byte_size(self) -> Int { @capped.byte_size() + @outliers.size * outlier_bytes }
