@@ -409,3 +409,58 @@ test "one very long name costs the others nothing" {
   near = List.filled_by(3000, i => Layout.scattered.symbol(1, i))
   expect_little_more(near, [symbol(0, "x.".repeat(30_000))], 30_000 + 400)
 }
+
+fn uneven_list() -> List<Symbol> {
+  List.filled_by(50_000, i => symbol(address_of(0x401000, i), "handler{i}"))
+}
+
+test "handlers at uneven addresses are five series, in a quarter of their text" {
+  names = build(uneven_list())
+  expect names.series_count() == 5 and names.byte_size() <= 147_222
+}
+
+test "an uneven series is looked up in both directions, with nothing between its members" {
+  names = build(uneven_list())
+  expect names.name_of(0x7049c0) == "handler12345" and names.name_of(0x1035f10) == "handler49999"
+  expect names.number_of("handler12345") == 0x7049c0
+  expect names.loose_number_of("HANDLER-12 345") == 0x7049c0
+  for number in [u64(0x401100), 0x7049c1, 0x1035f11] { expect names.name_of(number) is none }
+  for name in ["handler50000", "handler012345"] {
+    expect names.number_of(name) is none and names.loose_number_of(name) is none
+  }
+}
+
+test "a name that's spelled differently amid an uneven series keeps its spelling" {
+  var symbols = uneven_list()
+  symbols[12_345] = symbol(0x7049c0, "Handler12345")
+  names = build(symbols)
+  expect names.name_of(0x7049c0) == "Handler12345" and names.number_of("handler12345") is none
+  expect names.loose_number_of("handler12345") == 0x7049c0
+}
+
+test "a name that matches a member of an uneven series is refused" {
+  expect build(uneven_list() + [symbol(1, "HANDLER 777")]) fails Refusal.same_name(
+    symbol(1, "HANDLER 777"),
+    symbol(address_of(0x401000, 777), "handler777"),
+  )
+}
+
+test "an uneven series stays small when its ends are at the smallest and largest numbers" {
+  var symbols = uneven_list().split_off(10_000)
+  symbols[0].number = 0
+  symbols[39_999].number = u64.max_value()
+  names = build(symbols)
+  expect names.series_count() == 1 and names.byte_size() <= 120_000
+  for given in symbols {
+    expect names.name_of(given.number) == given.name and names.number_of(given.name) == given.number
+    expect names.loose_number_of(given.name.upper_ascii()) == given.number
+    if 0 < given.number < u64.max_value() {
+      expect names.name_of(given.number - 1) is none and names.name_of(given.number + 1) is none
+    }
+  }
+}
+
+test "a series that's even but for one gap takes under 1,000 bytes" {
+  symbols = List.filled_by(50_000, i => symbol(u64(256 * i + 16 * Int(i >= 30_000)), "handler{i}"))
+  expect build(symbols).byte_size() < 1000
+}
