@@ -240,19 +240,64 @@ test "series of any form give the plain answers" (runs: List<Run>) {
   expect_plain_answers(symbols.reversed())
 }
 
-test "any eight or more names that count up are stored as one series" (run: Run, first: u32) {
+// Returns rising numbers in stretches of up to `longest`. A stretch's gaps are all the same or all
+// drawn, and take up to `bits` bits.
+fn draw_numbers(count: Size, longest: Size, bits: Size, edit rng: random.Rng) -> List<u64> {
+  var numbers = List<u64>(), number = u64(rng.below(3))
+  while numbers.size < count {
+    largest = 1 << rng.below(bits + 1)
+    (is_even, step) = (rng.below(2) == 0, rng.below(largest))
+    for _ in 0..min(1 + rng.below(longest), count - numbers.size) {
+      numbers.push(number)
+      number += 1 + u64(if is_even { step } else { rng.below(largest) })
+    }
+  }
+
+  numbers
+}
+
+test "any eight or more names that count up are stored as one series" (
+  run: Run,
+  first: u32,
+  seed: u64,
+) {
   radix = if run.is_hex { 16 } else { 10 }
   (prefix, suffix) = (plain.spell(run.prefix), plain.spell(run.suffix))
   count = 8 + Int(run.count)
   width = (Int(first) + count - 1).to_radix(radix, run.padding % 20).size
-  symbols = series_of(count, u64(run.gap), 1 + u64(run.step), i => {
+  even = series_of(count, u64(run.gap), 1 + u64(run.step), i => {
     digits = (Int(first) + i).to_radix(radix, width)
     "{prefix}{if run.is_upper { digits.upper_ascii() } else { digits }}{suffix}"
   })
 
-  // Nothing is stored but the prefix and the suffix.
-  names = build(symbols)
-  expect names.series_count() == 1 and names.names.size() == 0
+  var rng = random.new(seed)
+  numbers = draw_numbers(count, 20, 55, edit rng)
+  for symbols in [even, List.filled_by(count, i => symbol(numbers[i], even[i].name))] {
+    // No name is stored by itself.
+    names = build(symbols)
+    expect names.series_count() == 1 and names.names.size() == 0
+  }
+}
+
+test "series that are spaced in any way give the plain answers" (seed: u64) {
+  var rng = random.new(seed)
+  numbers = draw_numbers(70, 20, [1, 4, 57][rng.below(3)], edit rng)
+
+  // Now and then the name changes, which ends a series and may leave a few names out of any.
+  var symbols = List<Symbol>(), bank = 0
+  for i, number in numbers {
+    bank += Int(rng.below(15) == 0)
+    symbols.push(symbol(number, "bank {bank}, slot {i}"))
+  }
+
+  expect_plain_answers(symbols)
+}
+
+test "a series takes under a quarter of its text, however it's spaced" (seed: u64) {
+  var rng = random.new(seed)
+  numbers = draw_numbers(2000, 1 << rng.below(10), rng.below(33), edit rng)
+  symbols = List.filled_by(2000, i => symbol(numbers[i], "interrupt_handler_{1000 + i}"))
+  expect 4 * heap_size(build(symbols)) < symbols.sum(given => given.name.size)
 }
 
 test "a series may have the widest counter" {
@@ -396,6 +441,17 @@ test "a few far numbers cost little, wherever they fall" (layout: Layout, seed: 
   near = List.filled_by(3000 + rng.below(128), i => layout.symbol(halves[i / 1600], i))
   places = [u64(0), 1 << 32, 1 << 56, 1 << 63, u64.max_value() - 2]
   far = List.filled_by(1 + rng.below(3), i => symbol(places[rng.below(5)] + u64(i), "far {i}"))
+  expect_little_more(near, far, 400 * far.size)
+}
+
+test "far numbers at the ends of a series cost little" (low: u8, high: u8, is_even: Bool) {
+  near = List.filled_by(3000 + Int(high), i => {
+    symbol(if is_even { u64((1 << 32) + 16 * i) } else { address_of(1 << 32, i) }, "f{1010 + i}")
+  })
+
+  far = series_of(low % 4, 0, 1 << 20, i => "f{1010 - Int(low % 4) + i}")
+    + series_of(high % 4, u64.max_value() - 4, 2, i => "f{1010 + near.size + i}")
+  expect build(near + far).series_count() == 1
   expect_little_more(near, far, 400 * far.size)
 }
 
