@@ -292,7 +292,7 @@ fn Table.position_of(self, key: Wanted) -> Int? {
 }
 
 // Returns how many series were replaced by formulas.
-pub fn Table.series_count(self) -> Size { @series.size() }
+pub fn Table.series_count(self) -> Size { @series.whole_count }
 
 // Returns how many bytes the table has on the heap.
 pub fn Table.byte_size(self) -> Int {

@@ -1,5 +1,5 @@
-// Notices series: symbols that are next to each other in number order, are evenly spaced, and whose
-// names differ only by a counter that goes up by one.
+// Notices series: symbols that are next to each other in number order, and whose names differ only
+// by a counter that goes up by one.
 //
 // A counter has a fixed number of digits, so "row 1" to "row 500" is three series. That way a name
 // can be matched without guessing whether it was padded.
@@ -49,6 +49,17 @@ pub fn Digits.append(self, counter: Counter, width: Width, edit out: Text) {
   out.add(digits[..width].utf8() else panic("digits are ASCII"))
 }
 
+// Even numbers follow from their step. Any others have to be listed, one for each member.
+pub type Spacing = even(u64) | listed([u64])
+
+pub fn Spacing.step(self) -> u64 {
+  if self is :even(step) { step } else { 0 }
+}
+
+pub fn Spacing.list(self) -> [u64] {
+  if self is :listed(numbers) { numbers } else { [] }
+}
+
 pub data Formula {
   prefix: Str,
   suffix: Str,
@@ -56,10 +67,15 @@ pub data Formula {
   width: Width,
   first_counter: Counter,
   first_number: u64,
-  number_step: u64,
+  spacing: Spacing,
 }
 
-pub spec fn Formula.number_of(self, member: Int) -> Int { @first_number + @number_step * member }
+pub spec fn Formula.number_of(self, member: Int) -> Int {
+  match @spacing {
+    :even(step) => @first_number + step * member
+    :listed(numbers) => numbers.get(member) else 0
+  }
+}
 
 pub spec fn Formula.name_of(self, member: Int) -> [u8] {
   @prefix + @digits.spelling(@first_counter + member, @width) + @suffix
@@ -73,8 +89,10 @@ fn Formula.name(self, member: Size) -> Text {
   name + @suffix
 }
 
-// The `count` symbols from position `start`, and the formula that gives them.
-pub data Series { start: Size, count: Size, formula: Formula }
+// The `count` symbols from position `start`, and the formula that gives them. A series that's
+// evenly spaced only in places has one of these for each part, and each after the first `continues`
+// it.
+pub data Series { start: Size, count: Size, formula: Formula, continues: Bool = false }
 
 pub spec fn Series.end(self) -> Int { @start + @count }
 
@@ -88,10 +106,17 @@ pub spec fn Formula.gives(self, member: Int, number: u64, name: Str) -> Bool {
   number == @number_of(member) and name == @name_of(member)
 }
 
+pub spec fn Spacing.is_rising(self, first: u64, count: Int) -> Bool {
+  match self {
+    :even(step) => step > 0
+    :listed(numbers) => numbers.size == count and numbers.first() == first and rise(numbers)
+  }
+}
+
 // It has members, and no two of them have the same number or the same counter.
 pub spec fn Series.is_well_formed(self) -> Bool {
   @count > 0
-    and @formula.number_step > 0
+    and @formula.spacing.is_rising(@formula.first_number, @count)
     and @formula.first_counter + @count <= @formula.digits.radix.power(@formula.width)
 }
 
@@ -117,22 +142,61 @@ pub fn find_series(numbers: [u64], names: [Str]) -> List<Series> {
     var best: Series? = none
     for digits in Digits.all {
       formula = guess(numbers[start..], names[start..], digits) else continue
-      count = count_members(formula, numbers[start..], names[start..])
+      count = count_members(formula, names[start..])
       if count > (best?.count else min_members - 1) { best = Series { start, count, formula } }
     }
 
     start += best?.count else 1
-    if best is some(series) { found.push(series) }
+    if best is some(series) { found.append(split_by_spacing(series, numbers)) }
   }
 
   found
 }
 
+// Splits a series into parts, so that the numbers of its long even stretches needn't be listed.
+fn split_by_spacing(series: Series, numbers: [u64]) -> List<Series> {
+  var parts = List<Series>(), done = 0
+  while done < series.count {
+    start = series.start + done
+    (count, spacing) = first_stretch(numbers[start..series.start + series.count])
+    formula = Formula {
+      ..series.formula,
+      first_counter: series.formula.first_counter + done,
+      first_number: numbers[start],
+      spacing,
+    }
+
+    parts.push(Series { start, count, formula, continues: done > 0 })
+    done += count
+  }
+
+  parts
+}
+
+// Returns the length and spacing of a long even stretch at the start, or else of all before the
+// next.
+fn first_stretch(numbers: [u64]) -> (Size, Spacing) {
+  even = count_even(numbers)
+  if even >= min_members { return (even, :even(numbers[1] - numbers[0])) }
+
+  var count = 1
+  while count < numbers.size and count_even(numbers[count..]) < min_members { count += 1 }
+  (count, :listed(numbers[..count]))
+}
+
+// Returns how many of the first numbers are evenly spaced.
+fn count_even(numbers: [u64]) -> Size {
+  var count = 1
+  while count < numbers.size and numbers[count] - numbers[count - 1] == numbers[1] - numbers[0] {
+    count += 1
+  }
+
+  count
+}
+
 // Proposes a formula from the first two symbols. Adding one always changes a counter's last digit,
 // so the counter ends where the two names last differ.
 fn guess(numbers: [u64], names: [Str], digits: Digits) -> Formula? {
-  claim if result is some(formula) { formula.number_step == numbers[1] - numbers[0] }
-
   name = names[0]
   if name.size != names[1].size { return none }
   end = name.size - name.bytes.common_suffix(names[1]).size
@@ -147,23 +211,20 @@ fn guess(numbers: [u64], names: [Str], digits: Digits) -> Formula? {
     width: end - start,
     first_counter,
     first_number: numbers[0],
-    number_step: numbers[1] - numbers[0],
+    spacing: :listed(numbers),
   }
 }
 
-// Returns how many of the first symbols a formula reproduces. It stops before the counter would run
+// Returns how many of the first names a formula reproduces. It stops before the counter would run
 // out of digits, so that no two members have the same counter.
-fn count_members(formula: Formula, numbers: [u64], names: [Str]) -> Size {
-  proved require numbers.size == names.size
+fn count_members(formula: Formula, names: [Str]) -> Size {
   claim result <= names.size
   claim result == 0 or formula.first_counter + result <= formula.digits.radix.power(formula.width)
-  claim every i in 0..result { formula.gives(i, numbers[i], names[i]) }
+  claim every i in 0..result { names[i] == formula.name_of(i) }
 
   counters_left = formula.digits.radix.pow(formula.width) - formula.first_counter
   var count = 0
-  while count < min(names.size, counters_left) {
-    number = i128(formula.first_number) + i128(formula.number_step) * i128(count)
-    if i128(numbers[count]) != number or names[count] != formula.name(count) { break }
+  while count < min(names.size, counters_left) and names[count] == formula.name(count) {
     count += 1
   }
 

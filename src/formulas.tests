@@ -9,6 +9,8 @@ fn describe_numbered(numbers: [u64], names: [Text]) -> List<Text> {
     var counter = ""
     formula.digits.append(formula.first_counter, formula.width, edit counter)
     "{series.start}+{series.count} {formula.prefix}<{counter} {formula.digits}>{formula.suffix}"
+      + (if formula.spacing is :listed(_) { ", listed" } else { "" })
+      + (if series.continues { ", continued" } else { "" })
   })
 }
 
@@ -36,10 +38,20 @@ test "a name that's slightly off is left out of the series around it" {
   expect describe(names) == ["0+10 row <10 decimal>", "11+10 row <21 decimal>"]
 }
 
-test "numbers may be any even distance apart, and a series ends where that changes" {
+test "numbers may be any even distance apart, and a new part starts where that changes" {
   numbers = List.filled_by(20, i => u64(16 * i + Int(i >= 12)))
   expect describe_numbered(numbers, List.filled_by(20, i => "vector {i + 10}"))
-    == ["0+12 vector <10 decimal>", "12+8 vector <22 decimal>"]
+    == ["0+12 vector <10 decimal>", "12+8 vector <22 decimal>, continued"]
+}
+
+test "numbers are listed, except where eight or more are evenly spaced" {
+  numbers: List<u64> =
+    [0, 5] + List.filled_by(8, i => u64(100 + 2 * i)) + List.filled_by(7, i => u64(200 + 2 * i))
+  expect describe_numbered(numbers, List.filled_by(17, i => "vector {i + 10}")) == [
+    "0+2 vector <10 decimal>, listed",
+    "2+8 vector <12 decimal>, continued",
+    "10+7 vector <20 decimal>, listed, continued",
+  ]
 }
 
 test "seven names are too few, and a counter has to go up by one" {

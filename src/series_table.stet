@@ -4,6 +4,7 @@ part proofs/series_table
 
 import xxh
 import ./formulas { Counter, Digits, Formula, Series, Width, are_in_order }
+import ./listed { Listed }
 import ./loose { Order, Wanted, key_of, key_order, order_of }
 import ./numbering { rise }
 import ./ordering { Ordering }
@@ -24,6 +25,9 @@ fn hash_of(shape_id: Size, prefix_key: [u8], suffix_key: [u8]) -> u64 {
 }
 
 pub type SeriesTable {
+  // How many series there are, if the parts of one count as one. Elsewhere each part is a series.
+  pub readonly whole_count: Size,
+
   shapes: List<Shape>,
   by_key: Ordering,
 
@@ -34,6 +38,9 @@ pub type SeriesTable {
   first_counters: Patched,
   shape_ids: Patched,
 
+  // A series that isn't evenly spaced has 0 for its step, and its numbers here.
+  listed: Listed?,
+
   // Each series' prefix, and then its suffix.
   affixes: Phrases,
 
@@ -43,7 +50,12 @@ pub type SeriesTable {
 
   // Every part of every formula is stored in full.
   claim @first_numbers.numbers == @all.map(series => series.formula.first_number)
-  claim @number_steps.numbers == @all.map(series => series.formula.number_step)
+  claim @number_steps.numbers == @all.map(series => series.formula.spacing.step())
+  claim if @listed is some(listed) {
+    listed.lists == @all.map(series => series.formula.spacing.list())
+  } else {
+    every series in @all { series.formula.spacing is :even(_) }
+  }
   claim @counts.size() == @all.size and @first_counters.size() == @all.size
   claim @shape_ids.size() == @all.size and @affixes.texts.size == 2 * @all.size
   claim every i, series in @all {
@@ -148,17 +160,40 @@ pub fn SeriesTable.new(all: [Series]) -> SeriesTable {
     (shape_ids[i], prefix_keys[i][..], suffix_keys[i][..], formulas[i].first_counter)
   })
 
+  lists = formulas.map(formula => formula.spacing.list())
   SeriesTable {
+    whole_count: all.count(series => not series.continues),
     shapes: shapes.keys(),
     by_key: Ordering(hashes, sort_keys),
     first_numbers: Sampled(formulas.map(formula => formula.first_number)),
-    number_steps: Patched(formulas.map(formula => formula.number_step)),
+    number_steps: Patched(formulas.map(formula => formula.spacing.step())),
     counts: Patched(all.map(series => u64(series.count))),
     first_counters: Patched(formulas.map(formula => u64(formula.first_counter))),
     shape_ids: Patched(shape_ids.map(id => u64(id))),
+    listed: if lists.all(list => list.is_empty()) { none } else { Listed(lists) },
     affixes: Phrases(affixes),
     all: proof_only(all),
   }
+}
+
+// Returns which member of a series has this number, if any.
+inline fn SeriesTable.member_with(self, series: Int, number: u64) -> u64? {
+  step = @number_steps.get(series)
+  member = if step == 0 and @listed is some(listed) {
+    try listed.member_with(series, number)
+  } else {
+    offset = number - @first_numbers.get(series)
+    if offset % step != 0 { return none }
+    offset / step
+  }
+
+  if member < @counts.get(series) { member } else { none }
+}
+
+inline fn SeriesTable.number_at(self, series: Int, member: u64) -> u64 {
+  step = @number_steps.get(series)
+  if step == 0 and @listed is some(listed) { return listed.number_at(series, member) }
+  @first_numbers.get(series) + member * step
 }
 
 // Adds the name of the member that has this number. Returns false if there's none.
@@ -184,15 +219,11 @@ pub fn SeriesTable.append_name(self, number: u64, edit out: Text) -> Bool {
   }
 
   series = @first_numbers.last_at_most(number) else return false
-  offset = number - @first_numbers.get(series)
-  step = @number_steps.get(series)
-  if offset % step != 0 or offset / step >= @counts.get(series) { return false }
-
-  prove @all[series].formula.number_of(offset / step) == number
+  member = @member_with(series, number) else return false
   proof counters_fit(@all[series])
   shape = @shapes[Int(@shape_ids.get(series))]
   @affixes.append(2 * series, edit out)
-  shape.digits.append(Int(@first_counters.get(series) + offset / step), shape.width, edit out)
+  shape.digits.append(Int(@first_counters.get(series) + member), shape.width, edit out)
   @affixes.append(2 * series + 1, edit out)
   true
 }
@@ -231,9 +262,7 @@ pub fn SeriesTable.find(self, key: Wanted) -> u64? {
     (prefix, suffix) = (key.part(0, start), key.part(end, key.size))
     series = @search(id, prefix, suffix, counter) else continue
     proof match_is_member(self, series, id, key.bytes(), counter)
-    member = u64(counter) - @first_counters.get(series)
-    proof mul_monotonic(member, @all[series].count - 1, @all[series].formula.number_step)
-    return @first_numbers.get(series) + member * @number_steps.get(series)
+    return @number_at(series, u64(counter) - @first_counters.get(series))
   }
 
   none
@@ -297,7 +326,7 @@ fn SeriesTable.compare(
   if member < 0 { :after } else if member < Int(@counts.get(series)) { :same } else { :before }
 }
 
-pub fn SeriesTable.size(self) -> Size { @counts.size() }
+fn SeriesTable.size(self) -> Size { @counts.size() }
 
 // A Shape is three fields, each of at most eight bytes.
 const shape_bytes = 24
@@ -310,5 +339,6 @@ pub fn SeriesTable.byte_size(self) -> Int {
     + @counts.byte_size()
     + @first_counters.byte_size()
     + @shape_ids.byte_size()
+    + (@listed?.byte_size() else 0)
     + @affixes.byte_size()
 }

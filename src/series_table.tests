@@ -7,7 +7,8 @@ fn expect_members(table: SeriesTable, series: Series) {
     digits = (formula.first_counter + member).to_radix(formula.digits.radix, formula.width)
     counter = if formula.digits is :upper_hex { digits.upper_ascii() } else { digits }
     name = "{formula.prefix}{counter}{formula.suffix}"
-    number = u64(i128(formula.first_number) + i128(formula.number_step) * i128(member))
+    :even(step) = formula.spacing else panic("these tests' series are even")
+    number = u64(i128(formula.first_number) + i128(step) * i128(member))
 
     var stored = ""
     is_named = table.append_name(number, edit stored)
@@ -28,12 +29,16 @@ test "a series keeps all the bits of its counter, its count and its numbers" (di
     width: 15,
     first_counter: digits.radix.pow(15) / 2 + 1,
     first_number: each(u64(1) << 40, (u64(1) << 63) + 1),
-    number_step: u64(1),
+    spacing: :even(1),
   }
 
   for series in [
     Series { start: 0, count: 1 << 45, formula },
-    Series { start: 0, count: 70_000, formula: Formula { ..formula, number_step: (1 << 40) - 1 } },
+    Series {
+      start: 0,
+      count: 70_000,
+      formula: Formula { ..formula, spacing: :even((1 << 40) - 1) },
+    },
   ] {
     expect_members(SeriesTable([series]), series)
   }
@@ -53,7 +58,7 @@ test "series of more than 256 shapes are told apart" {
           width,
           first_counter: 3,
           first_number: u64(100 * all.size + 1),
-          number_step: 1,
+          spacing: :even(1),
         }
 
         all.push(Series { start: 20 * all.size, count: 20, formula })

@@ -1,6 +1,6 @@
 part of series_table
 
-// A member's number is past its own series' start and before any later one's, and gives its place.
+// A member's number is past its own series' start and before any later one's.
 proof fn is_only_place(all: [Series], series: Series, member: Int, number: Int) {
   spec formula = series.formula
 
@@ -8,8 +8,6 @@ proof fn is_only_place(all: [Series], series: Series, member: Int, number: Int) 
 
   claim if all.has(series) and 0 <= member < series.count and formula.number_of(member) == number {
     formula.first_number <= number <= formula.number_of(series.count - 1)
-      and (number - formula.first_number) % formula.number_step == 0
-      and (number - formula.first_number) / formula.number_step == member
   }
 }
 
