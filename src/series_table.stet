@@ -129,7 +129,11 @@ pub fn SeriesTable.new(all: [Series]) -> SeriesTable {
   prefix_keys = formulas.map(formula => loose.key(formula.prefix))
   suffix_keys = formulas.map(formula => loose.key(formula.suffix))
 
-  var shapes = Map<Shape, Size>(), shape_ids = List<Size>(), affixes = List<Str>()
+  own_shapes = List.filled_by(all.size, i => {
+    Shape { digits: formulas[i].digits, width: formulas[i].width, suffix_size: suffix_keys[i].size }
+  })
+
+  var shapes = number_shapes(own_shapes, all), shape_ids = List<Size>(), affixes = List<Str>()
   for i, formula in formulas {
     invariant every shape, id in shapes { shapes.keys().get(id) == shape }
     invariant shape_ids.size == i and affixes.size == 2 * i
@@ -140,8 +144,7 @@ pub fn SeriesTable.new(all: [Series]) -> SeriesTable {
         and affixes[2 * j + 1] == formulas[j].suffix
     }
 
-    shape = Shape { digits: formula.digits, width: formula.width, suffix_size: suffix_keys[i].size }
-    shape_ids.push(shapes.get_or_insert(shape, shapes.size))
+    shape_ids.push(shapes.get_or_insert(own_shapes[i], shapes.size))
     affixes.extend([formula.prefix, formula.suffix])
   }
 
@@ -174,6 +177,19 @@ pub fn SeriesTable.new(all: [Series]) -> SeriesTable {
     affixes: Phrases(affixes),
     all: proof_only(all),
   }
+}
+
+// A lookup tries the shapes in order, so those with the most members get the first ids.
+fn number_shapes(own_shapes: [Shape], all: [Series]) -> Map<Shape, Size> {
+  var members = Map<Shape, i128>()
+  for i, shape in own_shapes { members.get_or_insert(shape, 0) += i128(all[i].count) }
+
+  var ids = Map<Shape, Size>()
+  for entry in members.entry_list().sorted_by(entry => entry.value).reversed() {
+    _ = ids.get_or_insert(entry.key, ids.size)
+  }
+
+  ids
 }
 
 // Returns which member of a series has this number, if any.

@@ -70,3 +70,23 @@ test "series of more than 256 shapes are told apart" {
   expect table.shapes.size == 294
   for series in all { expect_members(table, series) }
 }
+
+test "the shapes that have the most members are tried first" {
+  all = [(2, 30), (3, 40), (2, 30), (4, 9)].map(((width, count)) => {
+    formula = Formula {
+      prefix: "row ",
+      suffix: "",
+      digits: :decimal,
+      width,
+      first_counter: 0,
+      first_number: 0,
+      spacing: :even(1),
+    }
+
+    Series { start: 0, count, formula }
+  })
+
+  shapes =
+    all.map(series => Shape { digits: :decimal, width: series.formula.width, suffix_size: 0 })
+  expect number_shapes(shapes, all).keys().map(shape => shape.width) == [2, 3, 4]
+}
