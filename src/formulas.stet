@@ -60,6 +60,13 @@ pub fn Spacing.list(self) -> [u64] {
   if self is :listed(numbers) { numbers } else { [] }
 }
 
+pub spec fn Spacing.number_of(self, first: u64, member: Int) -> Int {
+  match self {
+    :even(step) => first + step * member
+    :listed(numbers) => numbers.get(member) else 0
+  }
+}
+
 pub data Formula {
   prefix: Str,
   suffix: Str,
@@ -71,10 +78,7 @@ pub data Formula {
 }
 
 pub spec fn Formula.number_of(self, member: Int) -> Int {
-  match @spacing {
-    :even(step) => @first_number + step * member
-    :listed(numbers) => numbers.get(member) else 0
-  }
+  @spacing.number_of(@first_number, member)
 }
 
 pub spec fn Formula.name_of(self, member: Int) -> [u8] {
@@ -125,6 +129,23 @@ pub spec fn Series.is_true_of(self, numbers: [u64], names: [Str]) -> Bool {
     and every i in 0..@count { @formula.gives(i, numbers[@start + i], names[@start + i]) }
 }
 
+// Its formula gives its names, whatever it says of their numbers.
+spec fn Series.has_names(self, names: [Str]) -> Bool {
+  @end() <= names.size
+    and @formula.first_counter + @count <= @formula.digits.radix.power(@formula.width)
+    and every i in 0..@count { names[@start + i] == @formula.name_of(i) }
+}
+
+// These are true series, in order, between two positions.
+spec fn are_found(all: [Series], numbers: [u64], names: [Str], start: Int, end: Int) -> Bool {
+  are_in_order(all) and every series in all {
+    start <= series.start
+      and series.end() <= end
+      and series.is_well_formed()
+      and series.is_true_of(numbers, names)
+  }
+}
+
 // Returns the series among some symbols, in order.
 pub fn find_series(numbers: [u64], names: [Str]) -> List<Series> {
   proved require numbers.size == names.size and rise(numbers)
@@ -137,7 +158,7 @@ pub fn find_series(numbers: [u64], names: [Str]) -> List<Series> {
 
   var found = List<Series>(), start = 0
   while start + min_members <= names.size {
-    invariant are_in_order(found) and every series in found { series.end() <= start }
+    invariant are_found(found, numbers, names, 0, start)
 
     var best: Series? = none
     for digits in Digits.all {
@@ -147,16 +168,26 @@ pub fn find_series(numbers: [u64], names: [Str]) -> List<Series> {
     }
 
     start += best?.count else 1
-    if best is some(series) { found.append(split_by_spacing(series, numbers)) }
+    if best is some(series) {
+      found.append(split_by_spacing(series, numbers, proof_only(names)))
+    }
   }
 
   found
 }
 
 // Splits a series into parts, so that the numbers of its long even stretches needn't be listed.
-fn split_by_spacing(series: Series, numbers: [u64]) -> List<Series> {
+fn split_by_spacing(series: Series, numbers: [u64], names: ProofOnly<List<Str>>) -> List<Series> {
+  proved require rise(numbers) and numbers.size == names.size and series.has_names(names)
+  claim never panics
+  claim terminates
+  claim are_found(result, numbers, names, series.start, series.end())
+
   var parts = List<Series>(), done = 0
   while done < series.count {
+    invariant 0 <= done <= series.count
+    invariant are_found(parts, numbers, names, series.start, series.start + done)
+
     start = series.start + done
     (count, spacing) = first_stretch(numbers[start..series.start + series.count])
     formula = Formula {
@@ -176,6 +207,12 @@ fn split_by_spacing(series: Series, numbers: [u64]) -> List<Series> {
 // Returns the length and spacing of a long even stretch at the start, or else of all before the
 // next.
 fn first_stretch(numbers: [u64]) -> (Size, Spacing) {
+  proved require numbers.size > 0 and rise(numbers)
+  claim never panics
+  claim terminates
+  claim 0 < result.0 <= numbers.size and result.1.is_rising(numbers[0], result.0)
+  claim every i in 0..result.0 { numbers[i] == result.1.number_of(numbers[0], i) }
+
   even = count_even(numbers)
   if even >= min_members { return (even, :even(numbers[1] - numbers[0])) }
 
@@ -186,8 +223,17 @@ fn first_stretch(numbers: [u64]) -> (Size, Spacing) {
 
 // Returns how many of the first numbers are evenly spaced.
 fn count_even(numbers: [u64]) -> Size {
+  proved require numbers.size > 0 and rise(numbers)
+  claim never panics
+  claim terminates
+  claim 0 < result <= numbers.size
+  claim every i in 1..result { numbers[i] == numbers[0] + (numbers[1] - numbers[0]) * i }
+
   var count = 1
   while count < numbers.size and numbers[count] - numbers[count - 1] == numbers[1] - numbers[0] {
+    invariant 0 < count <= numbers.size
+    invariant every i in 1..count { numbers[i] == numbers[0] + (numbers[1] - numbers[0]) * i }
+
     count += 1
   }
 

@@ -4,7 +4,7 @@ part proofs/series_table
 
 import xxh
 import ./formulas { Counter, Digits, Formula, Series, Width, are_in_order }
-import ./listed { Listed }
+import ./listed { Listed, rise_throughout }
 import ./loose { Order, Wanted, key_of, key_order, order_of }
 import ./numbering { rise }
 import ./ordering { Ordering }
@@ -164,6 +164,7 @@ pub fn SeriesTable.new(all: [Series]) -> SeriesTable {
   })
 
   lists = formulas.map(formula => formula.spacing.list())
+  proof lists_rise(all)
   SeriesTable {
     whole_count: all.count(series => not series.continues),
     shapes: shapes.keys(),
@@ -181,11 +182,21 @@ pub fn SeriesTable.new(all: [Series]) -> SeriesTable {
 
 // A lookup tries the shapes in order, so those with the most members get the first ids.
 fn number_shapes(own_shapes: [Shape], all: [Series]) -> Map<Shape, Size> {
+  proved require own_shapes.size == all.size
+  claim never panics
+  claim every shape, id in result { result.keys().get(id) == shape }
+
   var members = Map<Shape, i128>()
-  for i, shape in own_shapes { members.get_or_insert(shape, 0) += i128(all[i].count) }
+  for i, shape in own_shapes {
+    invariant every _, total in members { 0 <= total <= i * (1 << 56) }
+
+    members.get_or_insert(shape, 0) += i128(all[i].count)
+  }
 
   var ids = Map<Shape, Size>()
   for entry in members.entry_list().sorted_by(entry => entry.value).reversed() {
+    invariant every shape, id in ids { ids.keys().get(id) == shape }
+
     _ = ids.get_or_insert(entry.key, ids.size)
   }
 
@@ -194,6 +205,19 @@ fn number_shapes(own_shapes: [Shape], all: [Series]) -> Map<Shape, Size> {
 
 // Returns which member of a series has this number, if any.
 inline fn SeriesTable.member_with(self, series: Int, number: u64) -> u64? {
+  proved require 0 <= series < @all.size and @all[series].formula.first_number <= number
+  claim never panics
+  claim terminates
+  claim if result is some(member) {
+    member < @all[series].count and @all[series].formula.number_of(member) == number
+  }
+
+  claim every member in 0..@all[series].count {
+    if @all[series].formula.number_of(member) == number {
+      result is some(found) and found == member
+    }
+  }
+
   step = @number_steps.get(series)
   member = if step == 0 and @listed is some(listed) {
     try listed.member_with(series, number)
@@ -207,6 +231,11 @@ inline fn SeriesTable.member_with(self, series: Int, number: u64) -> u64? {
 }
 
 inline fn SeriesTable.number_at(self, series: Int, member: u64) -> u64 {
+  proved require 0 <= series < @all.size and member < @all[series].count
+  claim never panics
+  claim result == @all[series].formula.number_of(member)
+
+  proof is_in_range(@all[series], member)
   step = @number_steps.get(series)
   if step == 0 and @listed is some(listed) { return listed.number_at(series, member) }
   @first_numbers.get(series) + member * step

@@ -11,6 +11,19 @@ proof fn is_only_place(all: [Series], series: Series, member: Int, number: Int) 
   }
 }
 
+proof fn is_in_range(series: Series, member: Int) {
+  spec formula = series.formula
+
+  require series.is_well_formed(), 0 <= member < series.count
+
+  claim formula.first_number <= formula.number_of(member) <= formula.number_of(series.count - 1)
+}
+
+proof fn lists_rise(all: [Series]) {
+  require are_apart(all)
+  claim rise_throughout(all.map(series => series.formula.spacing.list()))
+}
+
 pub proof fn found_series_are_apart(all: [Series], numbers: [u64], names: [Str]) {
   require rise(numbers), are_in_order(all)
   require every series in all {
