@@ -9,16 +9,21 @@ import symbolnames { Symbol }
 
 fn some_symbols() -> List<Symbol> {
   rows = List.filled_by(20, i => Symbol { number: u64(100 + i), name: "ROW {10 + i}" })
-  rows + [Symbol { number: 1, name: "ONE" }, Symbol { number: 2, name: "TWO" }]
+  pins = List.filled_by(40, i => Symbol { number: u64(200 + i * i), name: "PIN {10 + i}" })
+  far = Symbol { number: u64.max_value(), name: "PIN 50" }
+  rows + pins + [far, Symbol { number: 1, name: "ONE" }, Symbol { number: 2, name: "TWO" }]
 }
 
 const names = symbolnames.build(some_symbols()) catch e { panic("{e}") }
 
 fn main() -> u8 {
-  is_right = names.series_count() == 1
+  is_right = names.series_count() == 2
     and names.name_of(1) == "ONE"
     and names.name_of(3) is none
     and names.number_of("TWO") == 2
     and names.loose_number_of("row-29") == 119
+    and names.name_of(209) == "PIN 13"
+    and names.name_of(210) is none
+    and names.number_of("PIN 50") == u64.max_value()
   if is_right { 0 } else { 1 }
 }

@@ -47,6 +47,22 @@ def extreme_series():
     return long + [(10**6 + 10 * size + i, f"pin {i}{'z' * size}") for size in range(300) for i in range(8)]
 
 
+def address(first, function):
+    return first + 256 * function + 16 * (function * function % 13)
+
+
+def uneven_series():
+    """Numbered functions that differ in length."""
+    return [(address(0x401000, i), f"handler{i}") for i in range(50_000)]
+
+
+def kernel_names():
+    """Functions at high addresses, and one symbol at 0."""
+    words = "read write open close file page lock node queue timer".split()
+    names = ("_".join(words[int(digit)] for digit in f"{i:05}") for i in range(100_000))
+    return [(0, "start")] + [(address(0xFFFF_FFFF_8100_0000, i), name) for i, name in enumerate(names)]
+
+
 def check(symbols, largest_share):
     path = f"tmp/{symbols.__name__}.txt"
     with open(path, "w") as file:
@@ -58,8 +74,10 @@ def check(symbols, largest_share):
 
 
 subprocess.run(["stet", "build", "bench/main.stet", "-o", BENCH], check=True)
-check(unicode_names, 0.2)
-check(listed_unicode_names, 0.5)
-check(debugger_names, 0.6)
-check(register_names, 0.1)
-check(extreme_series, 0.05)
+check(unicode_names, 0.146)
+check(listed_unicode_names, 0.405)
+check(debugger_names, 0.497)
+check(register_names, 0.097)
+check(extreme_series, 0.027)
+check(uneven_series, 0.25)
+check(kernel_names, 0.436)
