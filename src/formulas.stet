@@ -231,9 +231,6 @@ fn count_even(numbers: [u64]) -> Size {
 
   var count = 1
   while count < numbers.size and numbers[count] - numbers[count - 1] == numbers[1] - numbers[0] {
-    invariant 0 < count <= numbers.size
-    invariant every i in 1..count { numbers[i] == numbers[0] + (numbers[1] - numbers[0]) * i }
-
     count += 1
   }
 

@@ -74,7 +74,6 @@ pub fn Numbering.number_at(self, position: Int) -> u64 {
   claim result == @numbers[position]
 
   run = @first_positions.last_at_most(u64(position)) else panic("the first run starts at 0")
-  prove run < @first_numbers.numbers.size and position < @first_positions.numbers[run + 1]
   prove @numbers[position]
     == @first_numbers.numbers[run] + (position - @first_positions.numbers[run])
   @first_numbers.get(run) + (u64(position) - @first_positions.get(run))

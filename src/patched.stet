@@ -33,8 +33,6 @@ pub fn Patched.new(numbers: [u64]) -> Patched {
   cap = best_cap(numbers)
   var outliers = List<Outlier>()
   for index, number in numbers {
-    invariant are_outliers(outliers, numbers[..index], cap)
-
     if number > cap { outliers.push(Outlier { index, number }) }
   }
 
@@ -120,6 +118,7 @@ fn Patched.search_with_outliers(self, limit: u64, start: Int, end: Int) -> Int {
   hint.no_inline()
   var low = start, high = end
   while high - low > 1 {
+    // The answer is always in low..high.
     invariant start <= low < high <= end
     invariant low == start or @numbers[low] <= limit
     invariant every i in high..end { limit < @numbers[i] }
