@@ -1,7 +1,9 @@
 # Notes
 
 ## Open questions
-None.
+- **Can a series be small at any spacing?** Not if its numbers are random across all 64 bits, since
+  they take over six bytes each in any coding. `handler0` to `handler49999` then take 0.6 of their
+  text, against 0.15 at a debugger's addresses. Rule 6 is taken to allow that.
 
 ## Rules that must always hold
 1. Every name comes back exactly as I gave it.
@@ -25,5 +27,7 @@ None.
   count, so `_start` and `start` can share a table, and a typed hyphen doesn't match U+2011.
 - Case is ignored by Unicode's simple folding: É matches é, but ß doesn't match ss, so Maße and Masse
   can share a table. Accents count, and text isn't normalized.
+- `series_count()` counts a series once, even if its numbers are evenly spaced in some places and not
+  in others.
 - A name may be empty, or be all spaces and hyphens. All such names are loosely the same, so a table
   has at most one.

@@ -39,26 +39,30 @@ demo/main.stet is a tiny symbol picker. Build it with `stet build demo/main.stet
 
 ## How it stays small
 - **Words.** A word ends after spaces or punctuation, or where a capital follows a small letter, in any script. Each is stored once. The commonest have one-byte codes, and most others take two.
-- **Series.** Eight or more neighbors with evenly spaced numbers, whose names differ only by a decimal or hexadecimal counter that goes up by one, are stored as a formula. Where the counter gains a digit, a new series starts.
+- **Series.** Eight or more neighbors in number order, whose names differ only by a decimal or hexadecimal counter that goes up by one, are stored as a formula, however their numbers are spaced. Where the counter gains a digit, a new series starts. Counters that count down or skip, and series that take turns with other names, aren't noticed.
+- **A series' numbers.** Wherever eight or more are evenly spaced, just their step is stored. The others are listed, in about two bytes each if they're a few hundred apart.
+- **Far numbers.** Numbers and offsets are packed in as many bits as most of them need, and the rest are kept aside. So a number that's far from the others costs a few hundred bytes at most, in a series too.
 - **From a number.** Runs of numbers give a name's position, and sampled offsets lead to its codes.
-- **From a name.** A bit-packed ordering, by hash and then by loose key, leads to one or two candidates. They're compared as coded words, and no keys are stored. Series are then searched once for each form that they take, which is a kind of counter, its width and the length of what follows it. So a table with thousands of forms is slow.
+- **From a name.** A bit-packed ordering, by hash and then by loose key, leads to one or two candidates. They're compared as coded words, and no keys are stored. Series are then searched once for each form that they take, which is a kind of counter, its width and the length of what follows it. The forms with the most names are tried first, but a table with thousands of forms is slow.
 
 | Names | Count | Text | Table | Build | `name_of` | `loose_number_of` |
 |-|-:|-:|-:|-:|-:|-:|
-| Unicode 14, as Python lists it | 138,546 | 3,603 KB | 523 KB | 70 ms | 0.25 µs | 0.6 µs |
-| Without unified ideographs and Hangul syllables | 34,521 | 893 KB | 358 KB | 25 ms | 0.2 µs | 0.4 µs |
-| Made-up functions at scattered addresses | 300,000 | 10,500 KB | 5,200 KB | 400 ms | 0.5 µs | 0.9 µs |
+| Unicode 14, as Python lists it | 138,546 | 3,603 KB | 521 KB | 70 ms | 0.25 µs | 0.6 µs |
+| Without unified ideographs and Hangul syllables | 34,521 | 893 KB | 357 KB | 25 ms | 0.2 µs | 0.4 µs |
+| Made-up functions at scattered addresses | 300,000 | 10,500 KB | 5,140 KB | 400 ms | 0.5 µs | 0.9 µs |
+| Made-up kernel functions, and one symbol at 0 | 100,001 | 2,600 KB | 1,123 KB | 70 ms | 0.2 µs | 0.3 µs |
+| `handler0` to `handler49999` at uneven addresses | 50,000 | 589 KB | 85 KB | 12 ms | 0.2 µs | 0.15 µs |
 
 Six pairs of Unicode's names differ only by a hyphen, so the lists leave out one of each. The lookups were timed in random order, on a shared server. test/full_size.py repeats the measurements, and bench/main.stet takes a list of your own.
 
-A name that shares no words costs five to fifteen bytes more than its text, so a table of short, unrelated names is larger than they are. Words that run together, as in `strncpy` or in Chinese, count as one. One number that's far from the rest can add up to eight bytes for every scattered symbol.
+A name that shares no words costs five to fifteen bytes more than its text, so a table of short, unrelated names is larger than they are. Words that run together, as in `strncpy` or in Chinese, count as one. Listed numbers cost more if many of their gaps are wide, up to about eight bytes each. The handlers above take 358 KB at random 64-bit numbers.
 
 ## What's proved, and what's tested
 **Proved, for any symbols,** of the packed table itself, series included. The claims are on `build` and the lookups, in symbolnames.stet.
 - Every name comes back exactly as it was given, from `name_of` and `append_name`.
 - A name leads to its own number. In a loose lookup, so does any name with the same key.
 - A number or a name that was never given finds nothing, and `append_name` then leaves your text alone. A loose lookup finds nothing unless a given name has the same key.
-- A series' stored formula gives each member's name and number, and no others.
+- A series' stored formula gives each member's name and number, and no others, whether its numbers are even or listed.
 - `build` fails if two symbols have the same number or the same key, and for no other reason.
 - Neither `build` nor a lookup can panic or run forever, unless memory runs out.
 - Adding or dropping an ASCII space or hyphen leaves a key as it was, and so does swapping a letter for one that folds alike, such as É for é. Dropping or swapping any other character changes the key. These laws are in proved.stet.
@@ -69,7 +73,8 @@ A name that shares no words costs five to fifteen bytes more than its text, so a
 - That a table is much smaller than its names, on the lists above and some smaller ones.
 - That `byte_size()` counts everything. It's compared with what a copy of the table takes on the heap.
 - That words are shared in any script, and that the commonest get the shortest codes.
-- That series are noticed, and what `series_count()` says.
+- That far numbers cost little.
+- That series are noticed however they're spaced, and what `series_count()` says.
 - Which two symbols a refusal names, and its wording.
 
 The tests also compare the package with a plain list on generated symbols and series, and check every answer for the lists above. Some indexes and sums are still checked at run time, though the proofs show that those checks can't fail in `build` or a lookup.
