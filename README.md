@@ -41,7 +41,7 @@ demo/main.stet is a tiny symbol picker. Build it with `stet build demo/main.stet
 - **Words.** A word ends after spaces or punctuation, or where a capital follows a small letter, in any script. Each is stored once. The commonest have one-byte codes, and most others take two.
 - **Series.** Eight or more neighbors in number order, whose names differ only by a decimal or hexadecimal counter that goes up by one, are stored as a formula, however their numbers are spaced. Where the counter gains a digit, a new series starts. Counters that count down or skip, and series that take turns with other names, aren't noticed.
 - **A series' numbers.** Wherever eight or more are evenly spaced, just their step is stored. The others are listed, in about two bytes each if they're a few hundred apart.
-- **Far numbers.** Numbers and offsets are packed in as many bits as most of them need, and the rest are kept aside. So a number that's far from the others costs a few hundred bytes at most, in a series too.
+- **Far numbers.** Numbers and offsets are packed in as many bits as most of them need, and the rest are kept aside. So each of a few wide gaps costs up to about 250 bytes, and a number that's far from the others costs little, in a series too.
 - **From a number.** Runs of numbers give a name's position, and sampled offsets lead to its codes.
 - **From a name.** A bit-packed ordering, by hash and then by loose key, leads to one or two candidates. They're compared as coded words, and no keys are stored. Series are then searched once for each form that they take, which is a kind of counter, its width and the length of what follows it. The forms with the most names are tried first, but a table with thousands of forms is slow.
 

@@ -441,7 +441,11 @@ test "a few far numbers cost little, wherever they fall" (layout: Layout, seed: 
   near = List.filled_by(3000 + rng.below(128), i => layout.symbol(halves[i / 1600], i))
   places = [u64(0), 1 << 32, 1 << 56, 1 << 63, u64.max_value() - 2]
   far = List.filled_by(1 + rng.below(3), i => symbol(places[rng.below(5)] + u64(i), "far {i}"))
-  expect_little_more(near, far, 400 * far.size)
+
+  // The gap between two clusters is free while it's at a sample. Any symbol below it moves it, and
+  // then up to 15 numbers after it are outliers, of 16 bytes each.
+  gap_cost = if halves[0] == halves[1] { 0 } else { 15 * 16 }
+  expect_little_more(near, far, 400 * far.size + gap_cost)
 }
 
 test "far numbers at the ends of a series cost little" (low: u8, high: u8, is_even: Bool) {
