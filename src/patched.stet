@@ -1,7 +1,6 @@
 // A fixed list of numbers, each stored in as many bits as most of them need. The few that need more
 // are kept aside as outliers, so that they don't widen the rest.
 
-import hint
 import ./packed { Packed, never_fall }
 
 data Outlier { index: Int, number: u64 }
@@ -75,9 +74,7 @@ pub inline fn Patched.get(self, index: Int) -> u64 {
   claim result == @numbers[index]
 
   number = @capped.get(index)
-  if number < @cap { return number }
-  hint.cold_path()
-  @uncapped(index)
+  if number < @cap { number } else { @uncapped(index) }
 }
 
 // A number that's packed as the cap is either an outlier or the cap itself.
@@ -87,7 +84,6 @@ fn Patched.uncapped(self, index: Int) -> u64 {
   claim terminates
   claim result == @numbers[index]
 
-  hint.no_inline()
   at = @outliers.partition_point(outlier => outlier.index < index)
   if @outliers.get(at) is some(outlier) and outlier.index == index { outlier.number } else { @cap }
 }
@@ -115,7 +111,6 @@ fn Patched.search_with_outliers(self, limit: u64, start: Int, end: Int) -> Int {
   claim result == start or @numbers[result] <= limit
   claim every i in result + 1..end { limit < @numbers[i] }
 
-  hint.no_inline()
   var low = start, high = end
   while high - low > 1 {
     // The answer is always in low..high.
