@@ -314,11 +314,14 @@ fn heap_size(names: Table) -> Int {
   sim.bytes_allocated(() => copies.push(copy names))
 }
 
-test "byte_size counts all that a table holds" (singles: u8, series: u8) {
+test "byte_size counts all that a table holds" (singles: u8, series: u8, uneven: u8, far: Bool) {
   var symbols = series_of(singles, 0, 3, i => "WORD {i * i} OF {i % 7}")
   for i in 0..Int(series % 8) {
     symbols += series_of(9, u64(1000 + 100 * i), u64(1 + i), n => "bank {n}{"z".repeat(i)}")
   }
+
+  symbols += List.filled_by(uneven, i => symbol(address_of(2000, i), "handler{i}"))
+  if far { symbols.push(symbol(u64.max_value(), "end")) }
 
   names = build(symbols)
   expect names.byte_size() == heap_size(names)
