@@ -1,9 +1,7 @@
 # Notes
 
 ## Open questions
-- **Can a series be small at any spacing?** Not if its numbers are random across all 64 bits, since
-  they take over six bytes each in any coding. `handler0` to `handler49999` then take 0.6 of their
-  text, against 0.15 at a debugger's addresses. Rule 6 is taken to allow that.
+None.
 
 ## Rules that must always hold
 1. Every name comes back exactly as I gave it.
@@ -13,12 +11,21 @@
 4. A formula stands in for a series only if it reproduces every member.
 5. A table is refused if two names are the same apart from case, spaces and hyphens, or if a number
    is given twice, and for no other reason.
-6. The table is much smaller than the names in it, when they share words or form series.
+6. The table is much smaller than the names in it, when they share words or form series. The limit
+   is a series at random 64-bit numbers, which may cost what those numbers need.
 7. Eight or more neighbors in number order, whose names differ only by a counter that goes up by
    one, are a series however their numbers are spaced. A new series starts where the counter gains
    a digit.
 8. A few numbers that are far from the rest cost next to nothing, wherever they fall, and in a
    series too.
+9. A search finds every symbol that matches and no other, each once and in order, so its pages join
+   up with nothing missed or repeated. First comes what a loose lookup finds, then names that every
+   term fits whole, and then names that every term fits or that loosely begin with the query. Each
+   group is in number order.
+10. How a name is stored, in a series or not, never changes what a search finds.
+11. Any text is a query. A search never fails, and keeps no memory once it has returned.
+12. On Unicode's names, the count and any page of 50 come back within 15 ms, for any query of up to
+    40 characters.
 
 ## Other rules
 - No hyphen counts. Unicode 14's own list has six pairs such as TIBETAN LETTER A and TIBETAN LETTER
@@ -31,3 +38,7 @@
   in others.
 - A name may be empty, or be all spaces and hyphens. All such names are loosely the same, so a table
   has at most one.
+- A query that's empty, or all spaces and hyphens, lists the table in plain number order. A name
+  that's empty, or all spaces and hyphens, doesn't move to the front.
+- Only a capital (Lu) after a small letter (Ll) splits a run of letters. A title-case letter such as
+  ǅ doesn't, and nor does a capital after a digit or a combining mark.
