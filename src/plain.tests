@@ -1,6 +1,7 @@
 // Slow, obvious versions of what the package does, for tests to compare it with. They follow
-// SPEC.md, and call nothing in the package.
+// SPEC.md and the rules of a search, and call nothing in the package.
 
+import random
 import unicode
 
 pub fn key(name: Str) -> Text { unicode.fold_simple(name).replace(" ", "").replace("-", "") }
@@ -24,3 +25,71 @@ pub table Part | spelling: Str {
 }
 
 pub fn spell(parts: [Part]) -> Text { parts.map(part => "{part.spelling}").join("") }
+
+fn has_category(char: Char, labels: [Str]) -> Bool {
+  labels.any(label => unicode.category(char).label.starts_with(label))
+}
+
+fn is_in_word(char: Char) -> Bool { has_category(char, ["L", "M", "N"]) }
+
+// Returns where each of a name's words starts and ends.
+fn words(name: [Char]) -> List<(Int, Int)> {
+  var found = List<(Int, Int)>()
+  for at, char in name {
+    if not is_in_word(char) { continue }
+    if at == 0
+        or not is_in_word(name[at - 1])
+        or (has_category(name[at - 1], ["Ll"]) and has_category(char, ["Lu"])) {
+      found.push((at, at))
+    }
+
+    found[found.size - 1].1 = at + 1
+  }
+
+  found
+}
+
+// Returns 2 or 3 for the first of those groups of a search that would take a name.
+pub fn group(name: Str, query: Str) -> Int? {
+  terms = unicode.split_where(query, char => not is_in_word(char)).filter(term => term != "")
+  chars = name.char_list()
+  spans = words(chars)
+  tails = spans.map(word => key(Text.from_chars(chars[word.0..])))
+  wholes = spans.flat_map(first => {
+    spans.filter(last => last.1 > first.0).map(last => key(Text.from_chars(chars[first.0..last.1])))
+  })
+
+  if terms.size > 0 and terms.all(term => wholes.has(key(term))) { return 2 }
+  if terms.size > 0 and terms.all(term => tails.any(tail => tail.starts_with(key(term)))) {
+    return 3
+  }
+
+  if key(name).starts_with(key(query)) { 3 } else { none }
+}
+
+// One of each kind of character that a search tells apart, and some that fold alike. The mark
+// U+0345 folds to the small letter ι, and ǅ is neither small nor a capital.
+const alphabet = "aaaaAAbB1  -_kK\u{212a}ǅǆι\u{345}\u{301}☀Ⓐⓐ水\u{2011}".char_list()
+
+pub fn draw_name(longest: Size, edit rng: random.Rng) -> Text {
+  known = [6, 13, alphabet.size][rng.below(3)]
+  Text.from_chars(List.filled_by(rng.below(longest + 1), _ => alphabet[rng.below(known)]))
+}
+
+// Returns a few pieces of a name, since a query that's made up would seldom match.
+pub fn draw_query(name: Str, edit rng: random.Rng) -> Text {
+  chars = name.char_list()
+  starts = [0] + words(chars).map(word => word.0)
+  pieces = List.filled_by(1 + rng.below(3), _ => {
+    start = if rng.below(5) == 0 { rng.below(chars.size + 1) } else { starts[rng.below(starts.size)] }
+    piece = Text.from_chars(chars[start..start + rng.below(chars.size - start + 1)])
+    match rng.below(4) {
+      0 => piece
+      1 => unicode.upper(piece)
+      2 => key(piece)
+      else => key(piece) + draw_name(1, edit rng)
+    }
+  })
+
+  pieces.join([" ", "-", "_"][rng.below(3)])
+}
