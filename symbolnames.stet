@@ -6,10 +6,12 @@ part src/proofs/symbolnames
 
 import xxh
 import ./src/formulas { Series }
+import ./src/found { Found }
 import ./src/loose { Wanted, key_of }
 import ./src/numbering { Numbering }
 import ./src/ordering { Ordering }
 import ./src/phrases { Phrases }
+import ./src/query { Query }
 import ./src/series_table { SeriesTable }
 
 pub data Symbol { number: u64, name: Text }
@@ -289,6 +291,40 @@ fn Table.position_of(self, key: Wanted) -> Int? {
       none
     }
   }
+}
+
+pub type Count = Int where it >= 0
+
+// Some of a search's matches, and how many it has in all.
+pub data Page { symbols: List<Symbol>, count: Size }
+
+// Searches the names for a few typed words. It skips the first `skip` matches, and returns at most
+// `limit` of the rest. README.md says what matches, and in which order.
+pub fn Table.search(self, query: Str, skip: Count, limit: Count) -> Page {
+  numbers = @matches(query)
+  shown = numbers[min(skip, numbers.size)..].first_items(min(limit, numbers.size))
+  Page {
+    symbols: shown.map(number => Symbol { number, name: @known_name(number) }),
+    count: numbers.size,
+  }
+}
+
+// Returns the numbers of all the symbols that match, in order.
+fn Table.matches(self, text: Str) -> List<u64> {
+  query = Query(text)
+  var found = Found()
+  for number in @numbering.list() {
+    found.add(number, query.fit(@known_name(number).char_list()))
+  }
+
+  @series.add_matches(query, edit found)
+
+  // An empty query lists the table in number order, even if one of its names is empty too.
+  found.in_order(if query.key.is_empty() { none } else { @loose_number_of(text) })
+}
+
+fn Table.known_name(self, number: u64) -> Text {
+  @name_of(number) else panic("a search only finds numbers that have names")
 }
 
 // Returns how many series were replaced by formulas.

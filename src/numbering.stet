@@ -79,6 +79,18 @@ pub fn Numbering.number_at(self, position: Int) -> u64 {
   @first_numbers.get(run) + (u64(position) - @first_positions.get(run))
 }
 
+// Returns all the numbers, in order.
+pub fn Numbering.list(self) -> List<u64> {
+  var numbers = List<u64>()
+  for run in 0..@first_numbers.size() {
+    (start, end) = @first_positions.span(run)
+    first = @first_numbers.get(run)
+    for offset in 0..end - start { numbers.push(first + u64(offset)) }
+  }
+
+  numbers
+}
+
 pub fn Numbering.byte_size(self) -> Int {
   @first_numbers.byte_size() + @first_positions.byte_size()
 }

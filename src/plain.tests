@@ -49,19 +49,21 @@ fn words(name: [Char]) -> List<(Int, Int)> {
   found
 }
 
+fn fits(term: Str, rest: [Char]) -> Bool { key(Text.from_chars(rest)).starts_with(key(term)) }
+
 // Returns 2 or 3 for the first of those groups of a search that would take a name.
 pub fn group(name: Str, query: Str) -> Int? {
   terms = unicode.split_where(query, char => not is_in_word(char)).filter(term => term != "")
   chars = name.char_list()
   spans = words(chars)
-  tails = spans.map(word => key(Text.from_chars(chars[word.0..])))
-  wholes = spans.flat_map(first => {
-    spans.filter(last => last.1 > first.0).map(last => key(Text.from_chars(chars[first.0..last.1])))
-  })
+  if terms.size > 0 and terms.all(term => spans.any(word => fits(term, chars[word.0..]))) {
+    are_whole = terms.all(term => spans.any(first => {
+      fits(term, chars[first.0..]) and spans.any(last => {
+        last.1 > first.0 and key(Text.from_chars(chars[first.0..last.1])) == key(term)
+      })
+    }))
 
-  if terms.size > 0 and terms.all(term => wholes.has(key(term))) { return 2 }
-  if terms.size > 0 and terms.all(term => tails.any(tail => tail.starts_with(key(term)))) {
-    return 3
+    return if are_whole { 2 } else { 3 }
   }
 
   if key(name).starts_with(key(query)) { 3 } else { none }
@@ -81,7 +83,12 @@ pub fn draw_query(name: Str, edit rng: random.Rng) -> Text {
   chars = name.char_list()
   starts = [0] + words(chars).map(word => word.0)
   pieces = List.filled_by(1 + rng.below(3), _ => {
-    start = if rng.below(5) == 0 { rng.below(chars.size + 1) } else { starts[rng.below(starts.size)] }
+    start = if rng.below(5) == 0 {
+      rng.below(chars.size + 1)
+    } else {
+      starts[rng.below(starts.size)]
+    }
+
     piece = Text.from_chars(chars[start..start + rng.below(chars.size - start + 1)])
     match rng.below(4) {
       0 => piece

@@ -4,12 +4,14 @@ part proofs/series_table
 
 import xxh
 import ./formulas { Counter, Digits, Formula, Series, Width, are_in_order }
+import ./found { Found }
 import ./listed { Listed, rise_throughout }
 import ./loose { Order, Wanted, key_of, key_order, order_of }
 import ./numbering { rise }
 import ./ordering { Ordering }
 import ./patched { Patched }
 import ./phrases { Phrases }
+import ./query { Query }
 import ./sampled { Sampled }
 
 // Where a series has its counter in a loose key, and how it's written. A key can't show that by
@@ -369,6 +371,18 @@ fn SeriesTable.compare(
 
   member = counter - Int(@first_counters.get(series))
   if member < 0 { :after } else if member < Int(@counts.get(series)) { :same } else { :before }
+}
+
+// Adds each member whose name matches a query.
+pub fn SeriesTable.add_matches(self, query: Query, edit found: Found) {
+  for series in 0..@size() {
+    for member in 0..@counts.get(series) {
+      number = @number_at(series, member)
+      var name = ""
+      _ = @append_name(number, edit name)
+      found.add(number, query.fit(name.char_list()))
+    }
+  }
 }
 
 fn SeriesTable.size(self) -> Size { @counts.size() }

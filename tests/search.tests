@@ -1,0 +1,164 @@
+import random
+import symbolnames { Page, Symbol, Table }
+import ../src/plain
+
+fn symbol(number: u64, name: Str) -> Symbol { Symbol { number, name } }
+
+fn letters() -> List<Symbol> {
+  [
+    symbol(0x61, "LATIN SMALL LETTER A"),
+    symbol(0x98, "START OF STRING"),
+    symbol(0xc5, "LATIN CAPITAL LETTER A WITH RING ABOVE"),
+    symbol(0xe5, "LATIN SMALL LETTER A WITH RING ABOVE"),
+    symbol(0x16f, "LATIN SMALL LETTER U WITH RING ABOVE"),
+    symbol(0x2da, "RING ABOVE"),
+    symbol(0x2011, "NON-BREAKING HYPHEN"),
+    symbol(0x1f48d, "RING"),
+    symbol(0x1fa90, "RINGED PLANET"),
+  ]
+}
+
+fn functions() -> Table {
+  names = "thread_filer vfs_read_file io::readFile _start start Élan::größe operator+ readfiles"
+  symbolnames.build(List.filled_by(8, i => symbol(u64(i + 1), names.words().list()[i])))
+}
+
+fn numbers_of(page: Page) -> List<u64> { page.symbols.map(found => found.number) }
+
+// Returns the numbers of all the matches.
+fn search(names: Table, query: Str) -> List<u64> {
+  page = names.search(query, 0, Int.max_value())
+  expect page.count == page.symbols.size
+  numbers_of(page)
+}
+
+test "the loose lookup's symbol comes first, then whole words, and then parts of words" {
+  names = symbolnames.build(letters())
+  expect search(names, "ring") == [0x1f48d, 0xc5, 0xe5, 0x16f, 0x2da, 0x1fa90]
+  expect search(names, "a ring") == [0xc5, 0xe5, 0x16f, 0x2da]
+  expect search(names, each("nonbreak", "break hy")) == [0x2011]
+  expect search(names, "ing") == []
+}
+
+test "every page has the count, even if it's empty" {
+  names = symbolnames.build(letters())
+  expect numbers_of(names.search("ring", 3, 2)) == [0x16f, 0x2da]
+  expect numbers_of(names.search("ring", 5, 2)) == [0x1fa90]
+  expect names.search("ring", 3, 2).count == 6 and names.search("ring", 5, 2).count == 6
+  for (skip, limit) in [(6, 2), (1_000_000, 2), (0, 0), (Int.max_value(), Int.max_value())] {
+    expect names.search("ring", skip, limit) == Page { symbols: [], count: 6 }
+  }
+}
+
+test "an empty query lists the table in number order, even if a name is empty" {
+  symbols = letters() + [symbol(0x20000, "-")].first_items(each(0, 1))
+  expect symbolnames.build(symbols.reversed()).search(each("", " - "), 0, 50)
+    == Page { symbols, count: symbols.size }
+}
+
+test "an empty table has no matches" (query: Text) {
+  expect symbolnames.build([]).search(query, 0, 50) == Page { symbols: [], count: 0 }
+}
+
+test "a term runs on across a capital, but not across an underscore" {
+  names = functions()
+  expect search(names, "file") == [2, 3, 1]
+  expect search(names, "read file") == [2, 3, 8]
+  expect search(names, "readFile") == [3, 8]
+  expect search(names, "read_f") == [2, 3]
+  expect search(names, "éLAN GRÖ") == [6] and search(names, "elan") == []
+}
+
+test "punctuation counts only at the start of a name" {
+  names = functions()
+  expect search(names, "start") == [5, 4] and search(names, "_start") == [4, 5]
+  expect search(names, "_") == [4] and search(names, "+") == []
+}
+
+fn address_of(i: Int) -> u64 { u64(0x401000 + 256 * i + 16 * (i * i % 13)) }
+
+test "a series is searched by its counters, however its members are stored" {
+  var symbols = List.filled_by(50_000, i => symbol(address_of(i), "handler{i}"))
+  symbols[12_345].name = each("handler12345", "Handler12345")
+  names = symbolnames.build(symbols)
+  expected = [symbols[123]] + symbols[1230..1240] + symbols[12_300..12_400]
+  for query in ["handler123", "HANDLER 123"] {
+    expect names.search(query, 0, 200) == Page { symbols: expected, count: 111 }
+  }
+
+  expect search(names, "123") == [] and search(names, "handler0123") == []
+}
+
+test "a counter that's a word of its own is searched as one" {
+  names = symbolnames.build(List.filled_by(20_992, i => {
+    symbol(u64(0x4e00 + i), "CJK UNIFIED IDEOGRAPH-{(0x4e00 + i).hex(4).upper_ascii()}")
+  }))
+
+  expect search(names, "6c3 cjk") == List.filled_by(16, i => u64(0x6c30 + i))
+  expect search(names, "ideograph6c34") == [0x6c34] and search(names, "c34") == []
+  last = names.search("cjk", 20_990, 50)
+  expect last.count == 20_992 and numbers_of(last) == [0x9ffe, 0x9fff]
+}
+
+// Compares a search with the plain rules, and expects its pages to join up.
+fn expect_plain_matches(names: Table, sorted: [Symbol], query: Str, page_size: Int) {
+  key = plain.key(query)
+  groups = sorted.map(given => {
+    if key != "" and plain.key(given.name) == key {
+      1
+    } else {
+      plain.group(given.name, query) else 0
+    }
+  })
+
+  var expected = List<Symbol>(), joined = List<Symbol>()
+  for group in 1..=3 {
+    for i, given in sorted {
+      if groups[i] == group { expected.push(given) }
+    }
+  }
+
+  for skip in 0..=expected.size by page_size {
+    page = names.search(query, skip, page_size)
+    expect page.count == expected.size and page.symbols.size <= page_size
+    joined += page.symbols
+  }
+
+  expect joined == expected
+}
+
+// Returns names and series of them in turn, in number order. A name that would clash is left out.
+fn draw_symbols(longest: Size, edit rng: random.Rng) -> List<Symbol> {
+  var symbols = List<Symbol>(), keys = Set<Text>(), number = u64(0)
+  for _ in 0..12 {
+    (prefix, suffix) = (plain.draw_name(longest, edit rng), plain.draw_name(3, edit rng))
+    (first, radix, width) = (rng.below(300), [10, 16][rng.below(2)], rng.below(4))
+    (count, is_upper, widest_gap) = (rng.below(2) * rng.below(30), rng.below(2), 1 + rng.below(2))
+    names = List.filled_by(count, i => {
+      digits = (first + i).to_radix(radix, width)
+      "{prefix}{if is_upper == 1 { digits.upper_ascii() } else { digits }}{suffix}"
+    })
+
+    for name in names + [prefix + suffix] {
+      if keys.add(plain.key(name)) { symbols.push(symbol(number, name)) }
+      number += u64(1 + rng.below(widest_gap))
+    }
+  }
+
+  symbols
+}
+
+test "names and series of any form match as the plain rules say" (seed: u64) {
+  var rng = random.new(seed)
+  symbols = draw_symbols(6, edit rng)
+  names = symbolnames.build(symbols)
+  for _ in 0..8 {
+    query = plain.draw_query(symbols[rng.below(symbols.size)].name, edit rng)
+    expect_plain_matches(names, symbols, query, 1 + rng.below(40))
+  }
+}
+
+test "any text is a query" (query: Text, name: Text) {
+  symbols = letters() + [symbol(u64.max_value(), "{query}.{name}")]
+  expect_plain_matches(symbolnames.build(symbols), symbols, query, 4)
+}
