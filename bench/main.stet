@@ -1,18 +1,12 @@
 // Builds a table from a file, checks every answer, and prints the table's size and speed. Each line
 // of the file is a hexadecimal number, a semicolon and a name.
 
-import io
 import random
 import symbolnames { Symbol, Table }
 import extra/timing
+import ./list
 
-data BadLine { line: Text }
 data WrongAnswer { symbol: Symbol }
-
-fn parse(line: Str) -> Symbol? {
-  (number, name) = line.cut(';')
-  Symbol { number: try number.bytes.parse_digits_u64(16), name: try name }
-}
 
 fn respell(name: Str) -> Text { name.lower_ascii().replace("-", " ") }
 
@@ -63,8 +57,7 @@ fn main() -> u8 {
     return 2
   }
 
-  text = io.read_text("{path}")
-  symbols = text.lines().map(line => parse(line) else fail BadLine { line })
+  symbols = list.read("{path}")
   start = Clock.monotonic()
   names = symbolnames.build(symbols)
   Console.print(
