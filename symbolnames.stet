@@ -12,6 +12,7 @@ import ./src/numbering { Numbering }
 import ./src/ordering { Ordering }
 import ./src/phrases { Phrases }
 import ./src/query { Query }
+import ./src/scanner { Scan, Scanner }
 import ./src/series_table { SeriesTable }
 
 pub data Symbol { number: u64, name: Text }
@@ -312,15 +313,32 @@ pub fn Table.search(self, query: Str, skip: Count, limit: Count) -> Page {
 // Returns the numbers of all the symbols that match, in order.
 fn Table.matches(self, text: Str) -> List<u64> {
   query = Query(text)
-  var found = Found()
-  for number in @numbering.list() {
-    found.add(number, query.fit(@known_name(number).char_list()))
-  }
-
-  @series.add_matches(query, edit found)
+  scanner = Scanner(query)
+  var found = @scan(scanner)
+  if not scanner.is_exact { found = @confirm(found, query) }
 
   // An empty query lists the table in number order, even if one of its names is empty too.
   found.in_order(if query.key.is_empty() { none } else { @loose_number_of(text) })
+}
+
+fn Table.scan(self, scanner: Scanner) -> Found {
+  var found = Found()
+  for number in @numbering.list() {
+    found.add(number, scanner.fit(scanner.read(Scan(), @known_name(number))))
+  }
+
+  @series.add_matches(scanner, edit found)
+  found
+}
+
+// Tries the whole of a long query on the names that matched part of it.
+fn Table.confirm(self, likely: Found, query: Query) -> Found {
+  var found = Found()
+  for number in likely.whole + likely.partial {
+    found.add(number, query.fit(@known_name(number).char_list()))
+  }
+
+  found
 }
 
 fn Table.known_name(self, number: u64) -> Text {

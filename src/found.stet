@@ -2,7 +2,7 @@
 
 import ./query { Fit }
 
-pub type Found { whole: List<u64> = [], partial: List<u64> = [] }
+pub type Found { pub readonly whole: List<u64> = [], pub readonly partial: List<u64> = [] }
 
 pub fn Found.new() -> Found { Found {} }
 

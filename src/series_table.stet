@@ -11,8 +11,8 @@ import ./numbering { rise }
 import ./ordering { Ordering }
 import ./patched { Patched }
 import ./phrases { Phrases }
-import ./query { Query }
 import ./sampled { Sampled }
+import ./scanner { Scan, Scanner }
 
 // Where a series has its counter in a loose key, and how it's written. A key can't show that by
 // itself, since a prefix or a suffix may have digits too, so a lookup tries each shape in the
@@ -374,13 +374,13 @@ fn SeriesTable.compare(
 }
 
 // Adds each member whose name matches a query.
-pub fn SeriesTable.add_matches(self, query: Query, edit found: Found) {
+pub fn SeriesTable.add_matches(self, scanner: Scanner, edit found: Found) {
   for series in 0..@size() {
     for member in 0..@counts.get(series) {
       number = @number_at(series, member)
       var name = ""
       _ = @append_name(number, edit name)
-      found.add(number, query.fit(name.char_list()))
+      found.add(number, scanner.fit(scanner.read(Scan(), name)))
     }
   }
 }

@@ -158,6 +158,22 @@ test "names and series of any form match as the plain rules say" (seed: u64) {
   }
 }
 
+test "long names and long queries match as the plain rules say" (seed: u64) {
+  var rng = random.new(seed)
+
+  // The names are all alike at first, so that only the end of a long query tells them apart.
+  stem = "x".repeat(58 + rng.below(8))
+  symbols = draw_symbols(4, edit rng)
+    .first_items(40)
+    .map(given => { symbol(given.number, "0 {stem}{given.name}") })
+
+  names = symbolnames.build(symbols)
+  for _ in 0..4 {
+    end = plain.draw_query(symbols[rng.below(symbols.size)].name[2 + stem.size..], edit rng)
+    expect_plain_matches(names, symbols, "{["", "0 "][rng.below(2)]}{stem}{end}", 20)
+  }
+}
+
 test "any text is a query" (query: Text, name: Text) {
   symbols = letters() + [symbol(u64.max_value(), "{query}.{name}")]
   expect_plain_matches(symbolnames.build(symbols), symbols, query, 4)

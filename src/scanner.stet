@@ -1,0 +1,104 @@
+// Matches all of a query's terms at once, as a name is read a character at a time.
+//
+// The terms are laid end to end, with a bit for each of their letters. A scan keeps the bits of the
+// letters that have just been reached from the start of a word, so reading a character shifts them
+// along and drops those that don't match it. This is the Shift-And algorithm.
+
+import unicode
+import ./query { Fit, Kind, Query, are_joined, kind_of }
+
+const max_letters = 64
+
+// What a character means to a query. `bits` are those of the letters that it matches.
+data Letter { kind: Kind, folded: Char, bits: u64 }
+
+pub type Scanner {
+  key: List<Char>,
+  letters: List<Char>,
+  ascii: List<Letter>,
+
+  // The bits of each term's first letter, and of its last.
+  firsts: u64,
+  lasts: u64,
+
+  // If the terms have too many letters, the rest are left out. A scan then finds every name that
+  // matches, but may find others too, and can't say which match whole.
+  pub readonly is_exact: Bool,
+}
+
+// All that matters about the part of a name that has been read.
+pub type Scan {
+  previous: Kind = :gap,
+
+  // How much of the query's key the name has begun with, or -1 once they differ.
+  begun: Int = 0,
+
+  reached: u64 = 0,
+
+  // The last letters of the terms that fit, and of those that fit whole.
+  fitted: u64 = 0,
+  whole: u64 = 0,
+}
+
+pub fn Scan.new() -> Scan { Scan {} }
+
+pub fn Scanner.new(query: Query) -> Scanner {
+  var letters = List<Char>(), firsts = u64(0), lasts = u64(0), is_exact = true
+  for term in query.terms {
+    room = max_letters - letters.size
+    if term.size > room { is_exact = false }
+    if room == 0 { break }
+    firsts |= u64(1) << letters.size
+    letters.extend(term.first_items(room))
+    lasts |= u64(1) << (letters.size - 1)
+  }
+
+  ascii = List.filled_by(128, byte => letter_of(Char(u8(byte)), letters))
+  Scanner { key: query.key, letters, ascii, firsts, lasts, is_exact }
+}
+
+fn letter_of(char: Char, letters: [Char]) -> Letter {
+  folded = unicode.fold_char(char)
+  var bits = u64(0)
+  for i, letter in letters {
+    if letter == folded { bits |= u64(1) << i }
+  }
+
+  Letter { kind: kind_of(char), folded, bits }
+}
+
+pub inline fn Scanner.read_char(self, scan: Scan, char: Char) -> Scan {
+  letter = if Int(char) < 128 { @ascii[Int(char)] } else { letter_of(char, @letters) }
+  is_break = not are_joined(scan.previous, letter.kind)
+  whole = if is_break { @whole_at_break(scan) } else { scan.whole }
+  if letter.kind is :gap { return Scan { ..scan, previous: :gap, whole } }
+
+  started = if is_break and letter.kind.is_in_word() { @firsts } else { 0 }
+  reached = (((scan.reached <<% 1) & ~@firsts) | started) & letter.bits
+  var begun = scan.begun
+  if 0 <= begun < @key.size {
+    begun = if @key[begun] == letter.folded { begun + 1 } else { -1 }
+  }
+
+  Scan { previous: letter.kind, begun, reached, fitted: scan.fitted | (reached & @lasts), whole }
+}
+
+// Returns the terms that fit whole, if no word goes on past what has been read.
+inline fn Scanner.whole_at_break(self, scan: Scan) -> u64 {
+  if scan.previous.is_in_word() { scan.whole | (scan.reached & @lasts) } else { scan.whole }
+}
+
+pub fn Scanner.read(self, scan: Scan, text: Str) -> Scan {
+  var after = scan
+  for char in text.chars { after = @read_char(after, char) }
+  after
+}
+
+// Returns how well a name matches, once all of it has been read.
+pub inline fn Scanner.fit(self, scan: Scan) -> Fit {
+  if @lasts != 0 and scan.fitted == @lasts {
+    return if @whole_at_break(scan) == @lasts { :whole } else { :partial }
+  }
+
+  if scan.begun == @key.size { :partial } else { :miss }
+}
