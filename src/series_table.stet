@@ -375,12 +375,34 @@ fn SeriesTable.compare(
 
 // Adds each member whose name matches a query.
 pub fn SeriesTable.add_matches(self, scanner: Scanner, edit found: Found) {
-  for series in 0..@size() {
-    for member in 0..@counts.get(series) {
-      number = @number_at(series, member)
-      var name = ""
-      _ = @append_name(number, edit name)
-      found.add(number, scanner.fit(scanner.read(Scan(), name)))
+  for series in 0..@size() { @add_members(series, scanner, edit found) }
+}
+
+// The prefix is read once, and all but a counter's last digit are read only when they change.
+fn SeriesTable.add_members(self, series: Int, scanner: Scanner, edit found: Found) {
+  shape = @shapes[Int(@shape_ids.get(series))]
+  digits = shape.digits
+  var prefix = "", suffix = ""
+  @affixes.append(2 * series, edit prefix)
+  @affixes.append(2 * series + 1, edit suffix)
+  after_prefix = scanner.read(Scan(), prefix)
+
+  (first, count) = (Int(@first_counters.get(series)), Int(@counts.get(series)))
+  var member = 0, leading = ""
+  while member < count {
+    leading.clear()
+    if shape.width > 1 {
+      digits.append((first + member) / digits.radix, shape.width - 1, edit leading)
+    }
+
+    after_leading = scanner.read(after_prefix, leading)
+    for digit in (first + member) % digits.radix..digits.radix {
+      if member == count { break }
+      var scan = scanner.read_char(after_leading, Char(digits.alphabet[digit]))
+      if not suffix.is_empty() { scan = scanner.read(scan, suffix) }
+      fit = scanner.fit(scan)
+      if fit is not :miss { found.add(@number_at(series, u64(member)), fit) }
+      member += 1
     }
   }
 }
