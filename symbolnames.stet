@@ -12,7 +12,7 @@ import ./src/numbering { Numbering }
 import ./src/ordering { Ordering }
 import ./src/phrases { Phrases }
 import ./src/query { Query }
-import ./src/scanner { Scan, Scanner }
+import ./src/scanner { Scanner }
 import ./src/series_table { SeriesTable }
 
 pub data Symbol { number: u64, name: Text }
@@ -318,23 +318,20 @@ fn Table.matches(self, text: Str) -> List<u64> {
   if not scanner.is_exact { found = @confirm(found, query) }
 
   // An empty query lists the table in number order, even if one of its names is empty too.
-  found.in_order(if query.key.is_empty() { none } else { @loose_number_of(text) })
+  found.ranked(if query.key.is_empty() { none } else { @loose_number_of(text) })
 }
 
 fn Table.scan(self, scanner: Scanner) -> Found {
-  var found = Found()
-  for number in @numbering.list() {
-    found.add(number, scanner.fit(scanner.read(Scan(), @known_name(number))))
-  }
-
-  @series.add_matches(scanner, edit found)
-  found
+  fits = @names.fits(scanner)
+  var singles = Found()
+  for position, number in @numbering.list() { singles.add(number, fits[position]) }
+  singles.merged_with(@series.matches(scanner))
 }
 
 // Tries the whole of a long query on the names that matched part of it.
 fn Table.confirm(self, likely: Found, query: Query) -> Found {
   var found = Found()
-  for number in likely.whole + likely.partial {
+  for number in likely.numbers() {
     found.add(number, query.fit(@known_name(number).char_list()))
   }
 

@@ -10,7 +10,9 @@ part proofs/phrases
 import unicode
 import ./codes { Scheme }
 import ./loose { Order, Wanted, key_of }
+import ./query { Fit }
 import ./sampled { Sampled }
+import ./scanner { Scan, Scanner }
 
 // Words are copied this many bytes at a time, into a buffer that's large enough for most texts.
 const copy_size = 16
@@ -395,6 +397,47 @@ pub fn Phrases.compare(self, index: Int, key: Wanted) -> Order {
   }
 
   if matched == key.size { :same } else { :before }
+}
+
+// How a scan stood before and after the last time that a word was read.
+data Reading { before: Scan, after: Scan }
+
+// Neighbors tend to share their first words, and most words leave a scan as it was. So a common
+// word usually meets a scan that it has just met, and needn't be read again.
+const remembered_words = 1024
+
+// Returns how well each text matches a query.
+pub fn Phrases.fits(self, scanner: Scanner) -> List<Fit> {
+  var readings = List.filled_by(min(@word_starts.size() - 1, remembered_words), rank => {
+    Reading { before: Scan(), after: scanner.read(Scan(), @word(rank)) }
+  })
+
+  var fits = List<Fit>()
+  for index in 0..@size() { fits.push(scanner.fit(@scan(index, scanner, edit readings))) }
+  fits
+}
+
+// The scan takes in the space that was added to the text, which changes no match.
+inline fn Phrases.scan(self, index: Int, scanner: Scanner, edit readings: List<Reading>) -> Scan {
+  (start, end) = @code_starts.span(index)
+  var at = start, scan = Scan()
+  while at < end {
+    rank = @scheme.read(@codes, edit at)
+    if rank < readings.size and readings[rank].before == scan {
+      scan = readings[rank].after
+    } else {
+      after = scanner.read(scan, @word(rank))
+      if rank < readings.size { readings[rank] = Reading { before: scan, after } }
+      scan = after
+    }
+  }
+
+  scan
+}
+
+inline fn Phrases.word(self, rank: Int) -> Str {
+  (start, end) = @word_starts.span(rank)
+  as_text(@words[start..end])
 }
 
 pub inline fn Phrases.size(self) -> Int {

@@ -1,5 +1,7 @@
+import random
 import sim
 import ./plain
+import ./query { Query }
 
 test split_words {
   "SMALL A "          => ["SMALL ", "A "]
@@ -113,4 +115,17 @@ test "the codes take the fewest bytes that the words' uses allow" {
   // costs less than a second byte at each use of a common one.
   uses = List.filled(747, 1) + List.filled(253, 120)
   expect phrases_with(uses).code_starts.get(uses.size) == 253 * 120 + 747 * 2 + 107
+}
+
+test "coded texts match as the texts would, whether their words are common or rare" (seed: u64) {
+  var rng = random.new(seed)
+
+  // The first text uses each of its words so often that some or all of the others' are rare.
+  common = List.filled_by(remembered_words - rng.below(10), i => "w{i} ").join("").repeat(8)
+  texts = List.filled_by(30, _ => plain.draw_name(10, edit rng))
+  phrases = Phrases([common[..]] + texts.map(text => text[..]))
+  for text in texts.first_items(4) {
+    query = Query(plain.draw_query(text, edit rng))
+    expect phrases.fits(Scanner(query))[1..] == texts.map(other => query.fit(other.char_list()))
+  }
 }

@@ -373,9 +373,11 @@ fn SeriesTable.compare(
   if member < 0 { :after } else if member < Int(@counts.get(series)) { :same } else { :before }
 }
 
-// Adds each member whose name matches a query.
-pub fn SeriesTable.add_matches(self, scanner: Scanner, edit found: Found) {
+// Finds the members whose names match a query.
+pub fn SeriesTable.matches(self, scanner: Scanner) -> Found {
+  var found = Found()
   for series in 0..@size() { @add_members(series, scanner, edit found) }
+  found
 }
 
 // The prefix is read once, and all but a counter's last digit are read only when they change.

@@ -140,7 +140,7 @@ check(register_names, 0.097)
 check(extreme_series, 0.027)
 check(uneven_series, 0.25)
 check(kernel_names, 0.436)
-check_search(unicode_names, UNICODE_QUERIES)
+assert check_search(unicode_names, UNICODE_QUERIES) < 15, "a search is too slow"
 check_search(unicode_names, [LONG_QUERY])
 check_search(debugger_names, ["kernel a"])
 check_search(register_names, ["bank 12 reg"])
