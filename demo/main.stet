@@ -1,4 +1,4 @@
-// A tiny symbol picker. Give it names, or numbers such as U+E5, and it prints the other half.
+// A tiny symbol picker. Give it a few words to search for, or a number such as U+E5 to look up.
 
 import symbolnames { Symbol, Table }
 
@@ -22,13 +22,22 @@ fn some_characters() -> List<Symbol> {
   symbols
 }
 
-fn look_up(names: Table, query: Str) -> Text? {
-  number = try match query.strip_prefix("U+") {
-    some(digits) => digits.bytes.parse_digits_u64(16)
-    none => names.loose_number_of(query)
-  }
+const shown_matches = 10
 
-  "U+{number.hex(4).upper_ascii()} {try names.name_of(number)}"
+fn describe(number: u64, name: Str) -> Text { "U+{number.hex(4).upper_ascii()} {name}" }
+
+fn look_up(names: Table, digits: Str) -> Text? {
+  number = try digits.bytes.parse_digits_u64(16)
+  describe(number, try names.name_of(number))
+}
+
+fn answer(names: Table, query: Str) -> Text {
+  if query.strip_prefix("U+") is some(digits) { return look_up(names, digits) else "not found" }
+
+  page = names.search(query, 0, shown_matches)
+  var text = page.count.with_noun("match", "matches")
+  for symbol in page.symbols { text.add("\n  {describe(symbol.number, symbol.name)}") }
+  text
 }
 
 fn main() {
@@ -37,10 +46,8 @@ fn main() {
 
   var queries = Env.args().map(arg => "{arg}")
   if queries.is_empty() {
-    queries = ["U+E5", "nonbreaking hyphen", "cjk unified ideograph 6c34"]
+    queries = ["U+E5", "nonbreaking hyphen", "a ring", "cjk 6c3"]
   }
 
-  for query in queries {
-    Console.print("{query}: {look_up(names, query) else "not found"}")
-  }
+  for query in queries { Console.print("{query}: {answer(names, query)}") }
 }

@@ -1,6 +1,12 @@
 test "the demo answers in both directions" {
   names = symbolnames.build(some_characters())
-  expect look_up(names, "U+e5") == "U+00E5 LATIN SMALL LETTER A WITH RING ABOVE"
-  expect look_up(names, "cjk unified ideograph 6c34") == "U+6C34 CJK UNIFIED IDEOGRAPH-6C34"
-  expect look_up(names, "U+62") is none and look_up(names, "snowmen") is none
+  expect answer(names, "U+e5") == "U+00E5 LATIN SMALL LETTER A WITH RING ABOVE"
+  expect answer(names, "cjk unified ideograph 6c34")
+    == "1 match\n  U+6C34 CJK UNIFIED IDEOGRAPH-6C34"
+  expect answer(names, "U+62") == "not found" and answer(names, "snowmen") == "0 matches"
+}
+
+test "the demo shows the count and the first ten matches" {
+  shown = List.filled_by(10, i => "\n  U+6C3{i} CJK UNIFIED IDEOGRAPH-6C3{i}")
+  expect answer(symbolnames.build(some_characters()), "6c3 cjk") == "16 matches" + shown.join("")
 }
