@@ -25,5 +25,8 @@ fn main() -> u8 {
     and names.name_of(209) == "PIN 13"
     and names.name_of(210) is none
     and names.number_of("PIN 50") == u64.max_value()
+    and names.search("", 0, 0).count == 63
+    and names.search("t", 0, 5).symbols == [Symbol { number: 2, name: "TWO" }]
+    and names.search("1 pin", 3, 1).symbols == [Symbol { number: 209, name: "PIN 13" }]
   if is_right { 0 } else { 1 }
 }
