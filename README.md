@@ -1,5 +1,5 @@
 # symbolnames
-A small table of long names for numbered symbols, which looks up either the name or the number. 138,000 of Unicode's character names are 3.6 MB of text, and their table is 0.52 MB.
+A small table of long names for numbered symbols, which looks up either the name or the number, and searches the names by a few typed words. 138,000 of Unicode's character names are 3.6 MB of text, and their table is 0.52 MB.
 
 Add the package with `stet add PATH/TO/THIS/FOLDER local/symbolnames`, and then:
 
@@ -16,6 +16,10 @@ fn main() {
   if names.loose_number_of("nonbreaking hyphen") is some(number) {
     Console.print(number.hex(4))  // 2011
   }
+
+  page = names.search("a ring", skip: 0, limit: 50)
+  Console.print("{page.count} found")  // 1 found
+  for symbol in page.symbols { Console.print(symbol.name) }
 }
 ```
 
@@ -26,6 +30,7 @@ fn main() {
 | `append_name(number, edit text)` | Adds the name to a text of yours, and says whether there was one. |
 | `number_of(name)` | Returns the number of exactly that name, or none. |
 | `loose_number_of(name)` | The same, ignoring case, spaces and hyphens. |
+| `search(query, skip, limit)` | Returns a page of at most `limit` matches, after the first `skip`, and the count of them all. |
 | `size`, `series_count()`, `byte_size()` | Count the table's symbols, its series and its bytes on the heap. |
 | `loose_key(name)` | Returns what a loose lookup compares, so that you can weed out clashes before you build. |
 
@@ -35,7 +40,34 @@ To ship just the table and not the names, build it in a constant, which is worke
 const names = symbolnames.build([Symbol { number: 1, name: "ONE" }]) catch e { panic("{e}") }
 ```
 
-demo/main.stet is a tiny symbol picker. Build it with `stet build demo/main.stet -o tmp/demo`, and try `tmp/demo snow-man U+6C34`.
+demo/main.stet is a tiny symbol picker. Build it with `stet build demo/main.stet -o tmp/demo`, and try `tmp/demo "a ring" cjk U+6C34`. It shows each search's count and its first ten matches.
+
+## Searching
+Any text is a query, and a search never fails. Each match comes with its number and its exact name. A page of none, or one past the end, is empty and still has the count.
+- **Words.** A name's words are its runs of letters, marks and numbers, in any script. A new one also starts where a capital follows a small letter. So `io::readFile` has three, and `handler12` has one.
+- **Terms.** A query's terms are its runs of the same characters, but capitals don't split them. They may come in any order, and two may fit in the same place.
+- **Fitting.** A term fits a name that begins with it from the start of one of its words, ignoring case, spaces and hyphens. So `readf` fits `io::readFile` and `read file`, but not `read_file`, and `ing` doesn't fit `RING`. It fits whole if it also ends where a word ends.
+
+The matches come in three groups. Each is in number order, and a symbol is only in the first that takes it.
+1. The symbol that `loose_number_of(query)` finds.
+2. Names that every term fits whole.
+3. Names that every term fits, and names that loosely begin with the whole query.
+
+So `ring` gives RING, then RING ABOVE, and then RINGED PLANET. A query with no terms, such as `_`, matches only the names that loosely begin with it. One that's empty, or all spaces and hyphens, lists the whole table in number order. The members of a series are searched like any other names.
+
+A search has no index, so it adds nothing to a table. It reads all the coded names and formulas once, for all its terms together. Its time therefore depends on the table's size, and hardly on the query or on where the page starts. These times are for the count and a page of 50:
+
+| Names | Query | Matches | Time |
+|-|-|-:|-:|
+| Unicode's 138,546 | `a ring` | 42 | 4 ms |
+| | empty | 138,546 | 5 ms |
+| | `c`, the slowest that was found | 104,811 | 6 ms |
+| | `a b c` and so on to `t` | 0 | 6 ms |
+| 300,000 made-up functions | `kernel a` | 34,036 | 35 ms |
+| 100,001 made-up kernel functions | `read lock` | 14,670 | 8 ms |
+| 50,000 handlers | `handler123` | 111 | 0.5 ms |
+
+test/full_size_search.py repeats the measurements, and bench/search.stet takes a list and queries of your own. If a query's terms have over 64 characters in all, the names that match 64 of them are spelled out and checked one by one, which is about ten times slower for each. While it runs, a search takes about 100 KB, and a few dozen bytes for each name. It frees all of that before it returns.
 
 ## How it stays small
 - **Words.** A word ends after spaces or punctuation, or where a capital follows a small letter, in any script. Each is stored once. The commonest have one-byte codes, and most others take two.
