@@ -4,7 +4,10 @@
 // letters that have just been reached from the start of a word, so reading a character shifts them
 // along and drops those that don't match it. This is the Shift-And algorithm.
 
+part proofs/scanner
+
 import unicode
+import ./matching { chars_of, fits, fits_whole, loosely, reaches }
 import ./query { Fit, Kind, Query, are_joined, kind_of }
 
 const max_letters = 64
@@ -24,7 +27,14 @@ pub type Scanner {
   // If the terms have too many letters, the rest are left out. A scan then finds every name that
   // matches, but may find others too, and can't say which match whole.
   pub readonly is_exact: Bool,
+
+  pub readonly query: ProofOnly<Query>,
+  pieces: ProofOnly<List<List<Char>>>,
 }
+  claim @key == @query.key and are_laid(@letters, @firsts, @pieces)
+  claim are_lasts(@lasts, @pieces, @query.terms, @is_exact)
+  claim @ascii.size == 128
+    and every byte, letter in @ascii { letter.is_for(Char(u8(byte)), @letters) }
 
 // All that matters about the part of a name that has been read.
 pub type Scan {
@@ -43,31 +53,73 @@ pub type Scan {
 pub fn Scan.new() -> Scan { Scan {} }
 
 pub fn Scanner.new(query: Query) -> Scanner {
+  claim never panics
+  claim result.query == query
+
   var letters = List<Char>(), firsts = u64(0), lasts = u64(0), is_exact = true
-  for term in query.terms {
+  spec var pieces = List<List<Char>>()
+  proof zero_has_no_bits()
+  for done, term in query.terms {
+    invariant are_laid(letters, firsts, pieces) and (done == 0) == (letters.size == 0)
+    invariant every i in letters.size..64 { not has_bit(firsts, i) }
+    invariant are_lasts(lasts, pieces, query.terms[..done], is_exact)
+
     room = max_letters - letters.size
     if term.size > room { is_exact = false }
-    if room == 0 { break }
+    if room == 0 { continue }
+    proof sets_bit(firsts, letters.size)
+    spec start = letters.size
     firsts |= u64(1) << letters.size
     letters.extend(term.first_items(room))
+    spec pieces =
+      pieces + range_list(1, letters.size - start + 1).map(size => term.first_items(size))
+    prove every i in start..letters.size {
+      pieces[i] == term[..i - start + 1] and letters[i] == term[i - start]
+    }
+
+    prove every i in start + 1..letters.size { pieces[i] == pieces[i - 1] + [letters[i]] }
+    proof sets_bit(lasts, letters.size - 1)
     lasts |= u64(1) << (letters.size - 1)
+    prove has_bit(lasts, letters.size - 1) and pieces[letters.size - 1].is_prefix_of(term)
+    prove if is_exact { pieces[letters.size - 1] == term }
   }
 
   ascii = List.filled_by(128, byte => letter_of(Char(u8(byte)), letters))
-  Scanner { key: query.key, letters, ascii, firsts, lasts, is_exact }
+  Scanner {
+    key: query.key,
+    letters,
+    ascii,
+    firsts,
+    lasts,
+    is_exact,
+    query: proof_only(query),
+    pieces: proof_only(pieces),
+  }
 }
 
 fn letter_of(char: Char, letters: [Char]) -> Letter {
+  proved require letters.size <= max_letters
+  claim never panics
+  claim terminates
+  claim result.is_for(char, letters)
+
   folded = unicode.fold_char(char)
   var bits = u64(0)
-  for i, letter in letters {
-    if letter == folded { bits |= u64(1) << i }
+  proof zero_has_no_bits()
+  for at, letter in letters {
+    invariant every i in 0..64 { has_bit(bits, i) == (i < at and letters[i] == folded) }
+
+    proof sets_bit(bits, at)
+    if letter == folded { bits |= u64(1) << at }
   }
 
   Letter { kind: kind_of(char), folded, bits }
 }
 
 pub inline fn Scanner.read_char(self, scan: Scan, char: Char) -> Scan {
+  claim never panics
+  claim terminates
+
   letter = if Int(char) < 128 { @ascii[Int(char)] } else { letter_of(char, @letters) }
   is_break = not are_joined(scan.previous, letter.kind)
   whole = if is_break { @whole_at_break(scan) } else { scan.whole }
@@ -89,8 +141,20 @@ inline fn Scanner.whole_at_break(self, scan: Scan) -> u64 {
 }
 
 pub fn Scanner.read(self, scan: Scan, text: Str) -> Scan {
+  claim never panics
+  claim terminates
+  claim result == @after(scan, chars_of(text))
+
   var after = scan
-  for char in text.chars { after = @read_char(after, char) }
+  spec var done = List<Char>()
+  for char in text.chars {
+    invariant after == @after(scan, done) and done + chars_of(_rest) == chars_of(text)
+
+    prove (done + [char])[..done.size] == done
+    spec done = done + [char]
+    after = @read_char(after, char)
+  }
+
   after
 }
 

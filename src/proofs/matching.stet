@@ -59,3 +59,111 @@ pub proof fn loosely_grows(name: [Char], start: Int, at: Int) {
   loosely_one(name[at])
   prove name[at..at + 1] == [name[at]]
 }
+
+pub proof fn chars_of_ascii(byte: u8) {
+  require byte < 128
+  claim chars_of([byte]) == [Char(byte)]
+}
+
+// The rest say how reading one more character of a name changes what fits it.
+
+// The term fits whole, and more of the name follows it.
+pub spec fn fits_whole_inside(term: [Char], name: [Char]) -> Bool {
+  opaque
+  any end in 0..name.size { ends_word(name, end) and reaches(term, name, end) }
+}
+
+proof fn words_stay(name: [Char], char: Char) {
+  claim every at in 0..name.size { starts_word(name + [char], at) == starts_word(name, at) }
+  claim every at in 0..name.size { ends_word(name + [char], at) == ends_word(name, at) }
+}
+
+proof fn tail_grows(name: [Char], char: Char, start: Int) {
+  spec longer = name + [char]
+
+  require 0 <= start <= name.size
+
+  claim loosely(longer[start..])
+    == loosely(name[start..]) + if char is ' ' | '-' { [] } else { [unicode.fold_char(char)] }
+  claim if starts_word(name, start) { loosely(name[start..]).size > 0 }
+  claim if start == name.size { loosely(name[start..]) == [] }
+
+  prove longer[start..] == name[start..] + [char]
+  loosely_joins(name[start..], [char])
+  loosely_one(char)
+  gaps_are_between_words()
+  if start < name.size {
+    loosely_grows(name, start, start)
+    loosely_splits(name, start, start + 1, name.size)
+  }
+}
+
+pub proof fn reach_grows(before: [Char], last: Char, name: [Char], char: Char) {
+  spec (longer, term) = (name + [char], before + [last])
+
+  claim reaches(term, longer, longer.size)
+    == if char is ' ' | '-' {
+      reaches(term, name, name.size)
+    } else {
+      last == unicode.fold_char(char)
+        and if before.size == 0 {
+          starts_word(longer, name.size)
+        } else {
+          reaches(before, name, name.size)
+        }
+    }
+
+  words_stay(name, char)
+  gaps_are_between_words()
+  tail_grows(name, char, name.size)
+  prove every start in 0..name.size {
+    (starts_word(longer, start) and term == loosely(longer[start..longer.size]))
+      == (starts_word(name, start)
+        and if char is ' ' | '-' {
+          term == loosely(name[start..name.size])
+        } else {
+          last == unicode.fold_char(char)
+            and before.size > 0
+            and before == loosely(name[start..name.size])
+        })
+  } by {
+    tail_grows(name, char, start)
+  }
+}
+
+pub proof fn fit_grows(term: [Char], name: [Char], char: Char) {
+  spec longer = name + [char]
+
+  require term.size > 0
+
+  claim fits(term, longer) == (fits(term, name) or reaches(term, longer, longer.size))
+  claim if reaches(term, name, name.size) { fits(term, name) }
+
+  words_stay(name, char)
+  prove every start in 0..=name.size {
+    term.is_prefix_of(loosely(longer[start..]))
+      == ((start < name.size and term.is_prefix_of(loosely(name[start..])))
+        or term == loosely(longer[start..longer.size]))
+  } by {
+    tail_grows(name, char, start)
+  }
+}
+
+pub proof fn whole_fit_grows(term: [Char], name: [Char], char: Char) {
+  spec longer = name + [char]
+
+  claim fits_whole_inside(term, longer)
+    == (fits_whole_inside(term, name)
+      or (ends_word(longer, name.size) and reaches(term, name, name.size)))
+
+  words_stay(name, char)
+  prove every end in 0..=name.size { reaches(term, longer, end) == reaches(term, name, end) } by {
+    prove every start in 0..end { longer[start..end] == name[start..end] }
+  }
+}
+
+pub proof fn whole_fit_ends(term: [Char], name: [Char]) {
+  claim fits_whole(term, name)
+    == (fits_whole_inside(term, name)
+      or (ends_word(name, name.size) and reaches(term, name, name.size)))
+}

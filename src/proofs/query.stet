@@ -73,3 +73,11 @@ proof fn ends_only_there(term: [Char], name: [Char], start: Int, end: Int) {
     matching.loosely_splits(name, start, min(end, other), later - 1)
   }
 }
+
+pub proof fn fit_by_terms(query: Query, name: [Char]) {
+  claim matching.matches_whole(query.typed, name)
+    == (query.terms.size > 0 and every term in query.terms { fits_whole(term, name) })
+  claim matching.matches(query.typed, name)
+    == ((query.terms.size > 0 and every term in query.terms { fits(term, name) })
+      or query.key.is_prefix_of(loosely(name)))
+}
