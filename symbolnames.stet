@@ -2,18 +2,19 @@
 
 pub module
 
-part src/proofs/symbolnames
+part src/proofs/symbolnames, src/proofs/search
 
 import xxh
 import ./src/formulas { Series }
-import ./src/found { Found }
+import ./src/found { Found, without }
 import ./src/loose { Wanted, key_of }
-import ./src/numbering { Numbering }
+import ./src/matching { chars_of }
+import ./src/numbering { Numbering, rise }
 import ./src/ordering { Ordering }
 import ./src/phrases { Phrases }
-import ./src/query { Query }
-import ./src/scanner { Scanner }
-import ./src/series_table { SeriesTable }
+import ./src/query { Fit, Query, fit_of }
+import ./src/scanner as scanning { Scanner }
+import ./src/series_table { SeriesTable, has_fits, has_number }
 
 pub data Symbol { number: u64, name: Text }
 
@@ -45,10 +46,11 @@ pub type Table {
   // What it was built from, for claims to read. This takes no memory.
   pub readonly symbols: ProofOnly<List<Symbol>>,
 }
-  claim @size == @symbols.size and are_distinct(@symbols)
+  claim @size == @symbols.size <= Size.max_items() and are_distinct(@symbols)
 
   // It stores every symbol, and nothing else.
   claim stores_just(@symbols, @numbering.numbers, @names.texts, @series.all)
+  claim are_stored_once(@numbering.numbers, @series.all)
 
   // The ordering has each name under the hash and in the order that `position_of` expects.
   claim @by_key.hashes.size == @names.texts.size
@@ -146,6 +148,8 @@ fn Table.of_sorted(sorted: [Symbol], keys: [Text], symbols: ProofOnly<List<Symbo
     series_table.found_series_are_apart(series, numbers, names)
     series_table.found_series_have_distinct_keys(series, numbers, names)
     singles_and_series_are_all(symbols, sorted, numbers, names, singles, series)
+    singles_are_not_members(numbers, names, singles, series)
+    prove are_stored_once(single_numbers, series)
     prove stores_just(symbols, single_numbers, single_names, series)
     prove every i, name in single_names { single_keys[i] == key_of(name) }
   }
@@ -302,43 +306,141 @@ pub data Page { symbols: List<Symbol>, count: Size }
 // Searches the names for a few typed words. It skips the first `skip` matches, and returns at most
 // `limit` of the rest. README.md says what matches, and in which order.
 pub fn Table.search(self, query: Str, skip: Count, limit: Count) -> Page {
+  spec all = matches_among(@symbols, query)
+
+  claim never panics
+  claim terminates
+
+  // Every page is a piece of one list, which depends on the symbols and not on how they're stored.
+  claim result.count == all.size
+  claim result.symbols == all[min(skip, all.size)..min(skip + limit, all.size)]
+
   numbers = @matches(query)
-  shown = numbers[min(skip, numbers.size)..].first_items(min(limit, numbers.size))
+  shown = numbers[min(skip, numbers.size)..].first_items(limit)
+  proof matches_are_given(@symbols, query)
+  prove every i, number in shown {
+    number == all[skip + i].number and @symbols.has(all[skip + i])
+  }
+
   Page {
     symbols: shown.map(number => Symbol { number, name: @known_name(number) }),
     count: numbers.size,
   }
 }
 
+// What the claims mean by a search's matches, in order.
+pub spec fn matches_among(symbols: [Symbol], query: [u8]) -> [Symbol] {
+  opaque
+  sorted = symbols.sorted_by(symbol => symbol.number)
+  in_group(sorted, query, 1) + in_group(sorted, query, 2) + in_group(sorted, query, 3)
+}
+
+spec fn in_group(symbols: [Symbol], query: [u8], group: Int) -> [Symbol] {
+  symbols.filter(symbol => group_of(symbol.name, query) == group)
+}
+
+pub spec fn group_of(name: [u8], query: [u8]) -> Int? {
+  opaque
+  if key_of(query) != [] and key_of(name) == key_of(query) { return 1 }
+  if matching.matches_whole(chars_of(query), chars_of(name)) { return 2 }
+  if matching.matches(chars_of(query), chars_of(name)) { 3 } else { none }
+}
+
 // Returns the numbers of all the symbols that match, in order.
 fn Table.matches(self, text: Str) -> List<u64> {
+  claim never panics
+  claim terminates
+  claim result == matches_among(@symbols, text).map(symbol => symbol.number)
+
   query = Query(text)
   scanner = Scanner(query)
   var found = @scan(scanner)
+  prove every symbol in @symbols {
+    fit = fit_of(query.typed, chars_of(symbol.name))
+    (found.fit_at(symbol.number) == fit or not scanner.is_exact)
+      and (fit is :miss or found.fit_at(symbol.number) is not :miss)
+  } by {
+    scanning.scan_is_right(scanner, symbol.name)
+  }
+
   if not scanner.is_exact { found = @confirm(found, query) }
 
   // An empty query lists the table in number order, even if one of its names is empty too.
-  found.ranked(if query.key.is_empty() { none } else { @loose_number_of(text) })
+  first = if query.key.is_empty() { none } else { @loose_number_of(text) }
+  proof {
+    matching.key_is_loosely(text)
+    ranks_as_matches(@symbols, text, found, first)
+  }
+
+  found.ranked(first)
 }
 
 fn Table.scan(self, scanner: Scanner) -> Found {
+  claim never panics
+  claim terminates
+  claim every symbol in @symbols { result.fit_at(symbol.number) == scanner.fit_of(symbol.name) }
+  claim has_only(result, @symbols)
+
   fits = @names.fits(scanner)
+  numbers = @numbering.list()
   var singles = Found()
-  for position, number in @numbering.list() { singles.add(number, fits[position]) }
-  singles.merged_with(@series.matches(scanner))
+  for position, number in numbers {
+    invariant every i in 0..position { singles.fit_at(numbers[i]) == fits[i] }
+    invariant every n: u64 {
+      singles.fit_at(n) is :miss or any i in 0..position { numbers[i] == n }
+    }
+
+    singles.add(number, fits[position])
+  }
+
+  members = @series.matches(scanner)
+  proof scans_join(self, scanner, singles, members)
+  singles.merged_with(members)
 }
 
 // Tries the whole of a long query on the names that matched part of it.
 fn Table.confirm(self, likely: Found, query: Query) -> Found {
+  proved require has_only(likely, @symbols)
+  claim never panics
+  claim terminates
+  claim has_only(result, @symbols)
+  claim every symbol in @symbols {
+    result.fit_at(symbol.number)
+      == if likely.fit_at(symbol.number) is :miss {
+        Fit.miss
+      } else {
+        fit_of(query.typed, chars_of(symbol.name))
+      }
+  }
+
+  numbers = likely.numbers()
   var found = Found()
-  for number in likely.numbers() {
-    found.add(number, query.fit(@known_name(number).char_list()))
+  for done, number in numbers {
+    invariant every n: u64 { found.fit_at(n) is :miss or numbers[..done].has(n) }
+    invariant every symbol in @symbols {
+      if numbers[..done].has(symbol.number) {
+        found.fit_at(symbol.number) == fit_of(query.typed, chars_of(symbol.name))
+      }
+    }
+
+    prove numbers.has(number)
+    name = @known_name(number)
+    chars = name.char_list()
+    proof matching.chars_are_listed(name, chars)
+    found.add(number, query.fit(chars))
   }
 
   found
 }
 
 fn Table.known_name(self, number: u64) -> Text {
+  proved require any symbol in @symbols { symbol.number == number }
+  claim never panics
+  claim terminates
+  claim every symbol in @symbols {
+    if symbol.number == number { result == symbol.name }
+  }
+
   @name_of(number) else panic("a search only finds numbers that have names")
 }
 

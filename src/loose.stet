@@ -23,7 +23,7 @@ pub spec fn key_of(name: [u8]) -> [u8] {
   utf8_chars(name).flat_map(char => key_of_char(char))
 }
 
-spec fn key_of_char(char: Int) -> [u8] {
+pub spec fn key_of_char(char: Int) -> [u8] {
   opaque
   if char == ' ' or char == '-' { [] } else { unicode.folded(unicode.utf8_of_chars([char])) }
 }

@@ -3,6 +3,7 @@
 part proofs/matching
 
 import unicode
+import ./loose { key_of }
 
 pub spec fn chars_of(text: [u8]) -> [Char] { utf8_chars(text).map(code => char_for(code)) }
 

@@ -81,11 +81,21 @@ pub fn Numbering.number_at(self, position: Int) -> u64 {
 
 // Returns all the numbers, in order.
 pub fn Numbering.list(self) -> List<u64> {
+  claim never panics
+  claim result == @numbers
+
   var numbers = List<u64>()
   for run in 0..@first_numbers.size() {
+    invariant numbers == @numbers[..@first_positions.numbers[run]]
+
     (start, end) = @first_positions.span(run)
     first = @first_numbers.get(run)
-    for offset in 0..end - start { numbers.push(first + u64(offset)) }
+    for offset in 0..end - start {
+      invariant numbers == @numbers[..start + offset]
+
+      prove @numbers[start + offset] == first + offset
+      numbers.push(first + u64(offset))
+    }
   }
 
   numbers

@@ -12,7 +12,7 @@ import ./codes { Scheme }
 import ./loose { Order, Wanted, key_of }
 import ./query { Fit }
 import ./sampled { Sampled }
-import ./scanner { Scan, Scanner }
+import ./scanner as scanning { Scan, Scanner }
 
 // Words are copied this many bytes at a time, into a buffer that's large enough for most texts.
 const copy_size = 16
@@ -408,21 +408,50 @@ const remembered_words = 1024
 
 // Returns how well each text matches a query.
 pub fn Phrases.fits(self, scanner: Scanner) -> List<Fit> {
+  claim never panics
+  claim terminates
+  claim result.size == @texts.size and every i, fit in result { fit == scanner.fit_of(@texts[i]) }
+
   var readings = List.filled_by(min(@word_starts.size() - 1, remembered_words), rank => {
     Reading { before: Scan(), after: scanner.read(Scan(), @word(rank)) }
   })
 
   var fits = List<Fit>()
-  for index in 0..@size() { fits.push(scanner.fit(@scan(index, scanner, edit readings))) }
+  for index in 0..@size() {
+    invariant are_true(readings, @vocabulary, scanner)
+    invariant fits.size == index and every i, fit in fits { fit == scanner.fit_of(@texts[i]) }
+
+    proof scanning.last_space_is_ignored(scanner, @texts[index])
+    fits.push(scanner.fit(@scan(index, scanner, edit readings)))
+  }
+
   fits
 }
 
 // The scan takes in the space that was added to the text, which changes no match.
 inline fn Phrases.scan(self, index: Int, scanner: Scanner, edit readings: List<Reading>) -> Scan {
+  proved require 0 <= index < @texts.size and are_true(readings, @vocabulary, scanner)
+  claim never panics
+  claim terminates
+  claim are_true(readings, @vocabulary, scanner)
+  claim result == scanner.after_text(Scan(), @texts[index] + " ")
+
   (start, end) = @code_starts.span(index)
   var at = start, scan = Scan()
+  spec var rest = @ranks[index]
+  proof starts_text(self, index)
   while at < end {
+    invariant @has_codes(at, end, rest) and are_true(readings, @vocabulary, scanner)
+    invariant scanner.after_text(scan, spelled(@vocabulary, rest))
+      == scanner.after_text(Scan(), @texts[index] + " ")
+
+    proof {
+      takes_word(self, at, end, rest)
+      scanning.reads_on(scanner, scan, @vocabulary[rest[0]], spelled(@vocabulary, rest[1..]))
+    }
+
     rank = @scheme.read(@codes, edit at)
+    prove rank == rest[0]
     if rank < readings.size and readings[rank].before == scan {
       scan = readings[rank].after
     } else {
@@ -430,12 +459,23 @@ inline fn Phrases.scan(self, index: Int, scanner: Scanner, edit readings: List<R
       if rank < readings.size { readings[rank] = Reading { before: scan, after } }
       scan = after
     }
+
+    spec rest = rest[1..]
+  }
+
+  proof {
+    takes_word(self, at, end, rest)
+    scanning.reads_nothing(scanner, scan)
   }
 
   scan
 }
 
 inline fn Phrases.word(self, rank: Int) -> Str {
+  proved require 0 <= rank < @vocabulary.size
+  claim never panics
+  claim result == @vocabulary[rank]
+
   (start, end) = @word_starts.span(rank)
   as_text(@words[start..end])
 }

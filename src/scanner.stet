@@ -143,7 +143,7 @@ inline fn Scanner.whole_at_break(self, scan: Scan) -> u64 {
 pub fn Scanner.read(self, scan: Scan, text: Str) -> Scan {
   claim never panics
   claim terminates
-  claim result == @after(scan, chars_of(text))
+  claim result == @after_text(scan, text)
 
   var after = scan
   spec var done = List<Char>()

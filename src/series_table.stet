@@ -12,7 +12,7 @@ import ./ordering { Ordering }
 import ./patched { Patched }
 import ./phrases { Phrases }
 import ./sampled { Sampled }
-import ./scanner { Scan, Scanner }
+import ./scanner as scanning { Scan, Scanner }
 
 // Where a series has its counter in a loose key, and how it's written. A key can't show that by
 // itself, since a prefix or a suffix may have digits too, so a lookup tries each shape in the
@@ -375,13 +375,43 @@ fn SeriesTable.compare(
 
 // Finds the members whose names match a query.
 pub fn SeriesTable.matches(self, scanner: Scanner) -> Found {
+  claim never panics
+  claim terminates
+  claim every series in @all { has_fits(result, series.formula, series.count, scanner) }
+  claim every number: u64 {
+    result.fit_at(number) is :miss
+      or any series in @all { has_number(series.formula, series.count, number) }
+  }
+
   var found = Found()
-  for series in 0..@size() { @add_members(series, scanner, edit found) }
+  for series in 0..@size() {
+    invariant every i in 0..series { has_fits(found, @all[i].formula, @all[i].count, scanner) }
+    invariant every number: u64 {
+      found.fit_at(number) is :miss
+        or any i in 0..series { has_number(@all[i].formula, @all[i].count, number) }
+    }
+
+    proof comes_after(@all, series)
+    @add_members(series, scanner, edit found)
+  }
+
   found
 }
 
 // The prefix is read once, and all but a counter's last digit are read only when they change.
 fn SeriesTable.add_members(self, series: Int, scanner: Scanner, edit found: Found) {
+  spec formula = @all[series].formula
+
+  proved require 0 <= series < @all.size
+  proved require every number: u64 {
+    number < formula.first_number or found.fit_at(number) is :miss
+  }
+
+  claim never panics
+  claim terminates
+  claim has_added(old found, found, formula, @all[series].count, scanner)
+
+  proof counters_fit(@all[series])
   shape = @shapes[Int(@shape_ids.get(series))]
   digits = shape.digits
   var prefix = "", suffix = ""
@@ -392,18 +422,32 @@ fn SeriesTable.add_members(self, series: Int, scanner: Scanner, edit found: Foun
   (first, count) = (Int(@first_counters.get(series)), Int(@counts.get(series)))
   var member = 0, leading = ""
   while member < count {
-    leading.clear()
-    if shape.width > 1 {
-      digits.append((first + member) / digits.radix, shape.width - 1, edit leading)
-    }
+    invariant 0 <= member <= count and has_added(old found, found, formula, member, scanner)
+    decreases count - member
 
+    (tens, first_digit) = ((first + member) / digits.radix, (first + member) % digits.radix)
+    leading.clear()
+    if shape.width > 1 { digits.append(tens, shape.width - 1, edit leading) }
     after_leading = scanner.read(after_prefix, leading)
-    for digit in (first + member) % digits.radix..digits.radix {
-      if member == count { break }
+    spec start = member
+    for digit in first_digit..min(digits.radix, first_digit + count - member) {
+      invariant member == start + digit - first_digit
+        and has_added(old found, found, formula, member, scanner)
+
+      proof {
+        reads_member(formula, member, tens, digit, scanner)
+        comes_next(@all[series], member)
+        is_in_range(@all[series], member)
+      }
+
       var scan = scanner.read_char(after_leading, Char(digits.alphabet[digit]))
+      proof scanning.reads_nothing(scanner, scan)
       if not suffix.is_empty() { scan = scanner.read(scan, suffix) }
       fit = scanner.fit(scan)
+      prove fit == scanner.fit_of(formula.name_of(member))
+      spec before = found
       if fit is not :miss { found.add(@number_at(series, u64(member)), fit) }
+      proof adds_member(old found, before, found, @all[series], member, scanner)
       member += 1
     }
   }

@@ -13,7 +13,7 @@ proof fn key_of_last_digit(digits: Digits, counter: Int, width: Int) {
   loose.key_of_ascii(last)
 }
 
-proof fn is_ascii(digits: Digits, counter: Int, width: Int) {
+pub proof fn is_ascii(digits: Digits, counter: Int, width: Int) {
   decreases width
   claim every byte in digits.spelling(counter, width) { byte < 128 }
   claim is_utf8(digits.spelling(counter, width))

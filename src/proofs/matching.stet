@@ -60,6 +60,32 @@ pub proof fn loosely_grows(name: [Char], start: Int, at: Int) {
   prove name[at..at + 1] == [name[at]]
 }
 
+// A search ignores just what a loose lookup does.
+pub proof fn key_is_loosely(text: Str) {
+  claim key_of(text) == loosely(chars_of(text)).flat_map(char => utf8_of(Int(char)))
+  claim (key_of(text) == []) == (loosely(chars_of(text)) == [])
+
+  unicode.utf8_decodes_to_scalars(text)
+  keys_are_loosely(utf8_chars(text))
+}
+
+proof fn keys_are_loosely(codes: [Int]) {
+  require every code in codes { unicode.is_scalar_value(code) }
+  decreases codes.size
+  claim codes.flat_map(code => loose.key_of_char(code))
+    == loosely(codes.map(code => char_for(code))).flat_map(char => utf8_of(Int(char)))
+
+  loosely_one(' ')
+  if codes.size > 0 {
+    (before, last) = (codes[..codes.size - 1], codes[codes.size - 1])
+    prove codes == before + [last] and Int(char_for(last)) == last
+    keys_are_loosely(before)
+    loose.key_of_one_char(char_for(last))
+    loosely_one(char_for(last))
+    loosely_joins(before.map(code => char_for(code)), [char_for(last)])
+  }
+}
+
 pub proof fn chars_of_ascii(byte: u8) {
   require byte < 128
   claim chars_of([byte]) == [Char(byte)]

@@ -107,3 +107,9 @@ proof fn takes_word(phrases: Phrases, at: Int, end: Int, ranks: [Int]) {
 
   if ranks.size > 0 { prove ranks == [ranks[0]] + ranks[1..] }
 }
+
+spec fn are_true(readings: [Reading], vocabulary: [[u8]], scanner: Scanner) -> Bool {
+  readings.size <= vocabulary.size and every rank, reading in readings {
+    reading.after == scanner.after_text(reading.before, vocabulary[rank])
+  }
+}

@@ -32,36 +32,57 @@ spec fn Letter.is_for(self, char: Char, letters: [Char]) -> Bool {
   }
 }
 
-pub spec fn Scanner.after(self, scan: Scan, chars: [Char]) -> Scan {
+spec fn Scanner.after(self, scan: Scan, chars: [Char]) -> Scan {
   decreases chars.size
 
   if chars.size == 0 { return scan }
   @read_char(@after(scan, chars[..chars.size - 1]), chars[chars.size - 1])
 }
 
-// What a scan makes of a whole name.
-pub spec fn Scanner.fit_of(self, name: [u8]) -> Fit {
+pub spec fn Scanner.after_text(self, scan: Scan, text: [u8]) -> Scan {
   opaque
-  @fit(@after(Scan {}, chars_of(name)))
+  @after(scan, chars_of(text))
 }
 
-pub proof fn reads_on(scanner: Scanner, scan: Scan, a: [Char], b: [Char]) {
+// What a scan makes of a whole name.
+pub spec fn Scanner.fit_of(self, name: [u8]) -> Fit { @fit(@after_text(Scan {}, name)) }
+
+proof fn reads_chars_on(scanner: Scanner, scan: Scan, a: [Char], b: [Char]) {
   decreases b.size
   claim scanner.after(scan, a + b) == scanner.after(scanner.after(scan, a), b)
 
   if b.size > 0 {
-    reads_on(scanner, scan, a, b[..b.size - 1])
+    reads_chars_on(scanner, scan, a, b[..b.size - 1])
     prove (a + b)[..a.size + b.size - 1] == a + b[..b.size - 1]
   }
 }
 
+// A text can be read in pieces.
+pub proof fn reads_on(scanner: Scanner, scan: Scan, a: [u8], b: [u8]) {
+  require is_utf8(a)
+  claim scanner.after_text(scan, a + b) == scanner.after_text(scanner.after_text(scan, a), b)
+
+  matching.chars_join(a, b)
+  reads_chars_on(scanner, scan, chars_of(a), chars_of(b))
+}
+
+pub proof fn reads_nothing(scanner: Scanner, scan: Scan) {
+  claim scanner.after_text(scan, []) == scan
+}
+
+pub proof fn reads_ascii(scanner: Scanner, scan: Scan, byte: u8) {
+  require byte < 128
+  claim scanner.after_text(scan, [byte]) == scanner.read_char(scan, Char(byte))
+
+  matching.chars_of_ascii(byte)
+}
+
 pub proof fn last_space_is_ignored(scanner: Scanner, name: [u8]) {
   require is_utf8(name)
-  claim scanner.fit(scanner.after(Scan {}, chars_of(name + " "))) == scanner.fit_of(name)
+  claim scanner.fit_of(name + " ") == scanner.fit_of(name)
 
-  matching.chars_join(name, " ")
-  matching.chars_of_ascii(' ')
-  prove (chars_of(name) + [' '])[..chars_of(name).size] == chars_of(name)
+  reads_on(scanner, Scan {}, name, " ")
+  reads_ascii(scanner, scanner.after_text(Scan {}, name), ' ')
 }
 
 // What a scan means, once it has read these characters.

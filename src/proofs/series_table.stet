@@ -212,3 +212,104 @@ proof fn counters_fit(series: Series) {
 
   claim formula.first_counter + series.count <= 1 << 60
 }
+
+pub spec fn has_number(formula: Formula, count: Int, number: u64) -> Bool {
+  any member in 0..count { formula.number_of(member) == number }
+}
+
+// Each of the first `count` members was found as its name would be.
+pub spec fn has_fits(found: Found, formula: Formula, count: Int, scanner: Scanner) -> Bool {
+  every member in 0..count {
+    every number: u64 {
+      if formula.number_of(member) == number {
+        found.fit_at(number) == scanner.fit_of(formula.name_of(member))
+      }
+    }
+  }
+}
+
+spec fn has_added(
+  before: Found,
+  found: Found,
+  formula: Formula,
+  count: Int,
+  scanner: Scanner,
+) -> Bool {
+  has_fits(found, formula, count, scanner) and every number: u64 {
+    found.fit_at(number) == before.fit_at(number) or has_number(formula, count, number)
+  }
+}
+
+proof fn adds_member(
+  first: Found,
+  before: Found,
+  found: Found,
+  series: Series,
+  member: Int,
+  scanner: Scanner,
+) {
+  spec formula = series.formula
+
+  require series.is_well_formed(), 0 <= member < series.count
+  require has_added(first, before, formula, member, scanner)
+  require every number: u64 {
+    found.fit_at(number)
+      == if formula.number_of(member) == number {
+        scanner.fit_of(formula.name_of(member))
+      } else {
+        before.fit_at(number)
+      }
+  }
+
+  claim has_added(first, found, formula, member + 1, scanner)
+
+  comes_next(series, member)
+}
+
+proof fn comes_next(series: Series, member: Int) {
+  require series.is_well_formed(), 0 <= member < series.count
+  claim every earlier in 0..member {
+    series.formula.number_of(earlier) < series.formula.number_of(member)
+  }
+}
+
+proof fn comes_after(all: [Series], next: Int) {
+  require are_apart(all), 0 <= next < all.size
+  claim every i in 0..next {
+    every member in 0..all[i].count {
+      all[i].formula.number_of(member) < all[next].formula.first_number
+    }
+  } by {
+    is_in_range(all[i], member)
+  }
+
+  claim every member in 0..all[next].count {
+    all[next].formula.first_number <= all[next].formula.number_of(member)
+  } by {
+    is_in_range(all[next], member)
+  }
+}
+
+proof fn reads_member(formula: Formula, member: Int, tens: Int, digit: Int, scanner: Scanner) {
+  spec digits = formula.digits
+  spec leading = digits.spelling(tens, formula.width - 1)
+  spec after_prefix = scanner.after_text(Scan(), formula.prefix)
+  spec after_leading = scanner.after_text(after_prefix, leading)
+
+  require 0 <= tens, 0 <= digit < digits.radix
+  require formula.first_counter + member == tens * digits.radix + digit
+
+  claim scanner.after_text(Scan(), formula.name_of(member)) == scanner.after_text(
+    scanner.read_char(after_leading, Char(digits.alphabet[digit])),
+    formula.suffix,
+  )
+
+  last = digits.alphabet[digit]
+  index_splits(tens, digit, digits.radix)
+  prove formula.name_of(member) == formula.prefix + (leading + ([last] + formula.suffix))
+  formulas.is_ascii(digits, tens, formula.width - 1)
+  scanning.reads_on(scanner, Scan(), formula.prefix, leading + ([last] + formula.suffix))
+  scanning.reads_on(scanner, after_prefix, leading, [last] + formula.suffix)
+  scanning.reads_on(scanner, after_leading, [last], formula.suffix)
+  scanning.reads_ascii(scanner, after_leading, last)
+}

@@ -44,3 +44,17 @@ proof fn singles_and_series_are_all(
   require every series in all { series.is_true_of(numbers, names) }
   claim stores_just(symbols, singles.map(i => numbers[i]), singles.map(i => names[i].bytes), all)
 }
+
+// No single symbol is in a series too.
+spec fn are_stored_once(numbers: [u64], all: [Series]) -> Bool {
+  opaque
+  every number in numbers {
+    every series in all { not has_number(series.formula, series.count, number) }
+  }
+}
+
+proof fn singles_are_not_members(numbers: [u64], names: [Str], singles: [Int], all: [Series]) {
+  require rise(numbers), are_those_outside(singles, all, numbers.size)
+  require every series in all { series.is_true_of(numbers, names) }
+  claim are_stored_once(singles.map(i => numbers[i]), all)
+}

@@ -1,0 +1,84 @@
+part of symbolnames
+
+spec fn has_only(found: Found, symbols: [Symbol]) -> Bool {
+  every number: u64 {
+    found.fit_at(number) is :miss or any symbol in symbols { symbol.number == number }
+  }
+}
+
+// Each symbol is found either among the singles or among the series, and as its name would be.
+proof fn scans_join(table: Table, scanner: Scanner, singles: Found, members: Found) {
+  spec (numbers, all) = (table.numbering.numbers, table.series.all)
+
+  require numbers.size == table.names.texts.size
+  require every i, number in numbers {
+    singles.fit_at(number) == scanner.fit_of(table.names.texts[i])
+  }
+
+  require every number: u64 { singles.fit_at(number) is :miss or numbers.has(number) }
+  require every series in all { has_fits(members, series.formula, series.count, scanner) }
+  require every number: u64 {
+    members.fit_at(number) is :miss
+      or any series in all { has_number(series.formula, series.count, number) }
+  }
+
+  claim every number: u64 {
+    singles.fit_at(number) is :miss or members.fit_at(number) is :miss
+  }
+
+  claim has_only(singles, table.symbols) and has_only(members, table.symbols)
+  claim every symbol in table.symbols {
+    fit = scanner.fit_of(symbol.name)
+    (singles.fit_at(symbol.number) == fit and members.fit_at(symbol.number) is :miss)
+      or (members.fit_at(symbol.number) == fit and singles.fit_at(symbol.number) is :miss)
+  }
+}
+
+proof fn matches_are_given(symbols: [Symbol], query: [u8]) {
+  claim every symbol in matches_among(symbols, query) { symbols.has(symbol) }
+}
+
+proof fn ranks_as_matches(symbols: [Symbol], query: [u8], found: Found, first: u64?) {
+  require are_distinct(symbols), has_only(found, symbols)
+  require every symbol in symbols {
+    found.fit_at(symbol.number) == fit_of(chars_of(query), chars_of(symbol.name))
+      and (first == symbol.number) == (key_of(query) != [] and key_of(symbol.name) == key_of(query))
+  }
+
+  require first is none or any symbol in symbols { first == symbol.number }
+
+  claim (if first is some(number) { [number] } else { [] })
+      + without(found.whole, first)
+      + without(found.partial, first)
+    == matches_among(symbols, query).map(symbol => symbol.number)
+
+  sorted = symbols.sorted_by(symbol => symbol.number)
+  prove is_permutation(sorted, symbols) and are_distinct(sorted)
+  prove sorted.strictly_sorted((a, b) => a.number < b.number)
+  prove every symbol in sorted {
+    (group_of(symbol.name, query) == 1) == (first == symbol.number)
+      and (group_of(symbol.name, query) == 2) == without(found.whole, first).has(symbol.number)
+      and (group_of(symbol.name, query) == 3) == without(found.partial, first).has(symbol.number)
+  }
+
+  numbers_are_group(if first is some(number) { [number] } else { [] }, sorted, query, 1)
+  numbers_are_group(without(found.whole, first), sorted, query, 2)
+  numbers_are_group(without(found.partial, first), sorted, query, 3)
+}
+
+proof fn numbers_are_group(numbers: [u64], sorted: [Symbol], query: [u8], group: Int) {
+  spec expected = in_group(sorted, query, group).map(symbol => symbol.number)
+
+  require rise(numbers), sorted.strictly_sorted((a, b) => a.number < b.number)
+  require every symbol in sorted {
+    (group_of(symbol.name, query) == group) == numbers.has(symbol.number)
+  }
+
+  require every number in numbers {
+    any symbol in sorted { symbol.number == number }
+  }
+
+  claim numbers == expected
+
+  same_members_sorted(numbers, expected, (a, b) => a < b)
+}
