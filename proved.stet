@@ -1,8 +1,11 @@
 // What makes two names loosely the same. `build` claims that names with the same key lead to the
-// same symbol, and are refused together. These laws say which names those are.
+// same symbol, and are refused together. These laws say which names those are, and then
+// what a searcher can rely on.
 
 import unicode
+import ./symbolnames { Symbol, group_of, matches_among }
 import ./src/loose { key_of }
+import ./src/matching { chars_of, loosely }
 
 // A space or a hyphen can be put in or taken out anywhere.
 pub proof fn spaces_and_hyphens_are_ignored(before: Str, after: Str) {
@@ -39,4 +42,52 @@ proof fn keys_around(before: Str, char: Char, after: Str) {
 
   utf8_one(Int(char))
   loose.key_of_one_char(char)
+}
+
+// A search ignores just what a loose lookup does.
+pub proof fn searches_are_as_loose_as_lookups(text: Str) {
+  claim key_of(text) == loosely(chars_of(text)).flat_map(char => utf8_of(Int(char)))
+
+  matching.key_is_loosely(text)
+}
+
+// Nobody who reads every page misses a match, or sees a symbol that isn't one, or sees one twice.
+pub proof fn each_match_is_listed_once(symbols: [Symbol], query: Str) {
+  spec all = matches_among(symbols, query)
+
+  require symbols.size <= Size.max_items(), symbols.all_distinct(symbol => symbol.number)
+
+  claim every symbol in symbols {
+    all.has(symbol) == (group_of(symbol.name, query) is not none)
+  }
+
+  claim every symbol in all { symbols.has(symbol) }
+  claim all.all_distinct(symbol => symbol.number)
+}
+
+// Whoever types a whole name gets that name first, unless it's all spaces and hyphens.
+pub proof fn a_whole_name_comes_first(symbols: [Symbol], wanted: Symbol) {
+  require symbols.size <= Size.max_items(), symbols.has(wanted), key_of(wanted.name) != []
+  claim matches_among(symbols, wanted.name).first() is some(first)
+    and key_of(first.name) == key_of(wanted.name)
+
+  prove group_of(wanted.name, wanted.name) == 1
+}
+
+// A name doesn't drop out of the list while it's being typed.
+pub proof fn the_start_of_a_name_finds_it(typed: Str, rest: Str) {
+  claim group_of(typed + rest, typed) is not none
+
+  matching.chars_join(typed, rest)
+  matching.loosely_joins(chars_of(typed), chars_of(rest))
+}
+
+// An empty query lists every symbol, in number order.
+pub proof fn nothing_typed_lists_all(symbols: [Symbol], query: Str) {
+  require symbols.size <= Size.max_items(), key_of(query) == []
+  claim matches_among(symbols, query) == symbols.sorted_by(symbol => symbol.number)
+
+  matching.key_is_loosely(query)
+  matching.gaps_are_no_terms(chars_of(query))
+  prove every symbol in symbols { group_of(symbol.name, query) == 3 }
 }

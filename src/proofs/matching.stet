@@ -37,6 +37,21 @@ pub proof fn gaps_are_between_words() {
   prove gaps_are_not_in_words
 }
 
+pub proof fn gaps_are_no_terms(query: [Char]) {
+  require loosely(query) == []
+  claim terms_of(query).size == 0
+
+  gaps_are_between_words()
+  prove every at, char in query { not is_word_char(char) } by {
+    loosely_grows(query, 0, at)
+    loosely_splits(query, 0, at + 1, query.size)
+  }
+
+  prove every run in query.split_where(char => not is_word_char(char)) { run.size == 0 } by {
+    if run.size > 0 { prove query.has(run[0]) and is_word_char(run[0]) }
+  }
+}
+
 pub proof fn whole_fits(term: [Char], name: [Char]) {
   claim if fits_whole(term, name) { fits(term, name) }
 
