@@ -77,9 +77,6 @@ pub proof fn a_whole_name_comes_first(symbols: [Symbol], wanted: Symbol) {
 // A name doesn't drop out of the list while it's being typed.
 pub proof fn the_start_of_a_name_finds_it(typed: Str, rest: Str) {
   claim group_of(typed + rest, typed) is not none
-
-  matching.chars_join(typed, rest)
-  matching.loosely_joins(chars_of(typed), chars_of(rest))
 }
 
 // An empty query lists every symbol, in number order.

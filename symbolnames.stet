@@ -148,7 +148,6 @@ fn Table.of_sorted(sorted: [Symbol], keys: [Text], symbols: ProofOnly<List<Symbo
     series_table.found_series_are_apart(series, numbers, names)
     series_table.found_series_have_distinct_keys(series, numbers, names)
     singles_and_series_are_all(symbols, sorted, numbers, names, singles, series)
-    singles_are_not_members(numbers, names, singles, series)
     prove are_stored_once(single_numbers, series)
     prove stores_just(symbols, single_numbers, single_names, series)
     prove every i, name in single_names { single_keys[i] == key_of(name) }

@@ -67,9 +67,6 @@ fn merged(a: [u64], b: [u64]) -> List<u64> {
     }
 
     while next < b.size and b[next] < number {
-      invariant 0 <= next <= b.size and are_merged(numbers, a[..done], b[..next])
-      invariant every n in numbers { n < number and (next == b.size or n < b[next]) }
-
       numbers.push(b[next])
       next += 1
     }

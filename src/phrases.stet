@@ -418,6 +418,7 @@ pub fn Phrases.fits(self, scanner: Scanner) -> List<Fit> {
 
   var fits = List<Fit>()
   for index in 0..@size() {
+    // What's remembered is always what reading the word again would give.
     invariant are_true(readings, @vocabulary, scanner)
     invariant fits.size == index and every i, fit in fits { fit == scanner.fit_of(@texts[i]) }
 

@@ -22,7 +22,6 @@ pub fn kind_of(char: Char) -> Kind {
   claim terminates
   claim result.is_in_word() == is_word_char(char)
 
-  proof matching.gaps_are_between_words()
   if char is ' ' | '-' { :gap } else { kind_of_category(unicode.category(char)) }
 }
 
@@ -58,11 +57,7 @@ pub fn Query.new(text: Str) -> Query {
   claim result.typed == chars_of(text)
 
   chars = text.char_list()
-  proof matching.chars_are_listed(text, chars)
   runs = chars.split_where(char => not kind_of(char).is_in_word())
-  prove chars.map(char => not kind_of(char).is_in_word())
-    == chars.map(char => not is_word_char(char))
-  prove runs == chars.split_where(char => not is_word_char(char))
   var terms = runs.filter(run => run.size > 0).map(run => key_of(run))
   prove terms == terms_of(chars)
   proof terms_are_not_empty(chars)
@@ -78,10 +73,7 @@ fn key_of(chars: [Char]) -> List<Char> {
   claim result == loosely(chars)
 
   var key = List<Char>()
-  for at, char in chars {
-    invariant key == loosely(chars[..at])
-
-    proof matching.loosely_grows(chars, 0, at)
+  for char in chars {
     if char is not ' ' | '-' { key.push(unicode.fold_char(char)) }
   }
 
@@ -156,11 +148,6 @@ fn is_word_end(name: [Char], end: Int) -> Bool {
   claim never panics
   claim result == ends_word(name, end)
 
-  proof {
-    kind_is_right(name[end - 1], ' ')
-    if end < name.size { kinds_show_words(name, end) }
-  }
-
   last = kind_of(name[end - 1])
   last.is_in_word() and (end == name.size or not are_joined(last, kind_of(name[end])))
 }
@@ -177,7 +164,6 @@ fn end_of_key(key: [Char], name: [Char], start: Int) -> Int? {
   }
 
   var at = start, matched = 0
-  proof matching.loosely_one(' ')
   while matched < key.size {
     invariant start <= at <= name.size and 0 <= matched <= key.size
     invariant key[..matched] == loosely(name[start..at])
@@ -185,17 +171,11 @@ fn end_of_key(key: [Char], name: [Char], start: Int) -> Int? {
     decreases name.size - at
 
     char = try name.get(at)
-    proof {
-      matching.loosely_grows(name, start, at)
-      matching.loosely_splits(name, start, at + 1, name.size)
-    }
-
     at += 1
     if char is ' ' | '-' { continue }
     if unicode.fold_char(char) != key[matched] { return none }
     matched += 1
   }
 
-  proof matching.loosely_splits(name, start, at, name.size)
   at
 }

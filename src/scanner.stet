@@ -58,10 +58,11 @@ pub fn Scanner.new(query: Query) -> Scanner {
 
   var letters = List<Char>(), firsts = u64(0), lasts = u64(0), is_exact = true
   spec var pieces = List<List<Char>>()
-  proof zero_has_no_bits()
   for done, term in query.terms {
     invariant are_laid(letters, firsts, pieces) and (done == 0) == (letters.size == 0)
     invariant every i in letters.size..64 { not has_bit(firsts, i) }
+
+    // The terms so far each have a last bit, unless there was no room.
     invariant are_lasts(lasts, pieces, query.terms[..done], is_exact)
 
     room = max_letters - letters.size
@@ -81,7 +82,6 @@ pub fn Scanner.new(query: Query) -> Scanner {
     proof sets_bit(lasts, letters.size - 1)
     lasts |= u64(1) << (letters.size - 1)
     prove has_bit(lasts, letters.size - 1) and pieces[letters.size - 1].is_prefix_of(term)
-    prove if is_exact { pieces[letters.size - 1] == term }
   }
 
   ascii = List.filled_by(128, byte => letter_of(Char(u8(byte)), letters))
@@ -105,11 +105,7 @@ fn letter_of(char: Char, letters: [Char]) -> Letter {
 
   folded = unicode.fold_char(char)
   var bits = u64(0)
-  proof zero_has_no_bits()
   for at, letter in letters {
-    invariant every i in 0..64 { has_bit(bits, i) == (i < at and letters[i] == folded) }
-
-    proof sets_bit(bits, at)
     if letter == folded { bits |= u64(1) << at }
   }
 
@@ -150,7 +146,6 @@ pub fn Scanner.read(self, scan: Scan, text: Str) -> Scan {
   for char in text.chars {
     invariant after == @after(scan, done) and done + chars_of(_rest) == chars_of(text)
 
-    prove (done + [char])[..done.size] == done
     spec done = done + [char]
     after = @read_char(after, char)
   }

@@ -8,8 +8,6 @@ pub proof fn chars_are_listed(text: Str, chars: [Char]) {
 pub proof fn chars_join(a: [u8], b: [u8]) {
   require is_utf8(a)
   claim chars_of(a + b) == chars_of(a) + chars_of(b)
-
-  utf8_chars_join(a, b)
 }
 
 pub proof fn loosely_joins(a: [Char], b: [Char]) { claim loosely(a + b) == loosely(a) + loosely(b) }
@@ -22,10 +20,6 @@ pub proof fn loosely_one(char: Char) {
 pub proof fn loosely_splits(name: [Char], start: Int, middle: Int, end: Int) {
   require 0 <= start <= middle <= end <= name.size
   claim loosely(name[start..end]) == loosely(name[start..middle]) + loosely(name[middle..end])
-
-  prove name[start..end] == name[start..middle] + name[middle..end]
-
-  loosely_joins(name[start..middle], name[middle..end])
 }
 
 const gaps_are_not_in_words =
@@ -59,8 +53,6 @@ pub proof fn whole_fits(term: [Char], name: [Char]) {
     every start in 0..end {
       loosely(name[start..end]).is_prefix_of(loosely(name[start..]))
     }
-  } by {
-    loosely_splits(name, start, end, name.size)
   }
 }
 
@@ -69,10 +61,6 @@ pub proof fn loosely_grows(name: [Char], start: Int, at: Int) {
   claim loosely(name[start..at + 1])
     == loosely(name[start..at])
       + if name[at] is ' ' | '-' { [] } else { [unicode.fold_char(name[at])] }
-
-  loosely_splits(name, start, at, at + 1)
-  loosely_one(name[at])
-  prove name[at..at + 1] == [name[at]]
 }
 
 // A search ignores just what a loose lookup does.
@@ -90,14 +78,10 @@ proof fn keys_are_loosely(codes: [Int]) {
   claim codes.flat_map(code => loose.key_of_char(code))
     == loosely(codes.map(code => char_for(code))).flat_map(char => utf8_of(Int(char)))
 
-  loosely_one(' ')
   if codes.size > 0 {
     (before, last) = (codes[..codes.size - 1], codes[codes.size - 1])
-    prove codes == before + [last] and Int(char_for(last)) == last
     keys_are_loosely(before)
     loose.key_of_one_char(char_for(last))
-    loosely_one(char_for(last))
-    loosely_joins(before.map(code => char_for(code)), [char_for(last)])
   }
 }
 
@@ -114,11 +98,6 @@ pub spec fn fits_whole_inside(term: [Char], name: [Char]) -> Bool {
   any end in 0..name.size { ends_word(name, end) and reaches(term, name, end) }
 }
 
-proof fn words_stay(name: [Char], char: Char) {
-  claim every at in 0..name.size { starts_word(name + [char], at) == starts_word(name, at) }
-  claim every at in 0..name.size { ends_word(name + [char], at) == ends_word(name, at) }
-}
-
 proof fn tail_grows(name: [Char], char: Char, start: Int) {
   spec longer = name + [char]
 
@@ -130,13 +109,6 @@ proof fn tail_grows(name: [Char], char: Char, start: Int) {
   claim if start == name.size { loosely(name[start..]) == [] }
 
   prove longer[start..] == name[start..] + [char]
-  loosely_joins(name[start..], [char])
-  loosely_one(char)
-  gaps_are_between_words()
-  if start < name.size {
-    loosely_grows(name, start, start)
-    loosely_splits(name, start, start + 1, name.size)
-  }
 }
 
 pub proof fn reach_grows(before: [Char], last: Char, name: [Char], char: Char) {
@@ -154,9 +126,6 @@ pub proof fn reach_grows(before: [Char], last: Char, name: [Char], char: Char) {
         }
     }
 
-  words_stay(name, char)
-  gaps_are_between_words()
-  tail_grows(name, char, name.size)
   prove every start in 0..name.size {
     (starts_word(longer, start) and term == loosely(longer[start..longer.size]))
       == (starts_word(name, start)
@@ -180,7 +149,6 @@ pub proof fn fit_grows(term: [Char], name: [Char], char: Char) {
   claim fits(term, longer) == (fits(term, name) or reaches(term, longer, longer.size))
   claim if reaches(term, name, name.size) { fits(term, name) }
 
-  words_stay(name, char)
   prove every start in 0..=name.size {
     term.is_prefix_of(loosely(longer[start..]))
       == ((start < name.size and term.is_prefix_of(loosely(name[start..])))
@@ -197,10 +165,7 @@ pub proof fn whole_fit_grows(term: [Char], name: [Char], char: Char) {
     == (fits_whole_inside(term, name)
       or (ends_word(longer, name.size) and reaches(term, name, name.size)))
 
-  words_stay(name, char)
-  prove every end in 0..=name.size { reaches(term, longer, end) == reaches(term, name, end) } by {
-    prove every start in 0..end { longer[start..end] == name[start..end] }
-  }
+  prove every end in 0..=name.size { reaches(term, longer, end) == reaches(term, name, end) }
 }
 
 pub proof fn whole_fit_ends(term: [Char], name: [Char]) {

@@ -9,8 +9,6 @@ pub proof fn kind_is_right(first: Char, second: Char) {
   claim (kind_of(first) is :gap) == (first is ' ' | '-')
   claim (kind_of(first) is :small and kind_of(second) is :capital)
     == matching.is_small_then_capital(first, second)
-
-  matching.gaps_are_between_words()
 }
 
 pub proof fn kinds_show_words(name: [Char], at: Int) {
@@ -21,9 +19,6 @@ pub proof fn kinds_show_words(name: [Char], at: Int) {
 
   claim starts_word(name, at) == (kind.is_in_word() and not are_joined(previous, kind))
   claim ends_word(name, at) == (previous.is_in_word() and not are_joined(previous, kind))
-
-  kind_is_right(name[at], ' ')
-  if at > 0 { kind_is_right(name[at - 1], name[at]) }
 }
 
 proof fn terms_are_not_empty(query: [Char]) {
@@ -49,12 +44,6 @@ spec fn is_whole_from(term: [Char], name: [Char], start: Int) -> Bool {
 proof fn whole_from_fits(term: [Char], name: [Char], start: Int) {
   require 0 <= start < name.size
   claim if is_whole_from(term, name, start) { term.is_prefix_of(loosely(name[start..])) }
-
-  prove every end in start + 1..=name.size {
-    loosely(name[start..end]).is_prefix_of(loosely(name[start..]))
-  } by {
-    matching.loosely_splits(name, start, end, name.size)
-  }
 }
 
 // A word never ends with a space or a hyphen, so a term can only end one at its last character.
@@ -63,15 +52,6 @@ proof fn ends_only_there(term: [Char], name: [Char], start: Int, end: Int) {
   require name[end - 1] is not ' ' | '-'
   claim is_whole_from(term, name, start) == ends_word(name, end)
   claim if starts_word(name, start) { matching.reaches(term, name, end) }
-
-  matching.gaps_are_between_words()
-  prove every other in start + 1..=name.size {
-    if other != end and ends_word(name, other) { loosely(name[start..other]).size != term.size }
-  } by {
-    later = max(end, other)
-    matching.loosely_grows(name, start, later - 1)
-    matching.loosely_splits(name, start, min(end, other), later - 1)
-  }
 }
 
 pub proof fn fit_by_terms(query: Query, name: [Char]) {

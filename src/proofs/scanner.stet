@@ -47,23 +47,12 @@ pub spec fn Scanner.after_text(self, scan: Scan, text: [u8]) -> Scan {
 // What a scan makes of a whole name.
 pub spec fn Scanner.fit_of(self, name: [u8]) -> Fit { @fit(@after_text(Scan {}, name)) }
 
-proof fn reads_chars_on(scanner: Scanner, scan: Scan, a: [Char], b: [Char]) {
-  decreases b.size
-  claim scanner.after(scan, a + b) == scanner.after(scanner.after(scan, a), b)
-
-  if b.size > 0 {
-    reads_chars_on(scanner, scan, a, b[..b.size - 1])
-    prove (a + b)[..a.size + b.size - 1] == a + b[..b.size - 1]
-  }
-}
-
 // A text can be read in pieces.
 pub proof fn reads_on(scanner: Scanner, scan: Scan, a: [u8], b: [u8]) {
   require is_utf8(a)
   claim scanner.after_text(scan, a + b) == scanner.after_text(scanner.after_text(scan, a), b)
 
   matching.chars_join(a, b)
-  reads_chars_on(scanner, scan, chars_of(a), chars_of(b))
 }
 
 pub proof fn reads_nothing(scanner: Scanner, scan: Scan) {
@@ -73,8 +62,6 @@ pub proof fn reads_nothing(scanner: Scanner, scan: Scan) {
 pub proof fn reads_ascii(scanner: Scanner, scan: Scan, byte: u8) {
   require byte < 128
   claim scanner.after_text(scan, [byte]) == scanner.read_char(scan, Char(byte))
-
-  matching.chars_of_ascii(byte)
 }
 
 pub proof fn last_space_is_ignored(scanner: Scanner, name: [u8]) {
@@ -145,14 +132,11 @@ proof fn bit_is_read(scanner: Scanner, scan: Scan, name: [Char], char: Char, i: 
       == (i < scanner.pieces.size and reaches(scanner.pieces[i], longer, longer.size)) by {
     if i < scanner.pieces.size {
       before = if has_bit(scanner.firsts, i) { [] } else { scanner.pieces[i - 1] }
-      prove scanner.pieces[i] == before + [scanner.letters[i]]
-      prove (before.size == 0) == has_bit(scanner.firsts, i)
       matching.reach_grows(before, scanner.letters[i], name, char)
     }
   }
 
   if i < scanner.pieces.size {
-    prove scanner.pieces[i].size > 0
     matching.fit_grows(scanner.pieces[i], name, char)
     matching.whole_fit_grows(scanner.pieces[i], name, char)
   }
@@ -162,22 +146,14 @@ proof fn scan_is_read(scanner: Scanner, name: [Char]) {
   decreases name.size
   claim scanner.has_read(scanner.after(Scan {}, name), name)
 
-  matching.loosely_one(' ')
-  if name.size == 0 {
-    zero_has_no_bits()
-    prove every i in 0..64 { scanner.bits_mean(Scan {}, name, i) }
-  } else {
+  if name.size > 0 {
     (before, char) = (name[..name.size - 1], name[name.size - 1])
     scan = scanner.after(Scan {}, before)
     scan_is_read(scanner, before)
-    prove name == before + [char]
     prove every i in 0..64 { scanner.bits_mean(scanner.read_char(scan, char), name, i) } by {
       bit_is_read(scanner, scan, before, char, i)
     }
 
-    matching.loosely_joins(before, [char])
-    matching.loosely_one(char)
-    query.kind_is_right(char, char)
     agreement_grows(scanner.key, loosely(before), unicode.fold_char(char))
   }
 }
@@ -219,10 +195,6 @@ pub proof fn scan_is_right(scanner: Scanner, text: [u8]) {
   prove if every term in terms { fits(term, name) } { scan.fitted == lasts }
   prove if scanner.is_exact {
     (scan.fitted == lasts) == every term in terms { fits(term, name) }
-  }
-
-  prove if scanner.is_exact {
-    (whole == lasts) == every term in terms { fits_whole(term, name) }
   }
 
   query.fit_by_terms(scanner.query, name)

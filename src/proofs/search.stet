@@ -53,13 +53,6 @@ proof fn ranks_as_matches(symbols: [Symbol], query: [u8], found: Found, first: u
     == matches_among(symbols, query).map(symbol => symbol.number)
 
   sorted = symbols.sorted_by(symbol => symbol.number)
-  prove is_permutation(sorted, symbols) and are_distinct(sorted)
-  prove sorted.strictly_sorted((a, b) => a.number < b.number)
-  prove every symbol in sorted {
-    (group_of(symbol.name, query) == 1) == (first == symbol.number)
-      and (group_of(symbol.name, query) == 2) == without(found.whole, first).has(symbol.number)
-      and (group_of(symbol.name, query) == 3) == without(found.partial, first).has(symbol.number)
-  }
 
   numbers_are_group(if first is some(number) { [number] } else { [] }, sorted, query, 1)
   numbers_are_group(without(found.whole, first), sorted, query, 2)

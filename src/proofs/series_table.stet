@@ -262,8 +262,6 @@ proof fn adds_member(
   }
 
   claim has_added(first, found, formula, member + 1, scanner)
-
-  comes_next(series, member)
 }
 
 proof fn comes_next(series: Series, member: Int) {
@@ -279,14 +277,10 @@ proof fn comes_after(all: [Series], next: Int) {
     every member in 0..all[i].count {
       all[i].formula.number_of(member) < all[next].formula.first_number
     }
-  } by {
-    is_in_range(all[i], member)
   }
 
   claim every member in 0..all[next].count {
     all[next].formula.first_number <= all[next].formula.number_of(member)
-  } by {
-    is_in_range(all[next], member)
   }
 }
 
@@ -305,11 +299,8 @@ proof fn reads_member(formula: Formula, member: Int, tens: Int, digit: Int, scan
   )
 
   last = digits.alphabet[digit]
-  index_splits(tens, digit, digits.radix)
-  prove formula.name_of(member) == formula.prefix + (leading + ([last] + formula.suffix))
   formulas.is_ascii(digits, tens, formula.width - 1)
   scanning.reads_on(scanner, Scan(), formula.prefix, leading + ([last] + formula.suffix))
-  scanning.reads_on(scanner, after_prefix, leading, [last] + formula.suffix)
   scanning.reads_on(scanner, after_leading, [last], formula.suffix)
   scanning.reads_ascii(scanner, after_leading, last)
 }

@@ -52,9 +52,3 @@ spec fn are_stored_once(numbers: [u64], all: [Series]) -> Bool {
     every series in all { not has_number(series.formula, series.count, number) }
   }
 }
-
-proof fn singles_are_not_members(numbers: [u64], names: [Str], singles: [Int], all: [Series]) {
-  require rise(numbers), are_those_outside(singles, all, numbers.size)
-  require every series in all { series.is_true_of(numbers, names) }
-  claim are_stored_once(singles.map(i => numbers[i]), all)
-}
