@@ -90,25 +90,28 @@ Six pairs of Unicode's names differ only by a hyphen, so the lists leave out one
 A name that shares no words costs five to fifteen bytes more than its text, so a table of short, unrelated names is larger than they are. Words that run together, as in `strncpy` or in Chinese, count as one. Listed numbers cost more if many of their gaps are wide, up to about eight bytes each. The handlers above take 358 KB at random 64-bit numbers.
 
 ## What's proved, and what's tested
-**Proved, for any symbols,** of the packed table itself, series included. The claims are on `build` and the lookups, in symbolnames.stet.
+**Proved, for any symbols,** of the packed table itself, series included. The claims are on `build`, the lookups and `search`, in symbolnames.stet.
 - Every name comes back exactly as it was given, from `name_of` and `append_name`.
 - A name leads to its own number. In a loose lookup, so does any name with the same key.
 - A number or a name that was never given finds nothing, and `append_name` then leaves your text alone. A loose lookup finds nothing unless a given name has the same key.
 - A series' stored formula gives each member's name and number, and no others, whether its numbers are even or listed.
 - `build` fails if two symbols have the same number or the same key, and for no other reason.
-- Neither `build` nor a lookup can panic or run forever, unless memory runs out.
-- Adding or dropping an ASCII space or hyphen leaves a key as it was, and so does swapping a letter for one that folds alike, such as É for é. Dropping or swapping any other character changes the key. These laws are in proved.stet.
+- For any query, a search counts every symbol that matches and no other. Each page is a piece of one list, which has each match once, with its exact name, in the order given above. So pages join up, and how a name is stored changes nothing. src/matching.stet says what the claims mean by words, terms and fitting.
+- Typing a whole name puts it first, unless it's all spaces and hyphens. Typing any start of a name finds it, and an empty query lists the whole table in number order. These laws are in proved.stet.
+- Neither `build`, a lookup nor a search can panic or run forever, unless memory runs out.
+- Adding or dropping an ASCII space or hyphen leaves a key as it was, and so does swapping a letter for one that folds alike, such as É for é. Dropping or swapping any other character changes the key. A search ignores just what a key does. These laws are in proved.stet too.
 
-**Where the proofs stop.** They rely on what Stet's own libraries claim of their sorts, maps, hashes and text. "Case" means the `unicode` module's simple folding, so STRASSE doesn't find Straße, and IŞIK doesn't find ışık. The proofs say nothing of size or speed, so a table that shared no words and noticed no series would pass them.
+**Where the proofs stop.** They rely on what Stet's own libraries claim of their sorts, maps, hashes and text. "Case" means the `unicode` module's simple folding, so STRASSE doesn't find Straße, and IŞIK doesn't find ışık. Letters, marks and numbers are that module's categories. The proofs say nothing of size or speed, so a table that shared no words and noticed no series would pass them.
 
 **Only tested:**
 - That a table is much smaller than its names, on the lists above and some smaller ones.
 - That `byte_size()` counts everything. It's compared with what a copy of the table takes on the heap.
 - That words are shared in any script, and that the commonest get the shortest codes.
 - That far numbers cost little.
+- That a search of Unicode's names takes under 15 ms, on a dozen queries that include the slowest that were found.
 - That series are noticed however they're spaced, and what `series_count()` says.
 - Which two symbols a refusal names, and its wording.
 
-The tests also compare the package with a plain list on generated symbols and series, and check every answer for the lists above. Some indexes and sums are still checked at run time, though the proofs show that those checks can't fail in `build` or a lookup.
+The tests also compare the package with a plain list on generated symbols and series, and check every lookup and some searches for the lists above. Some indexes and sums are still checked at run time, though the proofs show that those checks can't fail in `build`, a lookup or a search.
 
 A program that uses the package proves some of its claims again. That adds about a minute to the program's first `stet prove` or release.
