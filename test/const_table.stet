@@ -15,6 +15,7 @@ fn some_symbols() -> List<Symbol> {
 }
 
 const names = symbolnames.build(some_symbols()) catch e { panic("{e}") }
+const pin_count = names.search("pin", 0, 5).count
 
 fn main() -> u8 {
   is_right = names.series_count() == 2
@@ -25,6 +26,7 @@ fn main() -> u8 {
     and names.name_of(209) == "PIN 13"
     and names.name_of(210) is none
     and names.number_of("PIN 50") == u64.max_value()
+    and pin_count == 41
     and names.search("", 0, 0).count == 63
     and names.search("t", 0, 5).symbols == [Symbol { number: 2, name: "TWO" }]
     and names.search("1 pin", 3, 1).symbols == [Symbol { number: 209, name: "PIN 13" }]

@@ -35,11 +35,12 @@ proof fn scans_join(table: Table, scanner: Scanner, singles: Found, members: Fou
 }
 
 proof fn matches_are_given(symbols: [Symbol], query: [u8]) {
+  require symbols.size <= Size.max_items()
   claim every symbol in matches_among(symbols, query) { symbols.has(symbol) }
 }
 
 proof fn ranks_as_matches(symbols: [Symbol], query: [u8], found: Found, first: u64?) {
-  require are_distinct(symbols), has_only(found, symbols)
+  require symbols.size <= Size.max_items(), are_distinct(symbols), has_only(found, symbols)
   require every symbol in symbols {
     found.fit_at(symbol.number) == fit_of(chars_of(query), chars_of(symbol.name))
       and (first == symbol.number) == (key_of(query) != [] and key_of(symbol.name) == key_of(query))
