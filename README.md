@@ -61,13 +61,13 @@ A search has no index, so it adds nothing to a table. It reads all the coded nam
 |-|-|-:|-:|
 | Unicode's 138,546 | `a ring` | 42 | 4 ms |
 | | empty | 138,546 | 5 ms |
-| | `c`, the slowest that was found | 104,811 | 6 ms |
+| | `c` | 104,811 | 6 ms |
 | | `a b c` and so on to `t` | 0 | 6 ms |
 | 300,000 made-up functions | `kernel a` | 34,036 | 35 ms |
 | 100,001 made-up kernel functions | `read lock` | 14,670 | 8 ms |
 | 50,000 handlers | `handler123` | 111 | 0.5 ms |
 
-test/full_size_search.py repeats the measurements, and bench/search.stet takes a list and queries of your own. If a query's terms have over 64 characters in all, the names that match 64 of them are spelled out and checked one by one, which is about ten times slower for each. While it runs, a search takes about 100 KB, and a few dozen bytes for each name. It frees all of that before it returns.
+No query of up to 40 characters was found that's slower on Unicode's names than these. test/full_size_search.py repeats the measurements, and bench/search.stet takes a list and queries of your own. If a query's terms have over 64 characters in all, the names that match 64 of them are spelled out and checked one by one, which is about ten times slower for each. While it runs, a search takes about 100 KB, and a few dozen bytes for each name. It frees all of that before it returns.
 
 ## How it stays small
 - **Words.** A word ends after spaces or punctuation, or where a capital follows a small letter, in any script. Each is stored once. The commonest have one-byte codes, and most others take two.
@@ -114,4 +114,4 @@ A name that shares no words costs five to fifteen bytes more than its text, so a
 
 The tests also compare the package with a plain list on generated symbols and series, and check every lookup and some searches for the lists above. Some indexes and sums are still checked at run time, though the proofs show that those checks can't fail in `build`, a lookup or a search.
 
-A program that uses the package proves some of its claims again. That adds about a minute to the program's first `stet prove` or release.
+A program that uses the package proves some of its claims again. That adds a minute or two to the program's first `stet prove` or release.
