@@ -1,13 +1,17 @@
 # Notes
 
 ## Open questions
-None.
+- If a table has both `read_file` and `readFile`, which should a loose lookup of `read_file` find?
+  With a space for its underscore it's `readFile`, but rule 2 says that a name leads to its own
+  number, and rule 5 lets the two share a table. I kept those rules, so it finds `read_file`, and a
+  search for it doesn't list `readFile`.
 
 ## Rules that must always hold
 1. Every name comes back exactly as I gave it.
 2. A name leads to its own number, whatever I do to its spaces and hyphens, and whichever letters I
    swap for ones that are the same under Unicode's simple case folding.
-3. A number or a name that I never gave finds nothing.
+3. A number or a name that I never gave finds nothing, unless it's one of my names as rule 2 or
+   rule 13 lets me type it.
 4. A formula stands in for a series only if it reproduces every member.
 5. A table is refused if two names are the same apart from case, spaces and hyphens, or if a number
    is given twice, and for no other reason.
@@ -26,12 +30,18 @@ None.
 11. Any text is a query. A search never fails, and keeps no memory once it has returned.
 12. On Unicode's names, the count and any page of 50 come back within 15 ms, for any query of up to
     40 characters.
+13. In a loose lookup, a text's inner underscores stand for spaces, all together, unless the text
+    finds a name as it's typed (rule 2). Those at its start or end still count, and a space never
+    stands for an underscore. So each of Unicode's names leads to its own number when it's typed
+    with underscores for its spaces and hyphens.
+14. Rule 13 adds nothing to a table, and doesn't slow the lookup of a text with no underscore.
 
 ## Other rules
 - No hyphen counts. Unicode 14's own list has six pairs such as TIBETAN LETTER A and TIBETAN LETTER
   -A, and they're refused, so a caller has to rename or leave out one name of each.
-- Only U+0020 is a space, and only U+002D is a hyphen. Underscores, tabs, U+00A0 and other dashes
-  count, so `_start` and `start` can share a table, and a typed hyphen doesn't match U+2011.
+- Only U+0020 is a space, only U+002D is a hyphen, and only U+005F is an underscore. Tabs, U+00A0
+  and other dashes count, so a typed hyphen doesn't match U+2011. A name's own underscores count
+  too, so `_start` and `start` can share a table, and so can `read_file` and `readFile`.
 - Case is ignored by Unicode's simple folding: É matches é, but ß doesn't match ss, so Maße and Masse
   can share a table. Accents count, and text isn't normalized.
 - `series_count()` counts a series once, even if its numbers are evenly spaced in some places and not
