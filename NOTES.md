@@ -4,7 +4,7 @@
 - If a table has both `read_file` and `readFile`, which should a loose lookup of `read_file` find?
   With a space for its underscore it's `readFile`, but rule 2 says that a name leads to its own
   number, and rule 5 lets the two share a table. I kept those rules, so it finds `read_file`, and a
-  search for it doesn't list `readFile`.
+  search puts that first.
 
 ## Rules that must always hold
 1. Every name comes back exactly as I gave it.

@@ -264,7 +264,17 @@ pub fn Table.number_of(self, name: Str) -> u64? {
 }
 
 // Returns the number of the name that's the same as this one apart from case, spaces and hyphens.
+// If there's none, its inner underscores stand for spaces, so `ring_above` finds RING ABOVE.
 pub fn Table.loose_number_of(self, name: Str) -> u64? {
+  claim never panics
+  claim terminates
+
+  // The text is tried as it's typed first, or `read_file` could lead to `readFile` and not itself.
+  if @number_by_key(name) is some(number) { return number }
+  if name.has('_') { @number_by_key(loose.spaced(name)) } else { none }
+}
+
+fn Table.number_by_key(self, name: Str) -> u64? {
   claim never panics
   claim terminates
   claim every symbol in @symbols {

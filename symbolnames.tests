@@ -41,7 +41,7 @@ test "a loose lookup ignores case, spaces and hyphens, even inside a word" {
 }
 
 test "a loose lookup doesn't take part of a name, or more than one" {
-  name = each("", "latin small letter", "latin small letter a w", "latin_small_letter_a")
+  name = each("", "latin small letter", "latin small letter a w", "latin.small.letter.a")
   expect letters().loose_number_of(name) is none
 }
 
@@ -113,7 +113,7 @@ fn expect_plain_answers(symbols: [Symbol]) {
 
   for name in symbols.flat_map(given => names_near(given.name)) {
     expect names.number_of(name) == symbols.first_where(given => given.name == name)?.number
-    expect names.loose_number_of(name) == keys.find(plain.key(name)).map(i => numbers[i])
+    expect names.loose_number_of(name) == plain.find_loosely(keys, name).map(i => numbers[i])
   }
 }
 
@@ -125,6 +125,11 @@ fn names_near(name: Str) -> List<Text> {
     name.lower_ascii(),
     unicode.upper(name),
     chars.map(char => "{char}").join("- "),
+    chars.map(char => "{char}").join("_"),
+    name.replace(" ", "_").replace("-", "_"),
+    name.replace("_", " "),
+    "_{name}",
+    "{name}_",
     "{name}0",
     "0{name}",
     Text.from_chars(chars.first_items(max(chars.size - 1, 0))),

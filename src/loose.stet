@@ -43,6 +43,15 @@ pub fn key(name: Str) -> Text {
   folded
 }
 
+const separators = ascii_set("_ -")
+
+// Returns the text with a space for each underscore, except those in the separators at its ends.
+pub fn spaced(text: Str) -> Text {
+  start = text.bytes.skip(0, separators)
+  inner = text.trim_chars(separators)
+  text[..start] + inner.replace("_", " ") + text[start + inner.size..]
+}
+
 // Comparisons load eight bytes at a time, so what they read has this many spare bytes at its end.
 pub const padding = 8
 

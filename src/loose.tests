@@ -12,6 +12,26 @@ test key {
 
 test "a key is what the plain version gives" (name: Text) { expect key(name) == plain.key(name) }
 
+test spaced {
+  "a_b__c"      => "a b  c"
+  "_-_a_-_b_ _" => "_-_a - b_ _"
+  "é_水"        => "é 水"
+  "\t_."        => "\t ."
+  "a\u{ff3f}b"  => "a\u{ff3f}b"
+  "_a_"         => "_a_"
+  "_ _-_"       => "_ _-_"
+  ""            => ""
+}
+
+test "inner underscores are those that the plain version finds" (
+  parts: List<plain.Part>,
+  text: Text,
+) {
+  for typed in [plain.spell(parts), text, "{text}_{plain.spell(parts)}"] {
+    expect spaced(typed) == plain.spaced(typed)
+  }
+}
+
 fn expect_plain_comparison(piece: Str, wanted: [u8]) {
   piece_key = plain.key(piece)
 

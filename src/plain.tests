@@ -6,6 +6,24 @@ import unicode
 
 pub fn key(name: Str) -> Text { unicode.fold_simple(name).replace(" ", "").replace("-", "") }
 
+fn has_more_than_separators(chars: [Char]) -> Bool {
+  chars.any(char => char is not '_' | ' ' | '-')
+}
+
+// Puts a space for each inner underscore.
+pub fn spaced(text: Str) -> Text {
+  chars = text.char_list()
+  Text.from_chars(List.filled_by(chars.size, at => {
+    is_inner = has_more_than_separators(chars[..at]) and has_more_than_separators(chars[at + 1..])
+    if chars[at] == '_' and is_inner { ' ' } else { chars[at] }
+  }))
+}
+
+// Returns which of the names with these keys a loose lookup finds.
+pub fn find_loosely(keys: [Text], text: Str) -> Int? {
+  keys.find(key(text)) else keys.find(key(spaced(text)))
+}
+
 // Names that are made of a few parts often match loosely, which random text seldom does. Folding
 // makes the Kelvin sign shorter, and makes Ⱥ longer.
 pub table Part | spelling: Str {
@@ -99,4 +117,11 @@ pub fn draw_query(name: Str, edit rng: random.Rng) -> Text {
   })
 
   pieces.join([" ", "-", "_"][rng.below(3)])
+}
+
+// Returns a whole name with an underscore put in anywhere, and maybe others for its spaces.
+pub fn draw_identifier(name: Str, edit rng: random.Rng) -> Text {
+  var chars = name.replace(" ", [" ", "_"][rng.below(2)]).char_list()
+  chars.insert(rng.below(chars.size + 1), '_')
+  Text.from_chars(chars)
 }

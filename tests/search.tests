@@ -102,12 +102,12 @@ test "a counter that's a word of its own is searched as one" {
 
 // Compares a search with the plain rules, and expects its pages to join up.
 fn expect_plain_matches(names: Table, sorted: [Symbol], query: Str, page_size: Int) {
-  key = plain.key(query)
-  groups = sorted.map(given => {
-    if key != "" and plain.key(given.name) == key {
+  found = plain.find_loosely(sorted.map(given => plain.key(given.name)), query)
+  groups = List.filled_by(sorted.size, i => {
+    if plain.key(query) != "" and found == i {
       1
     } else {
-      plain.group(given.name, query) else 0
+      plain.group(sorted[i].name, query) else 0
     }
   })
 
@@ -154,6 +154,16 @@ test "names and series of any form match as the plain rules say" (seed: u64) {
   names = symbolnames.build(symbols)
   for _ in 0..8 {
     query = plain.draw_query(symbols[rng.below(symbols.size)].name, edit rng)
+    expect_plain_matches(names, symbols, query, 1 + rng.below(40))
+  }
+}
+
+test "whole names that are typed with underscores match as the plain rules say" (seed: u64) {
+  var rng = random.new(seed)
+  symbols = draw_symbols(6, edit rng)
+  names = symbolnames.build(symbols)
+  for _ in 0..4 {
+    query = plain.draw_identifier(symbols[rng.below(symbols.size)].name, edit rng)
     expect_plain_matches(names, symbols, query, 1 + rng.below(40))
   }
 }
