@@ -10,6 +10,16 @@ data WrongAnswer { symbol: Symbol }
 
 fn respell(name: Str) -> Text { name.lower_ascii().replace("-", " ") }
 
+fn as_identifier(name: Str) -> Text { name.replace(" ", "_").replace("-", "_") }
+
+// A name isn't found as an identifier if it has underscores of its own, or a space or a hyphen at
+// an end, or if another name is spelled that way.
+fn works_as_identifier(name: Str, keys: Set<Text>) -> Bool {
+  not name.has('_')
+    and name.trim_chars(ascii_set(" -")) == name
+    and not keys.has(symbolnames.loose_key(as_identifier(name)))
+}
+
 fn check_answers(names: Table, symbols: [Symbol]) {
   numbers = Set.of(symbols.map(symbol => symbol.number))
   keys = Set.of(symbols.map(symbol => symbolnames.loose_key(symbol.name)))
@@ -19,6 +29,8 @@ fn check_answers(names: Table, symbols: [Symbol]) {
     is_right = names.name_of(symbol.number) == symbol.name
       and names.number_of(symbol.name) == symbol.number
       and names.loose_number_of(respell(symbol.name)) == symbol.number
+      and (names.loose_number_of(as_identifier(symbol.name)) == symbol.number
+        or not works_as_identifier(symbol.name, keys))
       and (names.name_of(next) is not none) == numbers.has(next)
       and (names.loose_number_of(longer) is not none) == keys.has(symbolnames.loose_key(longer))
     if not is_right { fail WrongAnswer { symbol } }
@@ -32,6 +44,7 @@ fn time_lookups(names: Table, symbols: [Symbol]) -> Text {
   numbers = timing.inputs(sample.map(symbol => symbol.number))
   exact = timing.inputs(sample.map(symbol => symbol.name))
   respelled = timing.inputs(sample.map(symbol => respell(symbol.name)))
+  identifiers = timing.inputs(sample.map(symbol => as_identifier(symbol.name)))
   unknown = timing.inputs(sample.map(symbol => "{symbol.name}?"))
 
   var buffer = ""
@@ -45,6 +58,7 @@ fn time_lookups(names: Table, symbols: [Symbol]) -> Text {
 
     bench.time("number_of", exact, name => names.number_of(name))
     bench.time("loose_number_of", respelled, name => names.loose_number_of(name))
+    bench.time("an identifier", identifiers, name => names.loose_number_of(name))
     bench.time("an unknown name", unknown, name => names.loose_number_of(name))
   })
 

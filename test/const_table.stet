@@ -16,6 +16,7 @@ fn some_symbols() -> List<Symbol> {
 
 const names = symbolnames.build(some_symbols()) catch e { panic("{e}") }
 const pin_count = names.search("pin", 0, 5).count
+const last_row = names.loose_number_of("row_29")
 
 fn main() -> u8 {
   is_right = names.series_count() == 2
@@ -23,6 +24,7 @@ fn main() -> u8 {
     and names.name_of(3) is none
     and names.number_of("TWO") == 2
     and names.loose_number_of("row-29") == 119
+    and last_row == 119
     and names.name_of(209) == "PIN 13"
     and names.name_of(210) is none
     and names.number_of("PIN 50") == u64.max_value()

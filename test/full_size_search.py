@@ -17,10 +17,17 @@ def key(text):
     return re.sub("[ -]", "", text).lower()
 
 
-def group(name, terms, whole_query):
+def looked_up_key(symbols, query):
+    """The key of the name that a loose lookup finds, if it finds one."""
+    if "_" not in query or any(key(name) == key(query) for _, name in symbols):
+        return key(query)
+    return key(re.sub("[^_ -].*[^_ -]", lambda inner: inner[0].replace("_", " "), query))
+
+
+def group(name, terms, whole_query, first):
     """Which group of a search takes a name, or 0. The name has to be ASCII, and of one case."""
     name = name.lower()
-    if whole_query and key(name) == whole_query:
+    if whole_query and key(name) == first:
         return 1
     if terms and all(term.search(name) for term, _ in terms):
         return 2 if all(whole.search(name) for _, whole in terms) else 3
@@ -30,8 +37,8 @@ def group(name, terms, whole_query):
 def matches(symbols, query):
     patterns = [r"(?<![a-z0-9])" + "[ -]*".join(term) for term in re.findall(r"[^\W_]+", query.lower())]
     terms = [(re.compile(pattern), re.compile(pattern + "(?![a-z0-9])")) for pattern in patterns]
-    whole_query = key(query)
-    groups = sorted((group(name, terms, whole_query), number) for number, name in symbols)
+    whole_query, first = key(query), looked_up_key(symbols, query)
+    groups = sorted((group(name, terms, whole_query, first), number) for number, name in symbols)
     return [number for found, number in groups if found]
 
 
@@ -56,6 +63,7 @@ def check_search(symbols, queries):
 UNICODE_QUERIES = [
     "a ring",
     "snowman",
+    "ring_above",
     "cjk 6c3",
     "",
     "c",
@@ -76,5 +84,5 @@ check_search(lists.unicode_names, [LONG_QUERY])
 check_search(lists.debugger_names, ["kernel a"])
 check_search(lists.register_names, ["bank 12 reg"])
 check_search(lists.extreme_series, ["pin 3z"])
-check_search(lists.uneven_series, ["handler123"])
+check_search(lists.uneven_series, ["handler123", "handler_123"])
 check_search(lists.kernel_names, ["read lock"])
