@@ -3,7 +3,7 @@
 // what a searcher can rely on.
 
 import unicode
-import ./symbolnames { Symbol, group_of, matches_among }
+import ./symbolnames { Symbol, group_of, matches_among, sought_key }
 import ./src/loose { key_of }
 import ./src/matching { chars_of, loosely }
 
@@ -58,11 +58,13 @@ pub proof fn each_match_is_listed_once(symbols: [Symbol], query: Str) {
   require symbols.size <= Size.max_items(), symbols.all_distinct(symbol => symbol.number)
 
   claim every symbol in symbols {
-    all.has(symbol) == (group_of(symbol.name, query) is not none)
+    all.has(symbol) == (group_of(symbol.name, query, sought_key(symbols, query)) is not none)
   }
 
   claim every symbol in all { symbols.has(symbol) }
   claim all.all_distinct(symbol => symbol.number)
+
+  symbolnames.groups_are_apart(symbols, query)
 }
 
 // Whoever types a whole name gets that name first, unless it's all spaces and hyphens.
@@ -71,12 +73,12 @@ pub proof fn a_whole_name_comes_first(symbols: [Symbol], wanted: Symbol) {
   claim matches_among(symbols, wanted.name).first() is some(first)
     and key_of(first.name) == key_of(wanted.name)
 
-  prove group_of(wanted.name, wanted.name) == 1
+  prove group_of(wanted.name, wanted.name, sought_key(symbols, wanted.name)) == 1
 }
 
 // A name doesn't drop out of the list while it's being typed.
-pub proof fn the_start_of_a_name_finds_it(typed: Str, rest: Str) {
-  claim group_of(typed + rest, typed) is not none
+pub proof fn the_start_of_a_name_finds_it(symbols: [Symbol], typed: Str, rest: Str) {
+  claim group_of(typed + rest, typed, sought_key(symbols, typed)) is not none
 }
 
 // An empty query lists every symbol, in number order.
@@ -86,5 +88,7 @@ pub proof fn nothing_typed_lists_all(symbols: [Symbol], query: Str) {
 
   matching.key_is_loosely(query)
   matching.gaps_are_no_terms(chars_of(query))
-  prove every symbol in symbols { group_of(symbol.name, query) == 3 }
+  prove every symbol in symbols {
+    group_of(symbol.name, query, sought_key(symbols, query)) == 3
+  }
 }

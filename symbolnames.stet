@@ -7,7 +7,7 @@ part src/proofs/symbolnames, src/proofs/search
 import xxh
 import ./src/formulas { Series }
 import ./src/found { Found, without }
-import ./src/loose { Wanted, key_of }
+import ./src/loose { Wanted, key_of, spaced_of }
 import ./src/matching { chars_of }
 import ./src/numbering { Numbering, rise }
 import ./src/ordering { Ordering }
@@ -112,13 +112,17 @@ pub fn build(symbols: [Symbol]) -> Table fails Refusal {
     }
   }
 
-  // The same is true of a loose lookup, for names that have the same key.
+  // The same is true of a loose lookup, for names that have the same key as the text, or else the
+  // key that it has with spaces for its inner underscores.
   claim if succeeds {
     every name: Text {
       if result.loose_number_of(name) returns found {
+        sought = sought_key(symbols, name)
         (every symbol in symbols {
-          if key_of(symbol.name) == key_of(name) { found == symbol.number }
-        }) and (found is none or any symbol in symbols { key_of(symbol.name) == key_of(name) })
+          if key_of(symbol.name) == key_of(name) or key_of(symbol.name) == sought {
+            found == symbol.number
+          }
+        }) and (found is none or any symbol in symbols { key_of(symbol.name) == sought })
       }
     }
   }
@@ -269,9 +273,27 @@ pub fn Table.loose_number_of(self, name: Str) -> u64? {
   claim never panics
   claim terminates
 
-  // The text is tried as it's typed first, or `read_file` could lead to `readFile` and not itself.
+  // No underscore leads a name away from its own number, as from `read_file` to `readFile`.
+  claim every symbol in @symbols {
+    if key_of(symbol.name) == key_of(name) { result == symbol.number }
+  }
+
+  claim every symbol in @symbols {
+    if key_of(symbol.name) == sought_key(@symbols, name) { result == symbol.number }
+  }
+
+  claim result is none
+    or any symbol in @symbols { key_of(symbol.name) == sought_key(@symbols, name) }
+
   if @number_by_key(name) is some(number) { return number }
   if name.has('_') { @number_by_key(loose.spaced(name)) } else { none }
+}
+
+// What the claims mean by the key that a loose lookup of a text looks for.
+pub spec fn sought_key(symbols: [Symbol], text: [u8]) -> [u8] {
+  opaque
+  is_a_name = any symbol in symbols { key_of(symbol.name) == key_of(text) }
+  key_of(if is_a_name { text } else { spaced_of(text) })
 }
 
 fn Table.number_by_key(self, name: Str) -> u64? {
@@ -341,16 +363,20 @@ pub fn Table.search(self, query: Str, skip: Count, limit: Count) -> Page {
 pub spec fn matches_among(symbols: [Symbol], query: [u8]) -> [Symbol] {
   opaque
   sorted = symbols.sorted_by(symbol => symbol.number)
-  in_group(sorted, query, 1) + in_group(sorted, query, 2) + in_group(sorted, query, 3)
+  sought = sought_key(symbols, query)
+  in_group(sorted, query, sought, 1)
+    + in_group(sorted, query, sought, 2)
+    + in_group(sorted, query, sought, 3)
 }
 
-spec fn in_group(symbols: [Symbol], query: [u8], group: Int) -> [Symbol] {
-  symbols.filter(symbol => group_of(symbol.name, query) == group)
+spec fn in_group(symbols: [Symbol], query: [u8], sought: [u8], group: Int) -> [Symbol] {
+  symbols.filter(symbol => group_of(symbol.name, query, sought) == group)
 }
 
-pub spec fn group_of(name: [u8], query: [u8]) -> Int? {
+// `sought` is the query's `sought_key`, which depends on the table's other names too.
+pub spec fn group_of(name: [u8], query: [u8], sought: [u8]) -> Int? {
   opaque
-  if key_of(query) != [] and key_of(name) == key_of(query) { return 1 }
+  if key_of(query) != [] and key_of(name) == sought { return 1 }
   if matching.matches_whole(chars_of(query), chars_of(name)) { return 2 }
   if matching.matches(chars_of(query), chars_of(name)) { 3 } else { none }
 }

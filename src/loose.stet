@@ -43,10 +43,27 @@ pub fn key(name: Str) -> Text {
   folded
 }
 
+// What the claims mean by a text whose inner underscores stand for spaces.
+pub spec fn spaced_of(text: [u8]) -> [u8] {
+  opaque
+  range_list(0, text.size).map(at => if is_inner_underscore(text, at) { ' ' } else { text[at] })
+}
+
+pub spec fn is_inner_underscore(text: [u8], at: Int) -> Bool {
+  0 <= at < text.size
+    and text[at] == '_'
+    and (any before in 0..at { text[before] is not '_' | ' ' | '-' })
+    and any after in at + 1..text.size { text[after] is not '_' | ' ' | '-' }
+}
+
 const separators = ascii_set("_ -")
 
 // Returns the text with a space for each underscore, except those in the separators at its ends.
 pub fn spaced(text: Str) -> Text {
+  claim never panics
+  claim terminates
+  claim result == spaced_of(text)
+
   start = text.bytes.skip(0, separators)
   inner = text.trim_chars(separators)
   text[..start] + inner.replace("_", " ") + text[start + inner.size..]

@@ -39,11 +39,36 @@ proof fn matches_are_given(symbols: [Symbol], query: [u8]) {
   claim every symbol in matches_among(symbols, query) { symbols.has(symbol) }
 }
 
+internal proof fn groups_are_apart(symbols: [Symbol], query: [u8]) {
+  require symbols.size <= Size.max_items(), symbols.all_distinct(symbol => symbol.number)
+  claim matches_among(symbols, query).all_distinct(symbol => symbol.number)
+
+  sorted = symbols.sorted_by(symbol => symbol.number)
+  sought = sought_key(symbols, query)
+  prove sorted.all_distinct(symbol => symbol.number)
+  distinct_join(in_group(sorted, query, sought, 1), in_group(sorted, query, sought, 2))
+  distinct_join(
+    in_group(sorted, query, sought, 1) + in_group(sorted, query, sought, 2),
+    in_group(sorted, query, sought, 3),
+  )
+}
+
+proof fn distinct_join(a: [Symbol], b: [Symbol]) {
+  require a.all_distinct(symbol => symbol.number), b.all_distinct(symbol => symbol.number)
+  require every x in a {
+    every y in b { x.number != y.number }
+  }
+
+  claim (a + b).all_distinct(symbol => symbol.number)
+}
+
 proof fn ranks_as_matches(symbols: [Symbol], query: [u8], found: Found, first: u64?) {
+  spec sought = sought_key(symbols, query)
+
   require symbols.size <= Size.max_items(), are_distinct(symbols), has_only(found, symbols)
   require every symbol in symbols {
     found.fit_at(symbol.number) == fit_of(chars_of(query), chars_of(symbol.name))
-      and (first == symbol.number) == (key_of(query) != [] and key_of(symbol.name) == key_of(query))
+      and (first == symbol.number) == (key_of(query) != [] and key_of(symbol.name) == sought)
   }
 
   require first is none or any symbol in symbols { first == symbol.number }
@@ -55,17 +80,23 @@ proof fn ranks_as_matches(symbols: [Symbol], query: [u8], found: Found, first: u
 
   sorted = symbols.sorted_by(symbol => symbol.number)
 
-  numbers_are_group(if first is some(number) { [number] } else { [] }, sorted, query, 1)
-  numbers_are_group(without(found.whole, first), sorted, query, 2)
-  numbers_are_group(without(found.partial, first), sorted, query, 3)
+  numbers_are_group(if first is some(number) { [number] } else { [] }, sorted, query, sought, 1)
+  numbers_are_group(without(found.whole, first), sorted, query, sought, 2)
+  numbers_are_group(without(found.partial, first), sorted, query, sought, 3)
 }
 
-proof fn numbers_are_group(numbers: [u64], sorted: [Symbol], query: [u8], group: Int) {
-  spec expected = in_group(sorted, query, group).map(symbol => symbol.number)
+proof fn numbers_are_group(
+  numbers: [u64],
+  sorted: [Symbol],
+  query: [u8],
+  sought: [u8],
+  group: Int,
+) {
+  spec expected = in_group(sorted, query, sought, group).map(symbol => symbol.number)
 
   require rise(numbers), sorted.strictly_sorted((a, b) => a.number < b.number)
   require every symbol in sorted {
-    (group_of(symbol.name, query) == group) == numbers.has(symbol.number)
+    (group_of(symbol.name, query, sought) == group) == numbers.has(symbol.number)
   }
 
   require every number in numbers {
