@@ -4,7 +4,7 @@
 
 import unicode
 import ./symbolnames { Symbol, group_of, matches_among, sought_key }
-import ./src/loose { key_of }
+import ./src/loose { key_of, spaced_of }
 import ./src/matching { chars_of, loosely }
 
 // A space or a hyphen can be put in or taken out anywhere.
@@ -42,6 +42,40 @@ proof fn keys_around(before: Str, char: Char, after: Str) {
 
   utf8_one(Int(char))
   loose.key_of_one_char(char)
+}
+
+// Where no key has an underscore, as with Unicode's names, a name is found when it's typed with
+// underscores for any of its spaces and hyphens.
+pub proof fn an_identifier_finds_its_name(symbols: [Symbol], name: Str, typed: Str) {
+  require every symbol in symbols { not key_of(symbol.name).has('_') }
+  require not name.has('_'), typed.size == name.size
+  require name.size > 0, name[0] is not ' ' | '-', name[name.size - 1] is not ' ' | '-'
+  require every at, byte in name.bytes {
+    typed[at] == byte or (typed[at] == '_' and byte is ' ' | '-')
+  }
+
+  claim sought_key(symbols, typed) == key_of(name)
+
+  if typed.bytes.find('_') is some(at) { loose.key_keeps_underscore(typed, at) }
+  prove spaced_of(typed) == loose.spaced(typed)
+  loose.gaps_are_alike(spaced_of(typed), name)
+}
+
+// An underscore at either end still counts, so `_exit` and `exit_` never lead to `exit`.
+pub proof fn outer_underscores_count(symbols: [Symbol], text: Str) {
+  claim sought_key(symbols, "_" + text).first() == '_'
+  claim sought_key(symbols, text + "_").last() == '_'
+
+  loose.key_keeps_underscore("_" + text, 0)
+  loose.key_keeps_underscore(spaced_of("_" + text), 0)
+  loose.key_keeps_underscore(text + "_", text.size)
+  loose.key_keeps_underscore(spaced_of(text + "_"), text.size)
+}
+
+// A text with no underscore is looked up by its own key, so a space never stands for one.
+pub proof fn only_underscores_stand_in(symbols: [Symbol], text: Str) {
+  require not text.has('_')
+  claim sought_key(symbols, text) == key_of(text)
 }
 
 // A search ignores just what a loose lookup does.

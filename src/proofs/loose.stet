@@ -20,6 +20,45 @@ pub proof fn key_of_ascii(byte: u8) {
   prove unicode.utf8_of_chars([Int(byte)]) == [byte]
 }
 
+proof fn key_around_ascii(text: [u8], at: Int) {
+  require is_utf8(text), 0 <= at < text.size, text[at] < 128
+  claim is_utf8(text[..at]) and is_utf8(text[at + 1..])
+  claim key_of(text) == key_of(text[..at]) + key_of([text[at]]) + key_of(text[at + 1..])
+
+  keys_join(text[..at], text[at..])
+  keys_join([text[at]], text[at + 1..])
+}
+
+pub proof fn key_keeps_underscore(text: [u8], at: Int) {
+  require is_utf8(text), 0 <= at < text.size, text[at] == '_'
+  claim key_of(text) == key_of(text[..at]) + ['_'] + key_of(text[at + 1..])
+
+  key_around_ascii(text, at)
+  key_of_ascii('_')
+}
+
+// Swapping spaces for hyphens, or hyphens for spaces, leaves a key as it was.
+pub proof fn gaps_are_alike(a: [u8], b: [u8]) {
+  require is_utf8(a), is_utf8(b), a.size == b.size
+  require every at in 0..a.size {
+    a[at] == b[at] or (a[at] is ' ' | '-' and b[at] is ' ' | '-')
+  }
+
+  decreases a.size
+  claim key_of(a) == key_of(b)
+
+  if a.find_where(byte => byte is ' ' | '-') is some(at) {
+    key_around_ascii(a, at)
+    key_around_ascii(b, at)
+    key_of_ascii(a[at])
+    key_of_ascii(b[at])
+    prove a[..at] == b[..at]
+    gaps_are_alike(a[at + 1..], b[at + 1..])
+  } else {
+    prove a == b
+  }
+}
+
 proof fn folds_ascii(byte: u8) {
   require byte < 128
   claim unicode.folded([byte]) == [byte.lower_ascii()]
