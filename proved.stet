@@ -66,7 +66,6 @@ pub proof fn outer_underscores_count(symbols: [Symbol], text: Str) {
   claim sought_key(symbols, "_" + text).first() == '_'
   claim sought_key(symbols, text + "_").last() == '_'
 
-  loose.key_keeps_underscore("_" + text, 0)
   loose.key_keeps_underscore(spaced_of("_" + text), 0)
   loose.key_keeps_underscore(text + "_", text.size)
   loose.key_keeps_underscore(spaced_of(text + "_"), text.size)

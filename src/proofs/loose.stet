@@ -26,7 +26,6 @@ proof fn key_around_ascii(text: [u8], at: Int) {
   claim key_of(text) == key_of(text[..at]) + key_of([text[at]]) + key_of(text[at + 1..])
 
   keys_join(text[..at], text[at..])
-  keys_join([text[at]], text[at + 1..])
 }
 
 pub proof fn key_keeps_underscore(text: [u8], at: Int) {
@@ -50,12 +49,7 @@ pub proof fn gaps_are_alike(a: [u8], b: [u8]) {
   if a.find_where(byte => byte is ' ' | '-') is some(at) {
     key_around_ascii(a, at)
     key_around_ascii(b, at)
-    key_of_ascii(a[at])
-    key_of_ascii(b[at])
-    prove a[..at] == b[..at]
     gaps_are_alike(a[at + 1..], b[at + 1..])
-  } else {
-    prove a == b
   }
 }
 

@@ -46,7 +46,6 @@ internal proof fn groups_are_apart(symbols: [Symbol], query: [u8]) {
   sorted = symbols.sorted_by(symbol => symbol.number)
   sought = sought_key(symbols, query)
   prove sorted.all_distinct(symbol => symbol.number)
-  distinct_join(in_group(sorted, query, sought, 1), in_group(sorted, query, sought, 2))
   distinct_join(
     in_group(sorted, query, sought, 1) + in_group(sorted, query, sought, 2),
     in_group(sorted, query, sought, 3),
