@@ -34,7 +34,8 @@
     finds a name as it's typed (rule 2). Those at its start or end still count, and a space never
     stands for an underscore. So each of Unicode's names leads to its own number when it's typed
     with underscores for its spaces and hyphens.
-14. Rule 13 adds nothing to a table, and doesn't slow the lookup of a text with no underscore.
+14. Rule 13 adds nothing to a table, and a text with no underscore is only looked up once, so it's as
+    fast as it would be without that rule.
 
 ## Other rules
 - No hyphen counts. Unicode 14's own list has six pairs such as TIBETAN LETTER A and TIBETAN LETTER

@@ -29,10 +29,10 @@ fn main() {
 | `name_of(number)` | Returns the name exactly as it was given, or none. |
 | `append_name(number, edit text)` | Adds the name to a text of yours, and says whether there was one. |
 | `number_of(name)` | Returns the number of exactly that name, or none. |
-| `loose_number_of(name)` | The same, ignoring case, spaces and hyphens. |
+| `loose_number_of(name)` | The same, ignoring case, spaces and hyphens. An inner underscore can stand for a space. |
 | `search(query, skip, limit)` | Returns a page of at most `limit` matches, after the first `skip`, and the count of them all. |
 | `size`, `series_count()`, `byte_size()` | Count the table's symbols, its series and its bytes on the heap. |
-| `loose_key(name)` | Returns what a loose lookup compares, so that you can weed out clashes before you build. |
+| `loose_key(name)` | Returns a name without its case, spaces and hyphens, so that you can weed out clashes before you build. |
 
 To ship just the table and not the names, build it in a constant, which is worked out when your program is compiled:
 
@@ -41,6 +41,14 @@ const names = symbolnames.build([Symbol { number: 1, name: "ONE" }]) catch e { p
 ```
 
 demo/main.stet is a tiny symbol picker. Build it with `stet build demo/main.stet -o tmp/demo`, and try `tmp/demo "a ring" cjk U+6C34`. It shows each search's count and its first ten matches.
+
+## Underscores
+A loose lookup takes identifiers, so `names.loose_number_of("non_breaking_hyphen")` gives 0x2011. If no name matches the text as it's typed, it's tried again with a space for each inner underscore.
+- An underscore is inner if something other than underscores, spaces and hyphens comes both before it and after it. The others still count, so `_init_array` finds `_init array`, but `_exit` doesn't find `exit`.
+- They stand for spaces all together, so `read_file_now` doesn't find `read_file now`. A typed space never stands for an underscore.
+- `read_file` and `readFile` can share a table, and each then leads to its own number.
+
+The second try about doubles a lookup's time. A text with no underscore never needs one.
 
 ## Searching
 Any text is a query, and a search never fails. Each match comes with its number and its exact name. A page of none, or one past the end, is empty and still has the count.
@@ -53,7 +61,7 @@ The matches come in three groups. Each is in number order, and a symbol is only 
 2. Names that every term fits whole.
 3. Names that every term fits, and names that loosely begin with the whole query.
 
-So `ring` gives RING, then RING ABOVE, and then RINGED PLANET. A query with no terms, such as `_`, matches only the names that loosely begin with it. One that's empty, or all spaces and hyphens, lists the whole table in number order. The members of a series are searched like any other names.
+So `ring` gives RING, then RING ABOVE, and then RINGED PLANET, and `ring_above` puts RING ABOVE first. A query with no terms, such as `_`, matches only the names that loosely begin with it. One that's empty, or all spaces and hyphens, lists the whole table in number order. The members of a series are searched like any other names.
 
 A search has no index, so it adds nothing to a table. It reads all the coded names and formulas once, for all its terms together. Its time therefore depends on the table's size, and hardly on the query or on where the page starts. These times are for the count and a page of 50:
 
@@ -93,7 +101,9 @@ A name that shares no words costs five to fifteen bytes more than its text, so a
 **Proved, for any symbols,** of the packed table itself, series included. The claims are on `build`, the lookups and `search`, in symbolnames.stet.
 - Every name comes back exactly as it was given, from `name_of` and `append_name`.
 - A name leads to its own number. In a loose lookup, so does any name with the same key.
-- A number or a name that was never given finds nothing, and `append_name` then leaves your text alone. A loose lookup finds nothing unless a given name has the same key.
+- A number or a name that was never given finds nothing, and `append_name` then leaves your text alone. A loose lookup finds nothing unless a given name has the text's key, either as it's typed or with spaces for its inner underscores.
+- If no name has the text's key as it's typed, a loose lookup finds the one that has its key with spaces for its inner underscores. src/loose.stet says what the claims mean by inner.
+- In a table whose names and keys have no underscores, a name that has no space or hyphen at either end is found when it's typed with underscores for any of its spaces and hyphens. A text that starts or ends with an underscore only finds a name whose key does too, and a text with no underscore is looked up by just its own key. These laws are in proved.stet.
 - A series' stored formula gives each member's name and number, and no others, whether its numbers are even or listed.
 - `build` fails if two symbols have the same number or the same key, and for no other reason.
 - For any query, a search counts every symbol that matches and no other. Each page is a piece of one list, which has each match once, with its exact name, in the order given above. So pages join up, and how a name is stored changes nothing. src/matching.stet says what the claims mean by words, terms and fitting.
@@ -108,7 +118,8 @@ A name that shares no words costs five to fifteen bytes more than its text, so a
 - That `byte_size()` counts everything. It's compared with what a copy of the table takes on the heap.
 - That words are shared in any script, and that the commonest get the shortest codes.
 - That far numbers cost little.
-- That a search of Unicode's names takes under 15 ms, on a dozen queries that include the slowest that were found.
+- That each of Unicode's names is found when it's typed with underscores. The proof covers any names of that shape, and the test runs the real ones.
+- That a search of Unicode's names takes under 15 ms, on about a dozen queries that include the slowest that were found.
 - That series are noticed however they're spaced, and what `series_count()` says.
 - Which two symbols a refusal names, and its wording.
 
