@@ -98,18 +98,21 @@ Six pairs of Unicode's names differ only by a hyphen, so the lists leave out one
 A name that shares no words costs five to fifteen bytes more than its text, so a table of short, unrelated names is larger than they are. Words that run together, as in `strncpy` or in Chinese, count as one. Listed numbers cost more if many of their gaps are wide, up to about eight bytes each. The handlers above take 358 KB at random 64-bit numbers.
 
 ## What's proved, and what's tested
-**Proved, for any symbols,** of the packed table itself, series included. The claims are on `build`, the lookups and `search`, in symbolnames.stet.
-- Every name comes back exactly as it was given, from `name_of` and `append_name`.
-- A name leads to its own number. In a loose lookup, so does any name with the same key.
-- A number or a name that was never given finds nothing, and `append_name` then leaves your text alone. A loose lookup finds nothing unless a given name has the text's key, either as it's typed or with spaces for its inner underscores.
-- If no name has the text's key as it's typed, a loose lookup finds the one that has its key with spaces for its inner underscores. src/loose.stet says what the claims mean by inner.
-- In a table whose names and keys have no underscores, a name that has no space or hyphen at either end is found when it's typed with underscores for any of its spaces and hyphens. A text that starts or ends with an underscore only finds a name whose key does too, and a text with no underscore is looked up by just its own key. These laws are in proved.stet.
-- A series' stored formula gives each member's name and number, and no others, whether its numbers are even or listed.
-- `build` fails if two symbols have the same number or the same key, and for no other reason.
-- For any query, a search counts every symbol that matches and no other. Each page is a piece of one list, which has each match once, with its exact name, in the order given above. So pages join up, and how a name is stored changes nothing. src/matching.stet says what the claims mean by words, terms and fitting.
-- Typing a whole name puts it first, unless it's all spaces and hyphens. Typing any start of a name finds it, and an empty query lists the whole table in number order. These laws are in proved.stet.
-- Neither `build`, a lookup nor a search can panic or run forever, unless memory runs out.
-- Adding or dropping an ASCII space or hyphen leaves a key as it was, and so does swapping a letter for one that folds alike, such as É for é. Dropping or swapping any other character changes the key. A search ignores just what a key does. These laws are in proved.stet too.
+**Proved, for any symbols,** of the packed table itself, series included. Two texts are *loosely the same* if they have the same `loose_key`.
+- Every name comes back exactly as it was given, from `name_of` and `append_name`. Any other number finds nothing, and `append_name` then leaves your text alone.
+- `number_of` leads from each name to its own number, and finds nothing for any other text.
+- `loose_number_of` finds the name that's loosely the same as the text. If there's none, it finds the one that's loosely the same once the text's inner underscores are spaces. Otherwise it finds nothing.
+- Adding or dropping an ASCII space or hyphen leaves a text loosely the same, and so does changing a letter's case, such as é to É. Adding, dropping or replacing any other character doesn't.
+- In a table with no underscores, you can type underscores for any of a name's spaces and hyphens, as long as the name has neither at its start or end.
+- In a loose lookup, an underscore at the start or the end always counts, and a typed space never stands for one.
+- A series' formula gives each member's name and number, and no others, however the numbers are spaced.
+- `build` fails if two symbols have the same number or loosely the same name, and for no other reason.
+- A search counts every symbol that matches and no other. Its pages join up to list each match once, with its exact name, in the order given under Searching. How a name is stored changes nothing.
+- Typing a whole name puts it first, unless it's all spaces and hyphens. Typing any start of a name, as it's spelled, finds it. An empty query lists the whole table in number order.
+- A search treats case as a loose lookup does. But a query's spaces and hyphens matter, since they split it into terms: `above` finds RING ABOVE, and `a bove` doesn't.
+- Neither `build`, a lookup nor a search can panic or run forever, unless memory runs out. It's up to you to keep `skip` and `limit` at 0 or more, and your call panics if either is negative.
+
+The claims are in symbolnames.stet and proved.stet. src/loose.stet says what they mean by an inner underscore, and src/matching.stet by words, terms and fitting.
 
 **Where the proofs stop.** They rely on what Stet's own libraries claim of their sorts, maps, hashes and text. "Case" means the `unicode` module's simple folding, so STRASSE doesn't find Straße, and IŞIK doesn't find ışık. Letters, marks and numbers are that module's categories. The proofs say nothing of size or speed, so a table that shared no words and noticed no series would pass them.
 
