@@ -59,9 +59,20 @@ def kernel_names():
     return [(0, "start")] + [(address(0xFFFF_FFFF_8100_0000, i), name) for i, name in enumerate(names)]
 
 
+def signatures():
+    """Numbered C++ functions, with their parameters after the counter."""
+    string = "std::__cxx11::basic_string<char, std::char_traits<char>, std::allocator<char> >"
+    return [(i, f"handler{i}({string} const&)") for i in range(50_000)]
+
+
+def russian_handlers():
+    """Names that begin with their counter, and go on outside ASCII."""
+    return [(i, f"{i} зарегистрированный обработчик прерываний сетевой карты") for i in range(50_000)]
+
+
 def write(symbols, folder):
     """Writes a list as bench/ reads it, and returns the file's path."""
     path = f"{folder}/{symbols.__name__}.txt"
-    with open(path, "w") as file:
+    with open(path, "w", encoding="utf-8") as file:
         file.writelines(f"{number:X};{name}\n" for number, name in symbols())
     return path

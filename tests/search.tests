@@ -100,6 +100,27 @@ test "a counter that's a word of its own is searched as one" {
   expect last.count == 20_992 and numbers_of(last) == [0x9ffe, 0x9fff]
 }
 
+fn numbered(name: fn(Int) -> Text) -> Table {
+  symbolnames.build(List.filled_by(50_000, i => symbol(u64(i), name(i))))
+}
+
+fn beginning_with_123() -> List<u64> {
+  List.filled_by(50_000, i => u64(i)).filter(number => "{number}".starts_with("123"))
+}
+
+test "a series is searched by the parameters that follow its counter" {
+  string = "std::__cxx11::basic_string<char, std::char_traits<char>, std::allocator<char> >"
+  names = numbered(i => "handler{i}({string} const&)")
+  expect search(names, "zzz") == [] and names.search("const", 0, 0).count == 50_000
+  expect search(names, "string handler123") == beginning_with_123()
+}
+
+test "a term runs on from a counter into the words that follow it" {
+  names = numbered(i => "{i} зарегистрированный обработчик прерываний сетевой карты")
+  expect search(names, "обработчик 123") == beginning_with_123()
+  expect search(names, "123зарег") == [123]
+}
+
 // Compares a search with the plain rules, and expects its pages to join up.
 fn expect_plain_matches(names: Table, sorted: [Symbol], query: Str, page_size: Int) {
   found = plain.find_loosely(sorted.map(given => plain.key(given.name)), query)
