@@ -63,7 +63,7 @@ The matches come in three groups. Each is in number order, and a symbol is only 
 
 So `ring` gives RING, then RING ABOVE, and then RINGED PLANET, and `ring_above` puts RING ABOVE first. A query with no terms, such as `_`, matches only the names that loosely begin with it. One that's empty, or all spaces and hyphens, lists the whole table in number order. The members of a series are searched like any other names.
 
-A search has no index, so it adds nothing to a table. It reads all the coded names and formulas once, for all its terms together. Its time therefore depends on the table's size, and hardly on the query or on where the page starts. These times are for the count and a page of 50:
+A search has no index, so it adds nothing to a table. It reads all the coded names and formulas once, for all its terms together. Its time therefore depends on the table's size and on how many members its series have, and hardly on the query or on where the page starts. The text around a counter isn't read again for each member, so a long series is searched faster than the same names in no series. These times are for the count and a page of 50:
 
 | Names | Query | Matches | Time |
 |-|-|-:|-:|
@@ -74,8 +74,9 @@ A search has no index, so it adds nothing to a table. It reads all the coded nam
 | 300,000 made-up functions | `kernel a` | 34,036 | 35 ms |
 | 100,001 made-up kernel functions | `read lock` | 14,670 | 8 ms |
 | 50,000 handlers | `handler123` | 111 | 0.5 ms |
+| 50,000 handlers with C++ parameters | `string handler123` | 111 | 0.3 ms |
 
-No query of up to 40 characters was found that's slower on Unicode's names than these. test/full_size_search.py repeats the measurements, and bench/search.stet takes a list and queries of your own. If a query's terms have over 64 characters in all, the names that match 64 of them are spelled out and checked one by one, which is about ten times slower for each. While it runs, a search takes about 100 KB, and a few dozen bytes for each name. It frees all of that before it returns.
+No query of up to 40 characters was found that's slower on Unicode's names than these. test/full_size_search.py and test/series_search.py repeat the measurements, and bench/search.stet takes a list and queries of your own. If a query's terms have over 64 characters in all, the names that match 64 of them are spelled out and checked one by one, which is about ten times slower for each. While it runs, a search takes about 100 KB, and a few dozen bytes for each name. It frees all of that before it returns.
 
 ## How it stays small
 - **Words.** A word ends after spaces or punctuation, or where a capital follows a small letter, in any script. Each is stored once. The commonest have one-byte codes, and most others take two.
@@ -123,6 +124,7 @@ The claims are in symbolnames.stet and proved.stet. src/loose.stet says what the
 - That far numbers cost little.
 - That each of Unicode's names is found when it's typed with underscores. The proof covers any names of that shape, and the test runs the real ones.
 - That a search of Unicode's names takes under 15 ms, on about a dozen queries that include the slowest that were found.
+- That a long series with text after its counter is searched at least as fast as its names in reverse order, which are no series.
 - That series are noticed however they're spaced, and what `series_count()` says.
 - Which two symbols a refusal names, and its wording.
 

@@ -12,7 +12,7 @@ import ./codes { Scheme }
 import ./loose { Order, Wanted, key_of }
 import ./query { Fit }
 import ./sampled { Sampled }
-import ./scanner as scanning { Scan, Scanner }
+import ./scanner as scanning { Reading, Scan, Scanner }
 
 // Words are copied this many bytes at a time, into a buffer that's large enough for most texts.
 const copy_size = 16
@@ -398,9 +398,6 @@ pub fn Phrases.compare(self, index: Int, key: Wanted) -> Order {
 
   if matched == key.size { :same } else { :before }
 }
-
-// How a scan stood before and after the last time that a word was read.
-data Reading { before: Scan, after: Scan }
 
 // Neighbors tend to share their first words, and most words leave a scan as it was. So a common
 // word usually meets a scan that it has just met, and needn't be read again.

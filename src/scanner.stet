@@ -153,6 +153,26 @@ pub fn Scanner.read(self, scan: Scan, text: Str) -> Scan {
   after
 }
 
+// How a scan stood before and after the last time that a text was read.
+pub data Reading { before: Scan, after: Scan }
+
+pub spec fn Scanner.is_reading_of(self, last: Reading?, text: [u8]) -> Bool {
+  if last is some(reading) { reading.after == @after_text(reading.before, text) } else { true }
+}
+
+// Reads a text, unless it was last read from the same scan.
+pub inline fn Scanner.read_again(self, scan: Scan, text: Str, edit last: Reading?) -> Scan {
+  proved require @is_reading_of(last, text)
+  claim never panics
+  claim terminates
+  claim result == @after_text(scan, text) and @is_reading_of(last, text)
+
+  if last is some(reading) and reading.before == scan { return reading.after }
+  after = @read(scan, text)
+  last = Reading { before: scan, after }
+  after
+}
+
 // Returns how well a name matches, once all of it has been read.
 pub inline fn Scanner.fit(self, scan: Scan) -> Fit {
   if @lasts != 0 and scan.fitted == @lasts {

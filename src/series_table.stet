@@ -12,7 +12,7 @@ import ./ordering { Ordering }
 import ./patched { Patched }
 import ./phrases { Phrases }
 import ./sampled { Sampled }
-import ./scanner as scanning { Scan, Scanner }
+import ./scanner as scanning { Reading, Scan, Scanner }
 
 // Where a series has its counter in a loose key, and how it's written. A key can't show that by
 // itself, since a prefix or a suffix may have digits too, so a lookup tries each shape in the
@@ -398,7 +398,9 @@ pub fn SeriesTable.matches(self, scanner: Scanner) -> Found {
   found
 }
 
-// The prefix is read once, and all but a counter's last digit are read only when they change.
+// The prefix is read once, and all but a counter's last digit are read only when they change. The
+// suffix is read again only when a counter leaves a different scan than the one before, which is
+// seldom, since the counters that a term fits are next to each other.
 fn SeriesTable.add_members(self, series: Int, scanner: Scanner, edit found: Found) {
   spec formula = @all[series].formula
 
@@ -421,8 +423,12 @@ fn SeriesTable.add_members(self, series: Int, scanner: Scanner, edit found: Foun
 
   (first, count) = (Int(@first_counters.get(series)), Int(@counts.get(series)))
   var member = 0, leading = ""
+
+  // The digits 0 to 9 never leave the same scan as a to f, so each kind has a reading of its own.
+  var readings: [Reading?; 2] = [none, none]
   while member < count {
     invariant 0 <= member <= count and has_added(old found, found, formula, member, scanner)
+    invariant every reading in readings { scanner.is_reading_of(reading, suffix) }
     decreases count - member
 
     (tens, first_digit) = ((first + member) / digits.radix, (first + member) % digits.radix)
@@ -433,6 +439,7 @@ fn SeriesTable.add_members(self, series: Int, scanner: Scanner, edit found: Foun
     for digit in first_digit..min(digits.radix, first_digit + count - member) {
       invariant member == start + digit - first_digit
         and has_added(old found, found, formula, member, scanner)
+      invariant every reading in readings { scanner.is_reading_of(reading, suffix) }
 
       proof {
         reads_member(formula, member, tens, digit, scanner)
@@ -442,7 +449,10 @@ fn SeriesTable.add_members(self, series: Int, scanner: Scanner, edit found: Foun
 
       var scan = scanner.read_char(after_leading, Char(digits.alphabet[digit]))
       proof scanning.reads_nothing(scanner, scan)
-      if not suffix.is_empty() { scan = scanner.read(scan, suffix) }
+      if not suffix.is_empty() {
+        scan = scanner.read_again(scan, suffix, edit readings[Int(digit >= 10)])
+      }
+
       fit = scanner.fit(scan)
       prove fit == scanner.fit_of(formula.name_of(member))
       spec before = found
