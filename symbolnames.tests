@@ -532,3 +532,40 @@ test "a series that's even but for one gap takes under 1,000 bytes" {
   symbols = List.filled_by(50_000, i => symbol(u64(256 * i + 16 * Int(i >= 30_000)), "handler{i}"))
   expect build(symbols).byte_size() < 1000
 }
+
+// Returns the symbols with `by` added to the numbers from position `start` on.
+fn moved_up(symbols: [Symbol], start: Int, by: u64) -> List<Symbol> {
+  symbols[..start] + symbols[start..].map(given => symbol(given.number + by, given.name))
+}
+
+test "handlers that are split between a program and its kernel cost little more" {
+  (start, base) = each(
+    (25_000, u64(0xffff_ffff_8100_0000)),
+    (25_000, u64(0x7f00_0000_0000)),
+    (45_000, u64(0xffff_ffff_8100_0000)),
+  )
+
+  names = build(moved_up(uneven_list(), start, base - 0x401000))
+  expect names.series_count() == 5 and names.byte_size() <= build(uneven_list()).byte_size() + 500
+}
+
+test "split handlers are found on either side of their gap, and nothing is found in it" {
+  names = build(moved_up(uneven_list(), 25_000, 0xffff_ffff_8100_0000 - 0x401000))
+  expect names.name_of(0xa1b700) == "handler24999" and names.number_of("handler24999") == 0xa1b700
+  expect names.name_of(0xffff_ffff_8161_a810) == "handler25000"
+  expect names.number_of("handler25000") == 0xffff_ffff_8161_a810
+  expect names.name_of(0xa1b810) is none
+}
+
+test "four gaps among the handlers cost at most 2,000 bytes" {
+  var symbols = uneven_list()
+  for i, edit given in symbols { given.number += u64(i / 10_000) << 60 }
+  expect build(symbols).byte_size() <= build(uneven_list()).byte_size() + 2000
+}
+
+test "functions that are split between a program and its kernel cost little more" {
+  var program = kernel_list()
+  for i, edit given in program { given.number = address_of(0x401000, i) }
+  split = program[..50_000] + kernel_list()[50_000..]
+  expect build(split).byte_size() <= build(program).byte_size() + 500
+}
