@@ -421,13 +421,15 @@ test "a symbol at 0, or a run of two, adds at most 1% to a kernel's table" {
 }
 
 // The kinds of list that a table stores in different ways.
-type Layout = scattered | runs | short_series
+type Layout = scattered | runs | short_series | even_series | uneven_series
 
 fn Layout.symbol(self, first: u64, i: Int) -> Symbol {
   match self {
-    :scattered => symbol(address_of(first, i), "word {i % 61} of {i % 67}")
-    :runs => symbol(first + u64(i + i / 3), "word {i % 61} of {i % 67}")
+    :scattered => symbol(address_of(first, i), "word {i % 61} of {i % 67} in {i % 71}")
+    :runs => symbol(first + u64(i + i / 3), "word {i % 61} of {i % 67} in {i % 71}")
     :short_series => symbol(first + u64(4 * i), "bank {i / 8} register {i % 8}")
+    :even_series => symbol(first + u64(4 * i), "port {i / 32} pin {10 + i % 32}")
+    :uneven_series => symbol(address_of(first, i), "handler{i}")
   }
 }
 
@@ -568,4 +570,44 @@ test "functions that are split between a program and its kernel cost little more
   for i, edit given in program { given.number = address_of(0x401000, i) }
   split = program[..50_000] + kernel_list()[50_000..]
   expect build(split).byte_size() <= build(program).byte_size() + 500
+}
+
+// Returns symbols in number order that are in each of the layouts in turn, 64 at a time.
+fn laid_out(layouts: [Layout], count: Size) -> List<Symbol> {
+  var symbols = List<Symbol>(), number = u64(0)
+  for i in 0..count {
+    layout = layouts[i / 64 % layouts.size]
+    symbols.push(symbol(number, layout.symbol(0, i).name))
+    number += layout.symbol(0, i + 1).number - layout.symbol(0, i).number
+  }
+
+  symbols
+}
+
+// Expects that gaps of any width cost at most 500 bytes each, wherever they're opened.
+fn expect_cheap_gaps(symbols: [Symbol], gap_count: Int, edit rng: random.Rng) {
+  var spread = copy symbols
+  for _ in 0..gap_count {
+    spread = moved_up(spread, rng.below(symbols.size), u64(1) << (8 + rng.below(53)))
+  }
+
+  names = build(spread)
+  expect heap_size(names) <= heap_size(build(symbols)) + 500 * gap_count
+  for given in spread {
+    expect names.name_of(given.number) == given.name and names.number_of(given.name) == given.number
+  }
+}
+
+test "each of up to ten gaps costs at most 500 bytes, in any mix of layouts" (seed: u64) {
+  var rng = random.new(seed)
+  layouts = rng.sample(Layout.all, 1 + rng.below(Layout.all.size))
+  gap_count = [1, 1 + rng.below(10)][rng.below(2)]
+  expect_cheap_gaps(laid_out(layouts, 1 + rng.below(5000)), gap_count, edit rng)
+}
+
+// A gap cuts an even series in two, and here that takes their count past a power of two.
+test "a gap costs no more in a large table" {
+  layouts = each(Layout.all.chunks(1).list() + [Layout.all[..]])
+  var rng = random.new(1)
+  expect_cheap_gaps(laid_out(layouts, 1 << 17), 1, edit rng)
 }
