@@ -5,6 +5,11 @@
   With a space for its underscore it's `readFile`, but rule 2 says that a name leads to its own
   number, and rule 5 lets the two share a table. I kept those rules, so it finds `read_file`, and a
   search puts that first.
+- Should rule 8's 500 bytes also cover the cut that a gap of any width makes in a run or an evenly
+  spaced series? It does on README.md's lists, but not in two cases. The second part of a series
+  stores its words' codes again, which is over 500 bytes for a name of hundreds of words. And the
+  cut shifts later entries by one place or more, so other gaps that fell exactly on samples, and
+  were free, then cost up to about 24 bytes each. I held only the gap's width to 500 bytes there.
 
 ## Rules that must always hold
 1. Every name comes back exactly as I gave it.
@@ -21,7 +26,8 @@
    one, are a series however their numbers are spaced. A new series starts where the counter gains
    a digit.
 8. A few numbers that are far from the rest cost next to nothing, wherever they fall, and in a
-   series too.
+   series too. Each of up to ten wide gaps costs at most 500 bytes, however many symbols lie on
+   either side, in a series or not.
 9. A search finds every symbol that matches and no other, each once and in order, so its pages join
    up with nothing missed or repeated. First comes what a loose lookup finds, then names that every
    term fits whole, and then names that every term fits or that loosely begin with the query. Each

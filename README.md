@@ -82,7 +82,8 @@ No query of up to 40 characters was found that's slower on Unicode's names than 
 - **Words.** A word ends after spaces or punctuation, or where a capital follows a small letter, in any script. Each is stored once. The commonest have one-byte codes, and most others take two.
 - **Series.** Eight or more neighbors in number order, whose names differ only by a decimal or hexadecimal counter that goes up by one, are stored as a formula, however their numbers are spaced. Where the counter gains a digit, a new series starts. Counters that count down or skip, and series that take turns with other names, aren't noticed.
 - **A series' numbers.** Wherever eight or more are evenly spaced, just their step is stored. The others are listed, in about two bytes each if they're a few hundred apart.
-- **Far numbers.** Numbers and offsets are packed in as many bits as most of them need, and the rest are kept aside. So each of a few wide gaps costs up to about 250 bytes, and a number that's far from the others costs little, in a series too.
+- **Far numbers.** Numbers and offsets are packed in as many bits as most of them need, and the rest are kept aside. So a number that's far from the others costs little, in a series too.
+- **Wide gaps.** These are kept aside as well, and the numbers are packed as if they were closed. Each of up to ten costs at most 500 bytes, and usually under 100, however many symbols lie on either side, in a series or not. A gap of any width also cuts a run of consecutive numbers or an evenly spaced series in two. That only costs more if the series' name has hundreds of words, or if the table's other gaps happen to fall at every sixteenth entry, which made them free.
 - **From a number.** Runs of numbers give a name's position, and sampled offsets lead to its codes.
 - **From a name.** A bit-packed ordering, by hash and then by loose key, leads to one or two candidates. They're compared as coded words, and no keys are stored. Series are then searched once for each form that they take, which is a kind of counter, its width and the length of what follows it. The forms with the most names are tried first, but a table with thousands of forms is slow.
 
@@ -121,7 +122,7 @@ The claims are in symbolnames.stet and proved.stet. src/loose.stet says what the
 - That a table is much smaller than its names, on the lists above and some smaller ones.
 - That `byte_size()` counts everything. It's compared with what a copy of the table takes on the heap.
 - That words are shared in any script, and that the commonest get the shortest codes.
-- That far numbers cost little.
+- That far numbers and wide gaps cost little.
 - That each of Unicode's names is found when it's typed with underscores. The proof covers any names of that shape, and the test runs the real ones.
 - That a search of Unicode's names takes under 15 ms, on about a dozen queries that include the slowest that were found.
 - That a long series with text after its counter is searched at least as fast as its names in reverse order, which are no series.

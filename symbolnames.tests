@@ -451,11 +451,7 @@ test "a few far numbers cost little, wherever they fall" (layout: Layout, seed: 
   near = List.filled_by(3000 + rng.below(128), i => layout.symbol(halves[i / 1600], i))
   places = [u64(0), 1 << 32, 1 << 56, 1 << 63, u64.max_value() - 2]
   far = List.filled_by(1 + rng.below(3), i => symbol(places[rng.below(5)] + u64(i), "far {i}"))
-
-  // The gap between two clusters is free while it's at a sample. Any symbol below it moves it, and
-  // then up to 15 numbers after it are outliers, of 16 bytes each.
-  gap_cost = if halves[0] == halves[1] { 0 } else { 15 * 16 }
-  expect_little_more(near, far, 400 * far.size + gap_cost)
+  expect_little_more(near, far, 400 * far.size)
 }
 
 test "far numbers at the ends of a series cost little" (low: u8, high: u8, is_even: Bool) {
@@ -572,11 +568,11 @@ test "functions that are split between a program and its kernel cost little more
   expect build(split).byte_size() <= build(program).byte_size() + 500
 }
 
-// Returns symbols in number order that are in each of the layouts in turn, 64 at a time.
-fn laid_out(layouts: [Layout], count: Size) -> List<Symbol> {
+// Returns symbols in number order that are in each of the layouts in turn, a stretch at a time.
+fn laid_out(layouts: [Layout], stretch: Size, count: Size) -> List<Symbol> {
   var symbols = List<Symbol>(), number = u64(0)
   for i in 0..count {
-    layout = layouts[i / 64 % layouts.size]
+    layout = layouts[i / stretch % layouts.size]
     symbols.push(symbol(number, layout.symbol(0, i).name))
     number += layout.symbol(0, i + 1).number - layout.symbol(0, i).number
   }
@@ -584,15 +580,18 @@ fn laid_out(layouts: [Layout], count: Size) -> List<Symbol> {
   symbols
 }
 
-// Expects that gaps of any width cost at most 500 bytes each, wherever they're opened.
-fn expect_cheap_gaps(symbols: [Symbol], gap_count: Int, edit rng: random.Rng) {
-  var spread = copy symbols
+// Opens gaps of any width anywhere, and expects each to cost at most 500 bytes more than moving the
+// same symbols up by `narrow` does.
+fn expect_cheap_gaps(symbols: [Symbol], gap_count: Int, narrow: u64, edit rng: random.Rng) {
+  var near = copy symbols, spread = copy symbols
   for _ in 0..gap_count {
-    spread = moved_up(spread, rng.below(symbols.size), u64(1) << (8 + rng.below(53)))
+    start = rng.below(symbols.size)
+    near = moved_up(near, start, narrow)
+    spread = moved_up(spread, start, u64(1) << (8 + rng.below(53)))
   }
 
   names = build(spread)
-  expect heap_size(names) <= heap_size(build(symbols)) + 500 * gap_count
+  expect heap_size(names) <= heap_size(build(near)) + 500 * gap_count
   for given in spread {
     expect names.name_of(given.number) == given.name and names.number_of(given.name) == given.number
   }
@@ -602,12 +601,17 @@ test "each of up to ten gaps costs at most 500 bytes, in any mix of layouts" (se
   var rng = random.new(seed)
   layouts = rng.sample(Layout.all, 1 + rng.below(Layout.all.size))
   gap_count = [1, 1 + rng.below(10)][rng.below(2)]
-  expect_cheap_gaps(laid_out(layouts, 1 + rng.below(5000)), gap_count, edit rng)
+  count = 1 + rng.below(5000)
+  expect_cheap_gaps(laid_out(layouts, 61, count), gap_count, 0, edit rng)
+
+  // Stretches of 64 line up with the samples, and are smaller for it. Any cut in a run or an even
+  // series may lose that, so here a wide gap is compared with the narrowest.
+  expect_cheap_gaps(laid_out(layouts, 64, count), gap_count, 1, edit rng)
 }
 
 // A gap cuts an even series in two, and here that takes their count past a power of two.
 test "a gap costs no more in a large table" {
   layouts = each(Layout.all.chunks(1).list() + [Layout.all[..]])
   var rng = random.new(1)
-  expect_cheap_gaps(laid_out(layouts, 1 << 17), 1, edit rng)
+  expect_cheap_gaps(laid_out(layouts, 61, 1 << 17), 1, 0, edit rng)
 }

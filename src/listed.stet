@@ -1,13 +1,13 @@
 // Stores a list of numbers for each series, end to end. The numbers rise, within a list and from
 // each list to the next.
 
+import ./clustered { Clustered }
 import ./numbering { rise }
 import ./patched { Patched }
-import ./sampled { Sampled }
 
 // An empty list's start is 0, which takes no room if most lists are empty.
 pub type Listed {
-  numbers: Sampled,
+  numbers: Clustered,
   starts: Patched,
   pub readonly lists: ProofOnly<List<List<u64>>>,
 }
@@ -46,7 +46,7 @@ pub fn Listed.new(lists: [[u64]]) -> Listed {
     numbers.extend(list)
   }
 
-  Listed { numbers: Sampled(numbers), starts: Patched(starts), lists: proof_only(lists) }
+  Listed { numbers: Clustered(numbers), starts: Patched(starts), lists: proof_only(lists) }
 }
 
 // Returns a number's place in a list. For a number in a later list, that's past this one's end.
@@ -56,8 +56,8 @@ pub fn Listed.member_with(self, list: Int, number: u64) -> u64? {
   claim terminates
   claim every member, own in @lists[list] { (own == number) == (result == u64.wrap(member)) }
 
-  at = try @numbers.last_at_most(number)
-  if @numbers.get(at) == number { u64(at).checked_sub(@starts.get(list)) } else { none }
+  (at, nearest) = try @numbers.last_at_most(number)
+  if nearest == number { u64(at).checked_sub(@starts.get(list)) } else { none }
 }
 
 pub fn Listed.number_at(self, list: Int, member: u64) -> u64 {

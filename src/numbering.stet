@@ -1,11 +1,12 @@
 // Converts between symbols' numbers and their positions in number order. A run of consecutive
 // numbers is stored as just its first number and that number's position.
 
+import ./clustered { Clustered }
 import ./sampled { Sampled }
 
 // first_positions has one more item than there are runs, which is where the last run ends.
 pub type Numbering {
-  first_numbers: Sampled,
+  first_numbers: Clustered,
   first_positions: Sampled,
   pub readonly numbers: ProofOnly<List<u64>>,
 }
@@ -49,7 +50,7 @@ pub fn Numbering.new(numbers: [u64]) -> Numbering {
 
   first_positions.push(u64(numbers.size))
   Numbering {
-    first_numbers: Sampled(first_numbers),
+    first_numbers: Clustered(first_numbers),
     first_positions: Sampled(first_positions),
     numbers: proof_only(numbers),
   }
@@ -61,9 +62,9 @@ pub fn Numbering.position_of(self, number: u64) -> Int? {
   claim if result is some(position) { @numbers.get(position) == number }
   claim if result is none { not @numbers.has(number) }
 
-  run = try @first_numbers.last_at_most(number)
+  (run, first) = try @first_numbers.last_at_most(number)
   (start, end) = @first_positions.span(run)
-  offset = number - @first_numbers.get(run)
+  offset = number - first
   if offset < u64(end - start) { start + Int(offset) } else { none }
 }
 

@@ -5,7 +5,7 @@
 // collide.
 
 import ./loose { Order }
-import ./packed { Packed }
+import ./patched { Patched }
 import ./sampled { Sampled }
 
 const items_per_bucket = 2
@@ -13,12 +13,14 @@ const items_per_bucket = 2
 pub type Ordering {
   bucket_count: u64,
   bucket_starts: Sampled,
-  items: Packed,
+
+  // These are patched so that a few more than a power of two don't widen them all.
+  items: Patched,
   pub readonly hashes: ProofOnly<List<u64>>,
 }
   claim @bucket_count > 0 and @bucket_starts.numbers.size == @bucket_count + 1
-  claim @items.size == @hashes.size
-    and every start in @bucket_starts.numbers { start <= @items.size }
+  claim @items.size() == @hashes.size
+    and every start in @bucket_starts.numbers { start <= @items.size() }
   claim every item in 0..@hashes.size { @items.numbers.has(u64.wrap(item)) }
   claim every item in @items.numbers { item < @hashes.size }
 
@@ -36,7 +38,7 @@ pub spec fn Ordering.precedes(self, a: Int, b: Int) -> Bool {
 
   claim if result { 0 <= a < @hashes.size and 0 <= b < @hashes.size }
 
-  any j in 0..@items.size {
+  any j in 0..@items.numbers.size {
     any i in 0..j {
       @items.numbers[i] == a
         and @items.numbers[j] == b
@@ -94,7 +96,7 @@ pub fn Ordering.new<K: Ordered + Copy>(hashes: [u64], keys: [K]) -> Ordering {
   Ordering {
     bucket_count,
     bucket_starts: Sampled(bucket_starts),
-    items: Packed(items.map(item => u64(item))),
+    items: Patched(items.map(item => u64(item))),
     hashes: proof_only(hashes),
   }
 }

@@ -3,6 +3,7 @@
 part proofs/series_table
 
 import xxh
+import ./clustered { Clustered }
 import ./formulas { Counter, Digits, Formula, Series, Width, are_in_order }
 import ./found { Found }
 import ./listed { Listed, rise_throughout }
@@ -11,7 +12,6 @@ import ./numbering { rise }
 import ./ordering { Ordering }
 import ./patched { Patched }
 import ./phrases { Phrases }
-import ./sampled { Sampled }
 import ./scanner as scanning { Reading, Scan, Scanner }
 
 // Where a series has its counter in a loose key, and how it's written. A key can't show that by
@@ -34,7 +34,7 @@ pub type SeriesTable {
   by_key: Ordering,
 
   // Each of these has an item for each series, in number order.
-  first_numbers: Sampled,
+  first_numbers: Clustered,
   number_steps: Patched,
   counts: Patched,
   first_counters: Patched,
@@ -171,7 +171,7 @@ pub fn SeriesTable.new(all: [Series]) -> SeriesTable {
     whole_count: all.count(series => not series.continues),
     shapes: shapes.keys(),
     by_key: Ordering(hashes, sort_keys),
-    first_numbers: Sampled(formulas.map(formula => formula.first_number)),
+    first_numbers: Clustered(formulas.map(formula => formula.first_number)),
     number_steps: Patched(formulas.map(formula => formula.spacing.step())),
     counts: Patched(all.map(series => u64(series.count))),
     first_counters: Patched(formulas.map(formula => u64(formula.first_counter))),
@@ -206,8 +206,8 @@ fn number_shapes(own_shapes: [Shape], all: [Series]) -> Map<Shape, Size> {
 }
 
 // Returns which member of a series has this number, if any.
-inline fn SeriesTable.member_with(self, series: Int, number: u64) -> u64? {
-  proved require 0 <= series < @all.size and @all[series].formula.first_number <= number
+inline fn SeriesTable.member_with(self, series: Int, first: u64, number: u64) -> u64? {
+  proved require 0 <= series < @all.size and @all[series].formula.first_number == first <= number
   claim never panics
   claim terminates
   claim if result is some(member) {
@@ -224,7 +224,7 @@ inline fn SeriesTable.member_with(self, series: Int, number: u64) -> u64? {
   member = if step == 0 and @listed is some(listed) {
     try listed.member_with(series, number)
   } else {
-    offset = number - @first_numbers.get(series)
+    offset = number - first
     if offset % step != 0 { return none }
     offset / step
   }
@@ -265,8 +265,8 @@ pub fn SeriesTable.append_name(self, number: u64, edit out: Text) -> Bool {
     out == old out
   }
 
-  series = @first_numbers.last_at_most(number) else return false
-  member = @member_with(series, number) else return false
+  (series, first) = @first_numbers.last_at_most(number) else return false
+  member = @member_with(series, first, number) else return false
   proof counters_fit(@all[series])
   shape = @shapes[Int(@shape_ids.get(series))]
   @affixes.append(2 * series, edit out)
