@@ -3,6 +3,7 @@
 
 import re
 import subprocess
+from pathlib import Path
 
 import lists
 
@@ -25,3 +26,9 @@ check(lists.register_names, 0.097)
 check(lists.extreme_series, 0.027)
 check(lists.uneven_series, 0.25)
 check(lists.kernel_names, 0.436)
+
+# With a 0 added, the first of these names rightly finds the second.
+for lines in "1;gpio_1\n2;GPIO10\n", "1;log_\n2;log0\n":
+    Path("tmp/pair.txt").write_text(lines)
+    report = subprocess.run([BENCH, "tmp/pair.txt"], check=True, stdout=subprocess.PIPE, text=True).stdout
+    assert "loose_number_of" in report, "there are no timings"
