@@ -12,27 +12,24 @@ fn respell(name: Str) -> Text { name.lower_ascii().replace("-", " ") }
 
 fn as_identifier(name: Str) -> Text { name.replace(" ", "_").replace("-", "_") }
 
-// A name isn't found as an identifier if it has underscores of its own, or a space or a hyphen at
-// an end, or if another name is spelled that way.
-fn works_as_identifier(name: Str, keys: Set<Text>) -> Bool {
-  not name.has('_')
-    and name.trim_chars(ascii_set(" -")) == name
-    and not keys.has(symbolnames.loose_key(as_identifier(name)))
+// Works out what a loose lookup should find, from README.md's rules and without the table.
+fn expected_number(text: Str, by_key: Map<Text, u64>) -> u64? {
+  inner = text.trim_chars(ascii_set("_ -"))
+  spaced = text.replace_first(inner, inner.replace("_", " "))
+  by_key.get(symbolnames.loose_key(text)) else by_key.get(symbolnames.loose_key(spaced))
 }
 
 fn check_answers(names: Table, symbols: [Symbol]) {
   numbers = Set.of(symbols.map(symbol => symbol.number))
-  keys = Set.of(symbols.map(symbol => symbolnames.loose_key(symbol.name)))
+  by_key = Map.of(symbols, symbol => (symbolnames.loose_key(symbol.name), symbol.number))
   for symbol in symbols {
     next = symbol.number +% 1
-    longer = "{symbol.name}0"
+    nearby = [as_identifier(symbol.name), "{symbol.name}0"]
     is_right = names.name_of(symbol.number) == symbol.name
       and names.number_of(symbol.name) == symbol.number
       and names.loose_number_of(respell(symbol.name)) == symbol.number
-      and (names.loose_number_of(as_identifier(symbol.name)) == symbol.number
-        or not works_as_identifier(symbol.name, keys))
       and (names.name_of(next) is not none) == numbers.has(next)
-      and (names.loose_number_of(longer) is not none) == keys.has(symbolnames.loose_key(longer))
+      and nearby.all(text => names.loose_number_of(text) == expected_number(text, by_key))
     if not is_right { fail WrongAnswer { symbol } }
   }
 }
