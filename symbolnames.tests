@@ -311,6 +311,51 @@ test "a series may have the widest counter" {
   expect_plain_answers(symbols)
 }
 
+// Adds one to a counter of any length, as it's done on paper.
+fn next_counter(counter: Str, alphabet: Str) -> Text {
+  last = counter.bytes.last() else return "1"
+  digit = alphabet.find(last) else panic("a digit")
+  rest = counter[..counter.size - 1]
+  if digit + 1 < alphabet.size { return rest + alphabet[digit + 1..digit + 2] }
+  next_counter(rest, alphabet) + "0"
+}
+
+// Returns symbols that are numbered from 0, and whose counters go up by one from `first`.
+fn counting(count: Size, prefix: Str, first: Str, alphabet: Str = "0123456789") -> List<Symbol> {
+  var symbols = List<Symbol>(), counter: Text = first
+  for i in 0..count {
+    symbols.push(symbol(u64(i), prefix + counter))
+    counter = next_counter(counter, alphabet)
+  }
+
+  symbols
+}
+
+test "a counter may carry into its sixteenth digit, or past 64 bits" {
+  symbols = each(
+    counting(8, "id ", "1999999999999996"),
+    counting(16, "id ", "1999999999999992"),
+    counting(8, "sub_", "0ffffffffffffffc", "0123456789abcdef"),
+    counting(8, "id ", "1999999999999999999999999999996"),
+  )
+
+  expect build(symbols).series_count() == 1
+  expect_plain_answers(symbols)
+}
+
+test "a long counter is looked up and searched after its carry" {
+  names = build(counting(8, "id ", "1999999999999996"))
+  expect names.loose_number_of("ID_2000000000000000") == 4
+  expect names.loose_number_of(each("id 2000000000000004", "id 1000000000000000")) is none
+  expect names.search("id 2", 0, 50).symbols.map(found => found.number) == [4, 5, 6, 7]
+}
+
+test "a long counter still needs eight names, and starts a new series where it gains a digit" {
+  expect build(counting(7, "id ", "1999999999999996")).series_count() == 0
+  expect build(counting(8, "id ", "999999999999996")).series_count() == 0
+  expect build(counting(16, "id ", "999999999999992")).series_count() == 2
+}
+
 // Measures a table without its help, by what a copy of it asks of the heap. That includes any field
 // that's added later.
 fn heap_size(names: Table) -> Int {
