@@ -356,6 +356,25 @@ test "a long counter still needs eight names, and starts a new series where it g
   expect build(counting(16, "id ", "999999999999992")).series_count() == 2
 }
 
+test "a counter may carry through any number of digits, at any member" (run: Run, seed: u64) {
+  var rng = random.new(seed)
+  alphabet = ["0123456789", "0123456789abcdef", "0123456789ABCDEF"][rng.below(3)]
+  digits = alphabet.char_list()
+  leading = Text.from_chars(List.filled_by(rng.below(4), _ => digits[rng.below(digits.size)]))
+  carried = alphabet[alphabet.size - 1..].repeat(rng.below(36))
+  first = "{leading}{carried}{digits[rng.below(digits.size)]}"
+  suffix = plain.spell(run.suffix.first_items(3))
+  symbols = counting(1 + rng.below(24), plain.spell(run.prefix.first_items(3)), first, alphabet)
+    .map(given => symbol(given.number, given.name + suffix))
+
+  // Each eight or more with as many digits are one series, and only the rest are stored singly.
+  lengths = symbols.chunks_by(given => given.name.size).map(same => same.size)
+  names = build(symbols)
+  expect names.series_count() == lengths.count(length => length >= 8)
+  expect names.names.size() == lengths.filter(length => length < 8).sum()
+  expect_plain_answers(symbols)
+}
+
 // Measures a table without its help, by what a copy of it asks of the heap. That includes any field
 // that's added later.
 fn heap_size(names: Table) -> Int {
