@@ -23,8 +23,8 @@
 6. The table is much smaller than the names in it, when they share words or form series. The limit
    is a series at random 64-bit numbers, which may cost what those numbers need.
 7. Eight or more neighbors in number order, whose names differ only by a counter that goes up by
-   one, are a series however their numbers are spaced. A new series starts where the counter gains
-   a digit.
+   one, are a series however their numbers are spaced, and however many digits the counter has,
+   decimal or hexadecimal. A new series starts where the counter gains a digit.
 8. A few numbers that are far from the rest cost next to nothing, wherever they fall, and in a
    series too. Each of up to ten wide gaps costs at most 500 bytes, however many symbols lie on
    either side, in a series or not.

@@ -80,8 +80,8 @@ No query of up to 40 characters was found that's slower on Unicode's names than 
 
 ## How it stays small
 - **Words.** A word ends after spaces or punctuation, or where a capital follows a small letter, in any script. Each is stored once. The commonest have one-byte codes, and most others take two.
-- **Series.** Eight or more neighbors in number order, whose names differ only by a decimal or hexadecimal counter that goes up by one, are stored as a formula, however their numbers are spaced. Where the counter gains a digit, a new series starts. Counters that count down or skip, and series that take turns with other names, aren't noticed.
-- **A series' numbers.** Wherever eight or more are evenly spaced, just their step is stored. The others are listed, in about two bytes each if they're a few hundred apart.
+- **Series.** Eight or more neighbors in number order, whose names differ only by a decimal or hexadecimal counter that goes up by one, are stored as a formula, however their numbers are spaced. The counter may have any number of digits, and where it gains one, a new series starts. Counters that count down or skip, and series that take turns with other names, aren't noticed.
+- **A series' numbers.** Wherever eight or more are evenly spaced, just their step is stored. The others are listed, in about two bytes each if they're a few hundred apart. Where a counter carries past its last fifteen digits, the two sides are stored apart, though they count as one series.
 - **Far numbers.** Numbers and offsets are packed in as many bits as most of them need, and the rest are kept aside. So a number that's far from the others costs little, in a series too.
 - **Wide gaps.** These are kept aside as well, and the numbers are packed as if they were closed. Each of up to ten costs at most 500 bytes, and usually under 100, however many symbols lie on either side, in a series or not. A gap of any width also cuts a run of consecutive numbers or an evenly spaced series in two. That only costs more if the series' name has hundreds of words, or if the table's other gaps happen to fall at every sixteenth entry, which made them free.
 - **From a number.** Runs of numbers give a name's position, and sampled offsets lead to its codes.
@@ -126,7 +126,7 @@ The claims are in symbolnames.stet and proved.stet. src/loose.stet says what the
 - That each of Unicode's names is found when it's typed with underscores. The proof covers any names of that shape, and the test runs the real ones.
 - That a search of Unicode's names takes under 15 ms, on about a dozen queries that include the slowest that were found.
 - That a long series with text after its counter is searched at least as fast as its names in reverse order, which are no series.
-- That series are noticed however they're spaced, and what `series_count()` says.
+- That series are noticed however they're spaced and however long their counters are, and what `series_count()` says.
 - Which two symbols a refusal names, and its wording.
 
 The tests also compare the package with a plain list on generated symbols and series, and check every lookup and some searches for the lists above. Some indexes and sums are still checked at run time, though the proofs show that those checks can't fail in `build`, a lookup or a search.

@@ -12,7 +12,8 @@ import ./numbering { rise }
 // A shorter series saves little, and each new kind of series adds to the cost of a failed lookup.
 const min_members = 8
 
-// A counter has to fit in an Int. Any digits before these are just part of the prefix.
+// A counter has to fit in an Int. Any digits before these are part of the prefix, and a carry into
+// them starts a new part of the series.
 const max_width = 15
 
 pub table Digits | radix: Int | alphabet: Str {
@@ -94,8 +95,8 @@ fn Formula.name(self, member: Size) -> Text {
 }
 
 // The `count` symbols from position `start`, and the formula that gives them. A series that's
-// evenly spaced only in places has one of these for each part, and each after the first `continues`
-// it.
+// evenly spaced only in places, or that carries into its prefix, has one of these for each part,
+// and each after the first `continues` it.
 pub data Series { start: Size, count: Size, formula: Formula, continues: Bool = false }
 
 pub spec fn Series.end(self) -> Int { @start + @count }
@@ -160,20 +161,54 @@ pub fn find_series(numbers: [u64], names: [Str]) -> List<Series> {
   while start + min_members <= names.size {
     invariant are_found(found, numbers, names, 0, start)
 
-    var best: Series? = none
+    var best: (Series, Series?)? = none, longest = min_members - 1
     for digits in Digits.all {
       formula = guess(numbers[start..], names[start..], digits) else continue
-      count = count_members(formula, names[start..])
-      if count > (best?.count else min_members - 1) { best = Series { start, count, formula } }
+      series = Series { start, count: count_members(formula, names[start..]), formula }
+      rest = after_carry(series, names)
+      count = series.count + (rest?.count else 0)
+      if count > longest {
+        best = (series, rest)
+        longest = count
+      }
     }
 
-    start += best?.count else 1
-    if best is some(series) {
-      found.append(split_by_spacing(series, numbers, proof_only(names)))
+    start += if best is none { 1 } else { longest }
+    (series, rest) = best else continue
+    found.append(split_by_spacing(series, numbers, proof_only(names)))
+    if rest is some(part) {
+      found.append(split_by_spacing(part, numbers, proof_only(names)))
     }
   }
 
   found
+}
+
+// Returns the rest of a series whose counter has run out, if it carries into its prefix. It would
+// take 10^15 more names to carry again.
+fn after_carry(series: Series, names: [Str]) -> Series? {
+  proved require series.end() <= names.size
+  claim never panics
+  claim terminates
+  claim if result is some(rest) { rest.start == series.end() and rest.has_names(names) }
+
+  before = series.formula
+  if before.first_counter < before.digits.radix.pow(before.width) - series.count { return none }
+  start = series.start + series.count
+  prefix = try names.get(start)?.slice(0, before.prefix.size)
+  if not goes_up_by_one(before.prefix, prefix, before.digits) { return none }
+  formula = Formula { ..before, prefix, first_counter: 0 }
+  count = count_members(formula, names[start..])
+  if count == 0 { none } else { Series { start, count, formula, continues: true } }
+}
+
+// Says whether two texts differ only in the digits at their ends, as `id 199` and `id 200` do.
+fn goes_up_by_one(before: [u8], after: [u8], digits: Digits) -> Bool {
+  at = before.common_prefix(after).size
+  at < before.size == after.size
+    and digits.alphabet.bytes.contains([before[at], after[at]])
+    and before[at + 1..].all(byte => byte == digits.alphabet[digits.radix - 1])
+    and after[at + 1..].all(byte => byte == '0')
 }
 
 // Splits a series into parts, so that the numbers of its long even stretches needn't be listed.
@@ -197,7 +232,7 @@ fn split_by_spacing(series: Series, numbers: [u64], names: ProofOnly<List<Str>>)
       spacing,
     }
 
-    parts.push(Series { start, count, formula, continues: done > 0 })
+    parts.push(Series { start, count, formula, continues: series.continues or done > 0 })
     done += count
   }
 

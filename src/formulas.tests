@@ -66,6 +66,18 @@ test "digits beyond what a counter holds stay in the prefix" {
     == ["0+16 fffff<ffffffffffffff0 lower_hex>"]
 }
 
+test "a carry into the prefix goes on with the series, and no other change of prefix does" {
+  (nines, zeros) = ("9".repeat(14), "0".repeat(14))
+  before = List.filled_by(4, i => "id 19{nines}{6 + i}")
+  expect describe(before + List.filled_by(4, i => "id 20{zeros}{i}"))
+    == ["0+4 id 19<{nines}6 decimal>, listed", "4+4 id 20<{zeros}0 decimal>, listed, continued"]
+
+  prefix = each("id 10", "id 21", "id 29", "id 30", "id 1a", "ie 00", "id 020", "id 2é")
+  expect describe(before + List.filled_by(4, i => "{prefix}{zeros}{i}")) == []
+  expect describe(List.filled_by(8, i => "id {i / 4}{nines}{i}")) == []
+  expect describe(List.filled_by(8, i => "id {i / 4}{zeros}{i % 4}")) == []
+}
+
 test "a counter is written as std would write it" (digits: Digits, number: Size, width: Width) {
   counter = number % digits.radix.pow(width)
   var written = ""
