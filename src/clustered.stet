@@ -3,7 +3,8 @@
 // sampled as if those were closed. Otherwise one gap would widen all the samples.
 
 import ./packed { never_fall }
-import ./sampled { Sampled }
+import ./patched
+import ./sampled { Sampled, block_size }
 
 // `number` is the first after the gap, and has this index. The gaps up to here add up to `total`.
 data Gap { index: Int, number: u64, total: u64 }
@@ -34,28 +35,13 @@ spec fn are_closed(numbers: [u64], gaps: [Gap], closed: [u64]) -> Bool {
     }
 }
 
-// Tries closing the widest gaps, and then narrower ones too, and keeps what's smallest.
 pub fn Clustered.new(numbers: [u64]) -> Clustered {
   proved require never_fall(numbers)
   claim never panics
   claim result.numbers == numbers
 
-  var counts = [0; 65]
-  for index in 0..numbers.size { counts[gap_before(numbers, index).bit_width()] += 1 }
-
-  var best = Clustered { closed: Sampled(numbers), gaps: [], numbers: proof_only(numbers) }
-  var gap_count = 0
-  for width in reverse 1..=64 {
-    invariant best.numbers == numbers
-
-    if counts[width] == 0 { continue }
-    gap_count += counts[width]
-    if gap_count * gap_bytes >= best.byte_size() { break }
-    candidate = Clustered.closing(numbers, width)
-    if candidate.byte_size() + least_saving < best.byte_size() { best = candidate }
-  }
-
-  best
+  if best_width(numbers) is some(width) { return Clustered.closing(numbers, width) }
+  Clustered { closed: Sampled(numbers), gaps: [], numbers: proof_only(numbers) }
 }
 
 // Closes each gap that takes at least `width` bits.
@@ -81,6 +67,80 @@ fn Clustered.closing(numbers: [u64], width: Int) -> Clustered {
 
   gaps.shrink_to_fit()
   Clustered { closed: Sampled(closed), gaps, numbers: proof_only(numbers) }
+}
+
+// Returns the width from which closing the gaps makes the list smallest. Any other would give the
+// same answers. Building the list for each width would take too many of a constant's steps.
+fn best_width(numbers: [u64]) -> Int? {
+  proved require never_fall(numbers)
+  claim never panics
+
+  // These count the gaps and the distances of each width, and give each block's widest gap.
+  var gaps = [0; 65]
+  var distances = [0; 65]
+  var widest = List.filled(numbers.size.ceil_div(block_size), 0)
+  for index, number in numbers {
+    (block, width) = (index / block_size, gap_before(numbers, index).bit_width())
+    gaps[width] += 1
+    distances[(number - numbers[block * block_size]).bit_width()] += 1
+    if width > widest[block] { widest[block] = width }
+  }
+
+  var best: Int? = none
+  var fewest_bits = sampled_bits(numbers, widest, distances, 65)
+  var gap_bits = i128(0)
+  for width in reverse 1..=64 {
+    if gaps[width] == 0 { continue }
+    gap_bits += i128(gaps[width]) * gap_bytes * 8
+    if gap_bits >= fewest_bits { break }
+    bits = gap_bits + sampled_bits(numbers, widest, distances, width)
+    if bits + least_saving * 8 < fewest_bits {
+      best = width
+      fewest_bits = bits
+    }
+  }
+
+  best
+}
+
+// Returns what the samples and distances take if the gaps of at least `width` bits are closed. Only
+// the blocks that have such a gap are read.
+fn sampled_bits(numbers: [u64], widest: [Int], open_distances: [Int; 65], width: Int) -> i128 {
+  proved require never_fall(numbers) and widest.size == numbers.size.ceil_div(block_size)
+  proved require every count in open_distances { 0 <= count <= numbers.size }
+  claim never panics
+
+  var samples = [0; 65], distances = open_distances, total = u64(0)
+  for block, own_width in widest {
+    invariant total
+      <= if block == 0 { 0 } else { numbers[min(block * block_size, numbers.size) - 1] }
+    invariant every count in distances { count.abs() <= numbers.size + block * block_size }
+
+    start = block * block_size
+    if own_width >= width { total += closed_gap(numbers, start, width) }
+    samples[(numbers[start] - total).bit_width()] += 1
+    if own_width < width { continue }
+
+    var inside = u64(0)
+    for index in start + 1..min(start + block_size, numbers.size) {
+      invariant inside <= numbers[index - 1] - numbers[start]
+      invariant every count in distances { count.abs() <= numbers.size + index }
+
+      inside += closed_gap(numbers, index, width)
+      distance = numbers[index] - numbers[start]
+      distances[distance.bit_width()] -= 1
+      distances[(distance - inside).bit_width()] += 1
+    }
+
+    total += inside
+  }
+
+  patched.best_cap(samples).1 + patched.best_cap(distances).1
+}
+
+inline fn closed_gap(numbers: [u64], index: Int, width: Int) -> u64 {
+  gap = gap_before(numbers, index)
+  if gap.bit_width() >= width { gap } else { 0 }
 }
 
 // A list that starts far from 0 has a gap before its first number.

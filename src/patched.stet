@@ -29,7 +29,9 @@ spec fn are_outliers(outliers: [Outlier], numbers: [u64], cap: u64) -> Bool {
 pub fn Patched.new(numbers: [u64]) -> Patched {
   claim result.numbers == numbers
 
-  cap = best_cap(numbers)
+  var counts = [0; 65]
+  for number in numbers { counts[number.bit_width()] += 1 }
+  (cap, _) = best_cap(counts)
   var outliers = List<Outlier>()
   for index, number in numbers {
     if number > cap { outliers.push(Outlier { index, number }) }
@@ -44,23 +46,29 @@ pub fn Patched.new(numbers: [u64]) -> Patched {
   }
 }
 
-// Returns the cap that takes the fewest bits in all. Any other would give the same answers.
-fn best_cap(numbers: [u64]) -> u64 {
-  var counts = [0; 65]
-  for number in numbers { counts[number.bit_width()] += 1 }
+// Given how many numbers have each width, returns the cap that takes the fewest bits in all, and
+// those bits. Any other cap would give the same answers.
+pub fn best_cap(counts: [Int; 65]) -> (u64, i128) {
+  claim never panics
+  claim -(1 << 80) < result.1 < 1 << 80
 
-  var cap = u64.max_value(), outliers = numbers.size
-  var fewest_bits = numbers.size * packed.width_for(numbers.max() else 0)
+  size = counts.sum(count => i128(count))
+  widest = counts.find_last_where(count => count > 0) else 0
+  var cap = u64.max_value(), outliers = size
+  var fewest_bits = size * i128(if widest > packed.max_narrow_width { 64 } else { widest })
   for width in 0..=packed.max_narrow_width {
+    invariant -(1 << 80) < fewest_bits < 1 << 80
+      and -((65 + width) << 63) <= outliers <= (65 + width) << 63
+
     outliers -= counts[width]
-    bits = numbers.size * width + outliers * outlier_bytes * 8
+    bits = size * width + outliers * outlier_bytes * 8
     if bits < fewest_bits {
       cap = (u64(1) << width) - 1
       fewest_bits = bits
     }
   }
 
-  cap
+  (cap, fewest_bits)
 }
 
 pub inline fn Patched.size(self) -> Size {

@@ -5,7 +5,7 @@ import ./packed { never_fall }
 import ./patched { Patched }
 
 const block_bits = 4
-const block_size = 1 << block_bits
+pub const block_size = 1 << block_bits
 
 pub type Sampled {
   samples: Patched,
