@@ -10,21 +10,17 @@ import lists
 FOLDER = Path("tmp/constants")
 README = Path("README.md").read_text(encoding="utf-8")
 
-PROGRAM = """import symbolnames { Symbol }
+# README.md's own example is what's built.
+EXAMPLE = re.search(r"```stet\n([^`]*embed[^`]*)```", README)
+assert EXAMPLE, "README.md doesn't show how to build a list in a constant"
+MAIN = """fn main() { Console.print("{names.size} {names.loose_number_of("snowman") else 0}") }"""
+PROGRAM = EXAMPLE[1].replace("local/symbolnames", "symbolnames") + MAIN
 
-const list: Str = embed "names.txt"
-
-fn parse(line: Str) -> Symbol? {
-  (number, name) = line.cut(';')
-  Symbol { number: try number.bytes.parse_digits_u64(16), name: try name }
+LISTS = {
+    "Made-up functions": lists.debugger_names,
+    "Russian names": lambda: lists.reverse(lists.russian_handlers()),
+    "Handlers": lambda: lists.uneven_series(500_000),
 }
-
-fn symbols() -> List<Symbol> { list.lines().map(line => parse(line) else panic("a bad line")) }
-
-const names = symbolnames.build(symbols()) catch e { panic("{e}") }
-
-fn main() { Console.print("{names.size} {names.loose_number_of("snowman") else 0}") }
-"""
 
 
 def build(symbols, count):
@@ -53,5 +49,11 @@ def check_too_large(symbols, count):
 
 FOLDER.mkdir(parents=True, exist_ok=True)
 check_fits(lists.unicode_names(), 138_546, snowman=0x2603)
-check_fits(lists.debugger_names(), 100_000)
-check_too_large(lists.debugger_names(), 120_000)
+
+# Each row of README.md's table has a list, a count that fits and a count that doesn't.
+rows = re.findall(r"^\| ([^|,]+),[^|]*\| ([\d,]+) \| ([\d,]+) \|$", README, re.MULTILINE)
+assert [row[0] for row in rows] == list(LISTS), "README.md doesn't give the limit for each list"
+for label, fitting, too_many in rows:
+    symbols = LISTS[label]()
+    check_fits(symbols, int(fitting.replace(",", "")))
+    check_too_large(symbols, int(too_many.replace(",", "")))

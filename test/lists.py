@@ -47,9 +47,9 @@ def address(first, function):
     return first + 256 * function + 16 * (function * function % 13)
 
 
-def uneven_series():
+def uneven_series(count=50_000):
     """Numbered functions that differ in length."""
-    return [(address(0x401000, i), f"handler{i}") for i in range(50_000)]
+    return [(address(0x401000, i), f"handler{i}") for i in range(count)]
 
 
 def kernel_names():
@@ -68,6 +68,11 @@ def signatures():
 def russian_handlers():
     """Names that begin with their counter, and go on outside ASCII."""
     return [(i, f"{i} зарегистрированный обработчик прерываний сетевой карты") for i in range(50_000)]
+
+
+def reverse(symbols):
+    """Gives the numbers their names in reverse order, so that they're no series."""
+    return [(number, name) for (number, _), (_, name) in zip(symbols, reversed(symbols))]
 
 
 def write(symbols, folder):

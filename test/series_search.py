@@ -21,7 +21,7 @@ def counts_and_times(symbols, queries):
 
 def check(symbols, queries):
     def reverse():
-        return [(number, name) for (number, _), (_, name) in zip(symbols(), reversed(symbols()))]
+        return lists.reverse(symbols())
 
     print(f"searching up to {symbols()[-1][1]!r}")
     results = zip(queries, counts_and_times(symbols, queries), counts_and_times(reverse, queries), strict=True)
