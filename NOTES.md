@@ -42,6 +42,12 @@
     with underscores for its spaces and hyphens.
 14. Rule 13 adds nothing to a table, and a text with no underscore is only looked up once, so it's as
     fast as it would be without that rule.
+15. A program can be built and released with all 138,546 of Unicode's names in a constant, and each
+    list that README.md says will fit in one does.
+16. For a query of up to 40 characters, a long series with text after its counter is searched at
+    least as fast as the same names in reverse order, which are no series.
+17. The benchmark prints its timings and exits with 0 for any list that the package accepts, and
+    fails on an answer that's really wrong.
 
 ## Other rules
 - No hyphen counts. Unicode 14's own list has six pairs such as TIBETAN LETTER A and TIBETAN LETTER

@@ -34,13 +34,43 @@ fn main() {
 | `size`, `series_count()`, `byte_size()` | Count the table's symbols, its series and its bytes on the heap. |
 | `loose_key(name)` | Returns a name without its case, spaces and hyphens, so that you can weed out clashes before you build. |
 
-To ship just the table and not the names, build it in a constant, which is worked out when your program is compiled:
+demo/main.stet is a tiny symbol picker. Build it with `stet build demo/main.stet -o tmp/demo`, and try `tmp/demo "a ring" cjk U+6C34`. It shows each search's count and its first ten matches.
+
+## Shipping a table
+To ship just the table and not the names, build it in a constant, which is worked out when your program is compiled. Here each line of names.txt is a hexadecimal number, a semicolon and a name:
 
 ```stet
-const names = symbolnames.build([Symbol { number: 1, name: "ONE" }]) catch e { panic("{e}") }
+import local/symbolnames { Symbol }
+
+const list: Str = embed "names.txt"
+
+fn parse(line: Str) -> Symbol? {
+  (number, name) = line.cut(';')
+  Symbol { number: try number.bytes.parse_digits_u64(16), name: try name }
+}
+
+fn symbols() -> List<Symbol> { list.lines().map(line => parse(line) else panic("a bad line")) }
+
+const names = symbolnames.build(symbols()) catch e { panic("{e}") }
 ```
 
-demo/main.stet is a tiny symbol picker. Build it with `stet build demo/main.stet -o tmp/demo`, and try `tmp/demo "a ring" cjk U+6C34`. It shows each search's count and its first ten matches.
+**A large list doesn't fit.** Stet gives one constant a billion steps, and reading the list counts toward them. All 138,546 of Unicode's names fit. How many others do depends on their length, and on whether they're in series:
+
+| List | Names that fit | Names that don't |
+|-|-:|-:|
+| Made-up functions, 35 bytes each | 100,000 | 120,000 |
+| Russian names, 110 bytes each and in no series | 40,000 | 50,000 |
+| Handlers, from `handler0` on at uneven addresses | 400,000 | 500,000 |
+
+test/constants.py repeats the measurements. Well below the limit, the compiler already notes that the constant "is slow to work out", which does no harm. Past it, your program doesn't compile:
+
+```
+error: const-not-computable: Can't compute the constant `names` because it takes more than a billion steps, which is the limit for one constant, in code that it calls.
+```
+
+With a larger list, do one of these:
+- **Build it when your program starts,** by calling `symbolnames.build(symbols())` in `main`. That has no limit, and takes about 0.4 s for 300,000 functions. But you then ship the names, in the program or in a file that it reads.
+- **Split it among several constants,** such as one for each library, since each gets its own billion steps. You then have to try each table in a lookup and join their searches yourself, and a clash between two tables isn't refused.
 
 ## Underscores
 A loose lookup takes identifiers, so `names.loose_number_of("non_breaking_hyphen")` gives 0x2011. If no name matches the text as it's typed, it's tried again with a space for each inner underscore.
