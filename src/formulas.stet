@@ -161,27 +161,53 @@ pub fn find_series(numbers: [u64], names: [Str]) -> List<Series> {
   while start + min_members <= names.size {
     invariant are_found(found, numbers, names, 0, start)
 
-    var best: (Series, Series?)? = none, longest = min_members - 1
-    for digits in Digits.all {
-      formula = guess(numbers[start..], names[start..], digits) else continue
-      series = Series { start, count: count_members(formula, names[start..]), formula }
-      rest = after_carry(series, names)
-      count = series.count + (rest?.count else 0)
-      if count > longest {
-        best = (series, rest)
-        longest = count
-      }
+    (series, rest) = longest_from(start, numbers, names) else {
+      start += 1
+      continue
     }
 
-    start += if best is none { 1 } else { longest }
-    (series, rest) = best else continue
     found.append(split_by_spacing(series, numbers, proof_only(names)))
+    start += series.count
     if rest is some(part) {
       found.append(split_by_spacing(part, numbers, proof_only(names)))
+      start += part.count
     }
   }
 
   found
+}
+
+// Returns the longest series that begins at `start`, and its rest if it carries into its prefix.
+fn longest_from(start: Size, numbers: [u64], names: [Str]) -> (Series, Series?)? {
+  proved require numbers.size == names.size and start + min_members <= names.size
+  claim never panics
+  claim terminates
+  claim if result is some((series, rest)) { follow_from(start, series, rest, names) }
+
+  var best: (Series, Series?)? = none, longest = min_members - 1
+  for digits in Digits.all {
+    invariant longest >= 0
+      and if best is some((series, rest)) { follow_from(start, series, rest, names) }
+
+    formula = guess(numbers[start..], names[start..], digits) else continue
+    series = Series { start, count: count_members(formula, names[start..]), formula }
+    rest = after_carry(series, names)
+    count = series.count + (rest?.count else 0)
+    if count > longest {
+      best = (series, rest)
+      longest = count
+    }
+  }
+
+  best
+}
+
+// A series and its rest give one or more names in a row, from `start` on.
+spec fn follow_from(start: Int, series: Series, rest: Series?, names: [Str]) -> Bool {
+  series.start == start
+    and series.has_names(names)
+    and series.count + (rest?.count else 0) > 0
+    and if rest is some(part) { part.start == series.end() and part.has_names(names) } else { true }
 }
 
 // Returns the rest of a series whose counter has run out, if it carries into its prefix. It would
