@@ -1,10 +1,6 @@
 # Notes
 
 ## Open questions
-- If a table has both `read_file` and `readFile`, which should a loose lookup of `read_file` find?
-  With a space for its underscore it's `readFile`, but rule 2 says that a name leads to its own
-  number, and rule 5 lets the two share a table. I kept those rules, so it finds `read_file`, and a
-  search puts that first.
 - Should rule 8's 500 bytes also cover the cut that a gap of any width makes in a run or an evenly
   spaced series? It does on README.md's lists, but not in two cases. The second part of a series
   stores its words' codes again, which is over 500 bytes for a name of hundreds of words. And the
@@ -24,7 +20,8 @@
    is a series at random 64-bit numbers, which may cost what those numbers need.
 7. Eight or more neighbors in number order, whose names differ only by a counter that goes up by
    one, are a series however their numbers are spaced, and however many digits the counter has,
-   decimal or hexadecimal. A new series starts where the counter gains a digit.
+   decimal or hexadecimal. A new series starts where the counter gains a digit. A counter is written
+   in ASCII, and only one in a name may change. Others needn't be noticed.
 8. A few numbers that are far from the rest cost next to nothing, wherever they fall, and in a
    series too. Each of up to ten wide gaps costs at most 500 bytes, however many symbols lie on
    either side, in a series or not.
@@ -35,7 +32,7 @@
 10. How a name is stored, in a series or not, never changes what a search finds.
 11. Any text is a query. A search never fails, and keeps no memory once it has returned.
 12. On Unicode's names, the count and any page of 50 come back within 15 ms, for any query of up to
-    40 characters.
+    40 characters, in a native build.
 13. In a loose lookup, a text's inner underscores stand for spaces, all together, unless the text
     finds a name as it's typed (rule 2). Those at its start or end still count, and a space never
     stands for an underscore. So each of Unicode's names leads to its own number when it's typed
@@ -51,7 +48,8 @@
 
 ## Other rules
 - No hyphen counts. Unicode 14's own list has six pairs such as TIBETAN LETTER A and TIBETAN LETTER
-  -A, and they're refused, so a caller has to rename or leave out one name of each.
+  -A, and they're refused, so a caller has to rename one name of each, as README.md advises, or
+  leave it out.
 - Only U+0020 is a space, only U+002D is a hyphen, and only U+005F is an underscore. Tabs, U+00A0
   and other dashes count, so a typed hyphen doesn't match U+2011. A name's own underscores count
   too, so `_start` and `start` can share a table, and so can `read_file` and `readFile`.

@@ -32,7 +32,13 @@ fn main() {
 | `loose_number_of(name)` | The same, ignoring case, spaces and hyphens. An inner underscore can stand for a space. |
 | `search(query, skip, limit)` | Returns a page of at most `limit` matches, after the first `skip`, and the count of them all. |
 | `size`, `series_count()`, `byte_size()` | Count the table's symbols, its series and its bytes on the heap. |
-| `loose_key(name)` | Returns a name without its case, spaces and hyphens, so that you can weed out clashes before you build. |
+| `loose_key(name)` | Returns a name without its case, spaces and hyphens, so that you can find clashes before you build. |
+
+**If two names clash, rename one of them.** If you leave it out instead, a loose lookup of it finds the other. Unicode has both TIBETAN LETTER A (0xf68) and TIBETAN LETTER -A (0xf60), and without the first, a loose lookup of TIBETAN LETTER A gives 0xf60.
+
+A number has just one name, so choose among an address's aliases before you build. Text isn't normalized, so `café` with a combining accent doesn't find `café` with é.
+
+All the times here are for a native build. A web page's can be several times slower.
 
 demo/main.stet is a tiny symbol picker. Build it with `stet build demo/main.stet -o tmp/demo`, and try `tmp/demo "a ring" cjk U+6C34`. It shows each search's count and its first ten matches.
 
@@ -76,14 +82,14 @@ With a larger list, do one of these:
 A loose lookup takes identifiers, so `names.loose_number_of("non_breaking_hyphen")` gives 0x2011. If no name matches the text as it's typed, it's tried again with a space for each inner underscore.
 - An underscore is inner if something other than underscores, spaces and hyphens comes both before it and after it. The others still count, so `_init_array` finds `_init array`, but `_exit` doesn't find `exit`.
 - They stand for spaces all together, so `read_file_now` doesn't find `read_file now`. A typed space never stands for an underscore.
-- `read_file` and `readFile` can share a table, and each then leads to its own number.
+- `read_file` and `readFile` can share a table. Each then leads to its own number, since a text is tried as it's typed first.
 
 The second try about doubles a lookup's time. A text with no underscore never needs one.
 
 ## Searching
 Any text is a query, and a search never fails. Each match comes with its number and its exact name. A page of none, or one past the end, is empty and still has the count.
 - **Words.** A name's words are its runs of letters, marks and numbers, in any script. A new one also starts where a capital follows a small letter. So `io::readFile` has three, and `handler12` has one.
-- **Terms.** A query's terms are its runs of the same characters, but capitals don't split them. They may come in any order, and two may fit in the same place.
+- **Terms.** A query's terms are its runs of the same characters, but capitals don't split them. They may come in any order, and two may fit in the same place. Punctuation is in no term, so `operator<<` finds `operator++` too.
 - **Fitting.** A term fits a name that begins with it from the start of one of its words, ignoring case, spaces and hyphens. So `readf` fits `io::readFile` and `read file`, but not `read_file`, and `ing` doesn't fit `RING`. It fits whole if it also ends where a word ends.
 
 The matches come in three groups. Each is in number order, and a symbol is only in the first that takes it.
@@ -110,7 +116,7 @@ No query of up to 40 characters was found that's slower on Unicode's names than 
 
 ## How it stays small
 - **Words.** A word ends after spaces or punctuation, or where a capital follows a small letter, in any script. Each is stored once. The commonest have one-byte codes, and most others take two.
-- **Series.** Eight or more neighbors in number order, whose names differ only by a decimal or hexadecimal counter that goes up by one, are stored as a formula, however their numbers are spaced. The counter may have any number of digits, and where it gains one, a new series starts. Counters that count down or skip, and series that take turns with other names, aren't noticed.
+- **Series.** Eight or more neighbors in number order, whose names differ only by a decimal or hexadecimal counter that goes up by one, are stored as a formula, however their numbers are spaced. The counter may have any number of digits, and where it gains one, a new series starts. A counter is written in ASCII, and only one in a name may change. Counters in other scripts, those that count down or skip, and series that take turns with other names, aren't noticed.
 - **A series' numbers.** Wherever eight or more are evenly spaced, just their step is stored. The others are listed, in about two bytes each if they're a few hundred apart. Where a counter carries past its last fifteen digits, the two sides are stored apart, though they count as one series.
 - **Far numbers.** Numbers and offsets are packed in as many bits as most of them need, and the rest are kept aside. So a number that's far from the others costs little, in a series too.
 - **Wide gaps.** These are kept aside as well, and the numbers are packed as if they were closed. Each of up to ten costs at most 500 bytes, and usually under 100, however many symbols lie on either side, in a series or not. A gap of any width also cuts a run of consecutive numbers or an evenly spaced series in two. That only costs more if the series' name has hundreds of words, or if the table's other gaps happen to fall at every sixteenth entry, which made them free.
@@ -154,7 +160,7 @@ The claims are in symbolnames.stet and proved.stet. src/loose.stet says what the
 - That words are shared in any script, and that the commonest get the shortest codes.
 - That far numbers and wide gaps cost little.
 - That each of Unicode's names is found when it's typed with underscores. The proof covers any names of that shape, and the test runs the real ones.
-- That a search of Unicode's names takes under 15 ms, on about a dozen queries that include the slowest that were found.
+- That a search of Unicode's names takes under 15 ms in a native build, on about a dozen queries that include the slowest that were found.
 - That a long series with text after its counter is searched at least as fast as its names in reverse order, which are no series.
 - That series are noticed however they're spaced and however long their counters are, and what `series_count()` says.
 - Which two symbols a refusal names, and its wording.

@@ -62,7 +62,7 @@ pub type Table {
   }
 
 // Returns what's left of a name after ignoring case, spaces and hyphens. No two names in a table
-// have the same key, so use it to weed out or rename those that `build` would refuse.
+// have the same key, so use it to find and rename those that `build` would refuse.
 pub fn loose_key(name: Str) -> Text {
   claim result == key_of(name)
 
