@@ -112,7 +112,7 @@ A search has no index, so it adds nothing to a table. It reads all the coded nam
 | 50,000 handlers | `handler123` | 111 | 0.5 ms |
 | 50,000 handlers with C++ parameters | `string handler123` | 111 | 0.3 ms |
 
-No query of up to 40 characters was found that's slower on Unicode's names than these. test/full_size_search.py and test/series_search.py repeat the measurements, and bench/search.stet takes a list and queries of your own. If a query's terms have over 64 characters in all, the names that match 64 of them are spelled out and checked one by one, which is about ten times slower for each. While it runs, a search takes about 100 KB, and a few dozen bytes for each name. It frees all of that before it returns.
+No query of up to 40 characters was found that's slower on Unicode's names than these. test/full_size_search.py and test/series_search.py repeat the measurements, and bench/search.stet takes a list and queries of your own. If a query's terms have over 64 characters in all, the names that match 64 of them are spelled out and checked one by one, which is ten to a hundred times slower for each. While it runs, a search takes about 100 KB, and a few dozen bytes for each name. It frees all of that before it returns.
 
 ## How it stays small
 - **Words.** A word ends after spaces or punctuation, or where a capital follows a small letter, in any script. Each is stored once. The commonest have one-byte codes, and most others take two.
@@ -127,13 +127,13 @@ No query of up to 40 characters was found that's slower on Unicode's names than 
 |-|-:|-:|-:|-:|-:|-:|
 | Unicode 14, as Python lists it | 138,546 | 3,603 KB | 521 KB | 70 ms | 0.25 µs | 0.6 µs |
 | Without unified ideographs and Hangul syllables | 34,521 | 893 KB | 357 KB | 25 ms | 0.2 µs | 0.4 µs |
-| Made-up functions at scattered addresses | 300,000 | 10,500 KB | 5,140 KB | 400 ms | 0.5 µs | 0.9 µs |
-| Made-up kernel functions, and one symbol at 0 | 100,001 | 2,600 KB | 1,123 KB | 70 ms | 0.2 µs | 0.3 µs |
+| Made-up functions at scattered addresses | 300,000 | 10,500 KB | 5,056 KB | 400 ms | 0.5 µs | 0.9 µs |
+| Made-up kernel functions, and one symbol at 0 | 100,001 | 2,600 KB | 1,092 KB | 70 ms | 0.2 µs | 0.3 µs |
 | `handler0` to `handler49999` at uneven addresses | 50,000 | 589 KB | 85 KB | 12 ms | 0.2 µs | 0.15 µs |
 
 Six pairs of Unicode's names differ only by a hyphen, so the lists leave out one of each. The lookups were timed in random order, on a shared server. test/full_size.py repeats the measurements, and bench/main.stet takes a list of your own.
 
-A name that shares no words costs five to fifteen bytes more than its text, so a table of short, unrelated names is larger than they are. Words that run together, as in `strncpy` or in Chinese, count as one. Listed numbers cost more if many of their gaps are wide, up to about eight bytes each. The handlers above take 358 KB at random 64-bit numbers.
+A name that shares no words costs more than its text, by about seven bytes for one word and five for each further one, so a table of short, unrelated names is larger than they are. Words that run together, as in `strncpy` or in Chinese, count as one. Listed numbers cost more if many of their gaps are wide, up to about eight bytes each. The handlers above take 358 KB at random 64-bit numbers.
 
 ## What's proved, and what's tested
 **Proved, for any symbols,** of the packed table itself, series included. Two texts are *loosely the same* if they have the same `loose_key`.
