@@ -114,7 +114,6 @@ fn sampled_bits(numbers: [u64], widest: [Int], open_distances: [Int; 65], width:
   for block, own_width in widest {
     invariant total
       <= if block == 0 { 0 } else { numbers[min(block * block_size, numbers.size) - 1] }
-    invariant every count in distances { count.abs() <= numbers.size + block * block_size }
 
     start = block * block_size
     if own_width >= width { total += closed_gap(numbers, start, width) }

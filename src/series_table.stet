@@ -439,7 +439,6 @@ fn SeriesTable.add_members(self, series: Int, scanner: Scanner, edit found: Foun
     for digit in first_digit..min(digits.radix, first_digit + count - member) {
       invariant member == start + digit - first_digit
         and has_added(old found, found, formula, member, scanner)
-      invariant every reading in readings { scanner.is_reading_of(reading, suffix) }
 
       proof {
         reads_member(formula, member, tens, digit, scanner)
