@@ -2,21 +2,13 @@ import random
 import sim
 import unicode
 import ./src/plain
-
-fn symbol(number: u64, name: Str) -> Symbol { Symbol { number, name } }
-
-fn letters() -> Table {
-  build([
-    symbol(0xe5, "LATIN SMALL LETTER A WITH RING ABOVE"),
-    symbol(0x61, "LATIN SMALL LETTER A"),
-    symbol(0x62, "LATIN SMALL LETTER B"),
-    symbol(0x2011, "NON-BREAKING HYPHEN"),
-  ])
+import ./test/helpers {
+  address_of, expect_both_directions, handlers, ideographs, letter_table, series_of, symbol,
 }
 
 test "a number leads to its name, and other numbers to nothing" {
-  names = letters()
-  expect names.size == 4
+  names = letter_table()
+  expect names.size == 11
   expect names.name_of(0xe5) == "LATIN SMALL LETTER A WITH RING ABOVE"
   expect names.name_of(0x62) == "LATIN SMALL LETTER B"
   for number in [u64(0), 0x60, 0x63, 0x2012, u64.max_value()] {
@@ -26,23 +18,23 @@ test "a number leads to its name, and other numbers to nothing" {
 
 test "a name is appended to what the caller has, and a missing one changes nothing" {
   var line = "a: "
-  expect not letters().append_name(0x63, edit line) and line == "a: "
-  expect letters().append_name(0x61, edit line) and line == "a: LATIN SMALL LETTER A"
+  expect not letter_table().append_name(0x63, edit line) and line == "a: "
+  expect letter_table().append_name(0x61, edit line) and line == "a: LATIN SMALL LETTER A"
 }
 
 test "an exact lookup takes only the name as it was given" {
-  expect letters().number_of("NON-BREAKING HYPHEN") == 0x2011
-  expect letters().number_of(each("NON BREAKING HYPHEN", "Non-breaking hyphen", "")) is none
+  expect letter_table().number_of("NON-BREAKING HYPHEN") == 0x2011
+  expect letter_table().number_of(each("NON BREAKING HYPHEN", "Non-breaking hyphen", "")) is none
 }
 
 test "a loose lookup ignores case, spaces and hyphens, even inside a word" {
   name = each("non breaking hyphen", "NonBreakingHyphen", " -n-on  brea king-HYPHEN- ")
-  expect letters().loose_number_of(name) == 0x2011
+  expect letter_table().loose_number_of(name) == 0x2011
 }
 
 test "a loose lookup doesn't take part of a name, or more than one" {
   name = each("", "latin small letter", "latin small letter a w", "latin.small.letter.a")
-  expect letters().loose_number_of(name) is none
+  expect letter_table().loose_number_of(name) is none
 }
 
 test "an empty table finds nothing" {
@@ -154,14 +146,6 @@ test "names that are much alike give the plain answers" (spellings: List<List<pl
   }
 
   expect_plain_answers(symbols)
-}
-
-fn series_of(count: Size, first: u64, step: u64, name: fn(Int) -> Text) -> List<Symbol> {
-  List.filled_by(count, i => symbol(first + u64(i) * step, name(i)))
-}
-
-fn ideographs(count: Size) -> List<Symbol> {
-  series_of(count, 0x4e00, 1, i => "CJK UNIFIED IDEOGRAPH-{(0x4e00 + i).hex(4).upper_ascii()}")
 }
 
 test "a series is looked up in both directions, and stops at its ends" {
@@ -305,7 +289,7 @@ test "a series takes under a quarter of its text, however it's spaced" (seed: u6
   expect 4 * heap_size(build(symbols)) < symbols.sum(given => given.name.size)
 }
 
-test "a series may have the widest counter" {
+test "a counter may run up to the last value of its fifteen digits" {
   symbols = series_of(20, 7, 3, i => "page {(0xfff_ffff_ffff_ffec + i).hex(15)}")
   expect build(symbols).series_count() == 1
   expect_plain_answers(symbols)
@@ -441,9 +425,7 @@ fn expect_shared_words(words: [Text], between: Str) {
   symbols = phrases_of(words, between)
   names = build(symbols)
   expect heap_size(names) <= 2 * words.sum(word => word.size) + 8 * symbols.size
-  for given in symbols {
-    expect names.name_of(given.number) == given.name and names.number_of(given.name) == given.number
-  }
+  expect_both_directions(names, symbols)
 }
 
 test "words in any script are shared, whatever space or punctuation is between them" (seed: u64) {
@@ -460,11 +442,6 @@ test "words in camel case are shared in any alphabet" (seed: u64) {
   expect_shared_words(words, "")
 }
 
-// Functions differ in length, so their addresses are uneven.
-fn address_of(first: u64, function: Int) -> u64 {
-  first + u64(256 * function + 16 * (function * function % 13))
-}
-
 fn kernel_list() -> List<Symbol> {
   words = ["read", "write", "open", "close", "file", "page", "lock", "node", "queue", "timer"]
   List.filled_by(100_000, i => {
@@ -479,9 +456,7 @@ test "a symbol at 0, or a run of two, adds at most 1% to a kernel's table" {
   names = build(kernel + far.first_items(each(1, 2)))
   expect 100 * names.byte_size() <= 101 * build(kernel).byte_size()
   expect names.name_of(0) == "start" and names.number_of("start") == 0
-  for given in kernel.first_items(40) {
-    expect names.name_of(given.number) == given.name and names.number_of(given.name) == given.number
-  }
+  expect_both_directions(names, kernel.first_items(40))
 }
 
 // The kinds of list that a table stores in different ways.
@@ -501,9 +476,7 @@ fn Layout.symbol(self, first: u64, i: Int) -> Symbol {
 fn expect_little_more(near: [Symbol], far: [Symbol], allowance: Int) {
   names = build(near + far)
   expect heap_size(names) <= heap_size(build(near)) + allowance
-  for given in near.first_items(20) + near.last_items(20) + far {
-    expect names.name_of(given.number) == given.name and names.number_of(given.name) == given.number
-  }
+  expect_both_directions(names, near.first_items(20) + near.last_items(20) + far)
 }
 
 test "a few far numbers cost little, wherever they fall" (layout: Layout, seed: u64) {
@@ -540,17 +513,13 @@ test "one very long name costs the others nothing" {
   expect_little_more(near, [symbol(0, "x.".repeat(30_000))], 30_000 + 400)
 }
 
-fn uneven_list() -> List<Symbol> {
-  List.filled_by(50_000, i => symbol(address_of(0x401000, i), "handler{i}"))
-}
-
 test "handlers at uneven addresses are five series, in a quarter of their text" {
-  names = build(uneven_list())
+  names = build(handlers())
   expect names.series_count() == 5 and names.byte_size() <= 147_222
 }
 
 test "an uneven series is looked up in both directions, with nothing between its members" {
-  names = build(uneven_list())
+  names = build(handlers())
   expect names.name_of(0x7049c0) == "handler12345" and names.name_of(0x1035f10) == "handler49999"
   expect names.number_of("handler12345") == 0x7049c0
   expect names.loose_number_of("HANDLER-12 345") == 0x7049c0
@@ -561,7 +530,7 @@ test "an uneven series is looked up in both directions, with nothing between its
 }
 
 test "a name that's spelled differently amid an uneven series keeps its spelling" {
-  var symbols = uneven_list()
+  var symbols = handlers()
   symbols[12_345] = symbol(0x7049c0, "Handler12345")
   names = build(symbols)
   expect names.name_of(0x7049c0) == "Handler12345" and names.number_of("handler12345") is none
@@ -569,20 +538,20 @@ test "a name that's spelled differently amid an uneven series keeps its spelling
 }
 
 test "a name that matches a member of an uneven series is refused" {
-  expect build(uneven_list() + [symbol(1, "HANDLER 777")]) fails Refusal.same_name(
+  expect build(handlers() + [symbol(1, "HANDLER 777")]) fails Refusal.same_name(
     symbol(1, "HANDLER 777"),
     symbol(address_of(0x401000, 777), "handler777"),
   )
 }
 
 test "an uneven series stays small when its ends are at the smallest and largest numbers" {
-  var symbols = uneven_list().split_off(10_000)
+  var symbols = handlers().split_off(10_000)
   symbols[0].number = 0
   symbols[39_999].number = u64.max_value()
   names = build(symbols)
   expect names.series_count() == 1 and names.byte_size() <= 120_000
+  expect_both_directions(names, symbols)
   for given in symbols {
-    expect names.name_of(given.number) == given.name and names.number_of(given.name) == given.number
     expect names.loose_number_of(given.name.upper_ascii()) == given.number
     if 0 < given.number < u64.max_value() {
       expect names.name_of(given.number - 1) is none and names.name_of(given.number + 1) is none
@@ -607,12 +576,12 @@ test "handlers that are split between a program and its kernel cost little more"
     (45_000, u64(0xffff_ffff_8100_0000)),
   )
 
-  names = build(moved_up(uneven_list(), start, base - 0x401000))
-  expect names.series_count() == 5 and names.byte_size() <= build(uneven_list()).byte_size() + 500
+  names = build(moved_up(handlers(), start, base - 0x401000))
+  expect names.series_count() == 5 and names.byte_size() <= build(handlers()).byte_size() + 500
 }
 
 test "split handlers are found on either side of their gap, and nothing is found in it" {
-  names = build(moved_up(uneven_list(), 25_000, 0xffff_ffff_8100_0000 - 0x401000))
+  names = build(moved_up(handlers(), 25_000, 0xffff_ffff_8100_0000 - 0x401000))
   expect names.name_of(0xa1b700) == "handler24999" and names.number_of("handler24999") == 0xa1b700
   expect names.name_of(0xffff_ffff_8161_a810) == "handler25000"
   expect names.number_of("handler25000") == 0xffff_ffff_8161_a810
@@ -620,9 +589,9 @@ test "split handlers are found on either side of their gap, and nothing is found
 }
 
 test "four gaps among the handlers cost at most 2,000 bytes" {
-  var symbols = uneven_list()
+  var symbols = handlers()
   for i, edit given in symbols { given.number += u64(i / 10_000) << 60 }
-  expect build(symbols).byte_size() <= build(uneven_list()).byte_size() + 2000
+  expect build(symbols).byte_size() <= build(handlers()).byte_size() + 2000
 }
 
 test "functions that are split between a program and its kernel cost little more" {
@@ -656,9 +625,7 @@ fn expect_cheap_gaps(symbols: [Symbol], gap_count: Int, narrow: u64, edit rng: r
 
   names = build(spread)
   expect heap_size(names) <= heap_size(build(near)) + 500 * gap_count
-  for given in spread {
-    expect names.name_of(given.number) == given.name and names.number_of(given.name) == given.number
-  }
+  expect_both_directions(names, spread)
 }
 
 test "each of up to ten gaps costs at most 500 bytes, in any mix of layouts" (seed: u64) {

@@ -1,8 +1,5 @@
 import random
-
-fn numbered(names: [Text]) -> List<Symbol> {
-  List.filled_by(names.size, i => Symbol { number: u64(i + 1), name: names[i] })
-}
+import ../test/helpers { numbered }
 
 test "it's right that a name with a 0 added finds another through its underscore" {
   (first, second) = each(("gpio_1", "GPIO10"), ("log_", "log0"))
@@ -19,7 +16,7 @@ fn draw_symbols(edit rng: random.Rng) -> List<Symbol> {
     if keys.add(symbolnames.loose_key(name)) { names.push(name) }
   }
 
-  numbered(names)
+  numbered(names.map(name => name[..]))
 }
 
 test "any list that the package accepts passes" (seed: u64) {

@@ -1,39 +1,17 @@
 import random
 import symbolnames { Page, Symbol, Table }
 import ../src/plain
-
-fn symbol(number: u64, name: Str) -> Symbol { Symbol { number, name } }
-
-fn letters() -> List<Symbol> {
-  [
-    symbol(0x61, "LATIN SMALL LETTER A"),
-    symbol(0x98, "START OF STRING"),
-    symbol(0xc5, "LATIN CAPITAL LETTER A WITH RING ABOVE"),
-    symbol(0xe5, "LATIN SMALL LETTER A WITH RING ABOVE"),
-    symbol(0x16f, "LATIN SMALL LETTER U WITH RING ABOVE"),
-    symbol(0x2da, "RING ABOVE"),
-    symbol(0x2011, "NON-BREAKING HYPHEN"),
-    symbol(0x1f48d, "RING"),
-    symbol(0x1fa90, "RINGED PLANET"),
-  ]
+import ./helpers {
+  handlers, ideographs, letter_table, letters, numbers_of, search, series_of, symbol, table_of,
 }
 
 fn functions() -> Table {
   names = "thread_filer vfs_read_file io::readFile _start start Élan::größe operator+ readfiles"
-  symbolnames.build(List.filled_by(8, i => symbol(u64(i + 1), names.words().list()[i])))
-}
-
-fn numbers_of(page: Page) -> List<u64> { page.symbols.map(found => found.number) }
-
-// Returns the numbers of all the matches.
-fn search(names: Table, query: Str) -> List<u64> {
-  page = names.search(query, 0, Int.max_value())
-  expect page.count == page.symbols.size
-  numbers_of(page)
+  table_of(names.words().list())
 }
 
 test "the loose lookup's symbol comes first, then whole words, and then parts of words" {
-  names = symbolnames.build(letters())
+  names = letter_table()
   expect search(names, "ring") == [0x1f48d, 0xc5, 0xe5, 0x16f, 0x2da, 0x1fa90]
   expect search(names, "a ring") == [0xc5, 0xe5, 0x16f, 0x2da]
   expect search(names, each("nonbreak", "break hy")) == [0x2011]
@@ -41,7 +19,7 @@ test "the loose lookup's symbol comes first, then whole words, and then parts of
 }
 
 test "every page has the count, even if it's empty" {
-  names = symbolnames.build(letters())
+  names = letter_table()
   expect numbers_of(names.search("ring", 3, 2)) == [0x16f, 0x2da]
   expect numbers_of(names.search("ring", 5, 2)) == [0x1fa90]
   expect names.search("ring", 3, 2).count == 6 and names.search("ring", 5, 2).count == 6
@@ -75,10 +53,8 @@ test "punctuation counts only at the start of a name" {
   expect search(names, "_") == [4] and search(names, "+") == []
 }
 
-fn address_of(i: Int) -> u64 { u64(0x401000 + 256 * i + 16 * (i * i % 13)) }
-
 test "a series is searched by its counters, however its members are stored" {
-  var symbols = List.filled_by(50_000, i => symbol(address_of(i), "handler{i}"))
+  var symbols = handlers()
   symbols[12_345].name = each("handler12345", "Handler12345")
   names = symbolnames.build(symbols)
   expected = [symbols[123]] + symbols[1230..1240] + symbols[12_300..12_400]
@@ -90,18 +66,11 @@ test "a series is searched by its counters, however its members are stored" {
 }
 
 test "a counter that's a word of its own is searched as one" {
-  names = symbolnames.build(List.filled_by(20_992, i => {
-    symbol(u64(0x4e00 + i), "CJK UNIFIED IDEOGRAPH-{(0x4e00 + i).hex(4).upper_ascii()}")
-  }))
-
+  names = symbolnames.build(ideographs(20_992))
   expect search(names, "6c3 cjk") == List.filled_by(16, i => u64(0x6c30 + i))
   expect search(names, "ideograph6c34") == [0x6c34] and search(names, "c34") == []
   last = names.search("cjk", 20_990, 50)
   expect last.count == 20_992 and numbers_of(last) == [0x9ffe, 0x9fff]
-}
-
-fn numbered(name: fn(Int) -> Text) -> Table {
-  symbolnames.build(List.filled_by(50_000, i => symbol(u64(i), name(i))))
 }
 
 fn beginning_with_123() -> List<u64> {
@@ -110,13 +79,15 @@ fn beginning_with_123() -> List<u64> {
 
 test "a series is searched by the parameters that follow its counter" {
   string = "std::__cxx11::basic_string<char, std::char_traits<char>, std::allocator<char> >"
-  names = numbered(i => "handler{i}({string} const&)")
+  names = symbolnames.build(series_of(50_000, 0, 1, i => "handler{i}({string} const&)"))
   expect search(names, "zzz") == [] and names.search("const", 0, 0).count == 50_000
   expect search(names, "string handler123") == beginning_with_123()
 }
 
 test "a term runs on from a counter into the words that follow it" {
-  names = numbered(i => "{i} зарегистрированный обработчик прерываний сетевой карты")
+  names = symbolnames.build(
+    series_of(50_000, 0, 1, i => "{i} зарегистрированный обработчик прерываний сетевой карты")
+  )
   expect search(names, "обработчик 123") == beginning_with_123()
   expect search(names, "123зарег") == [123]
 }

@@ -1,34 +1,14 @@
-import symbolnames { Page, Symbol, Table }
-
-fn symbol(number: u64, name: Str) -> Symbol { Symbol { number, name } }
-
-fn letters() -> Table {
-  symbolnames.build([
-    symbol(0x61, "LATIN SMALL LETTER A"),
-    symbol(0xe5, "LATIN SMALL LETTER A WITH RING ABOVE"),
-    symbol(0x2da, "RING ABOVE"),
-    symbol(0x2011, "NON-BREAKING HYPHEN"),
-    symbol(0x2603, "SNOWMAN"),
-  ])
+import symbolnames { Page, Table }
+import ./helpers {
+  handlers, ideographs, letter_table, numbers_of, search, series_of, symbol, table_of,
 }
 
-// Numbers the names from 1.
-fn table_of(names: [Str]) -> Table {
-  symbolnames.build(List.filled_by(names.size, i => symbol(u64(i + 1), names[i])))
-}
-
-fn functions() -> Table {
+fn identifiers() -> Table {
   table_of(["exit", "io::readFile", "Élan vital", "_init array"])
 }
 
-// Returns the numbers on a page, and the count.
-fn search(names: Table, query: Str, skip: Int = 0) -> (List<u64>, Int) {
-  page = names.search(query, skip, 50)
-  (page.symbols.map(found => found.number), page.count)
-}
-
 test "in a loose lookup, inner underscores stand for spaces" {
-  names = letters()
+  names = letter_table()
   for text in ["latin_small_letter_a", "LATIN_SMALL_LETTER_A", "Latin small__letter_-_a"] {
     expect names.loose_number_of(text) == 0x61
   }
@@ -39,11 +19,11 @@ test "in a loose lookup, inner underscores stand for spaces" {
 }
 
 test "in an exact lookup they don't" {
-  expect letters().number_of(each("LATIN_SMALL_LETTER_A", "SNOW_MAN")) is none
+  expect letter_table().number_of(each("LATIN_SMALL_LETTER_A", "SNOW_MAN")) is none
 }
 
 test "an underscore is inner beside punctuation and in any script" {
-  names = functions()
+  names = identifiers()
   expect names.loose_number_of(each("io::read_file", "io::_read_file")) == 2
   expect names.loose_number_of("éLAN_VITAL") == 3 and names.loose_number_of("_init_array") == 4
   for text in ["io_read_file", "init_array", "__init_array"] {
@@ -52,7 +32,7 @@ test "an underscore is inner beside punctuation and in any script" {
 }
 
 test "underscores at the start or the end count, even behind spaces and hyphens" {
-  expect functions().loose_number_of(each("_exit", "exit_", "- _exit", "exit_ -", "_")) is none
+  expect identifiers().loose_number_of(each("_exit", "exit_", "- _exit", "exit_ -", "_")) is none
   expect table_of(["", "__"]).loose_number_of(each("_", "___", "_ _ _")) is none
 }
 
@@ -68,31 +48,28 @@ test "names that differ only by underscores share a table, and each leads to its
   expect names.loose_number_of(each("read_file", "READ _ FILE")) == 2
   expect names.loose_number_of("read__file") == 3
   expect names.loose_number_of(each("read___file", "re_ad_file")) == 1
-  expect search(names, "read_file") == ([2, 1, 3], 3)
+  expect search(names, "read_file") == [2, 1, 3]
 }
 
 test "such names lead to their own numbers when either is in a series, or both are" {
   (joined, split) = (each(1, 10), each(1, 10))
-  symbols = List.filled_by(joined, i => symbol(u64(i), "pin{i}"))
-    + List.filled_by(split, i => symbol(u64(100 + i), "pin_{i}"))
+  symbols = series_of(joined, 0, 1, i => "pin{i}") + series_of(split, 100, 1, i => "pin_{i}")
   names = symbolnames.build(symbols)
   expect names.series_count() == joined / 10 + split / 10
   for given in symbols { expect names.loose_number_of(given.name) == given.number }
-  expect search(names, "pin_0") == ([100], 1)
+  expect search(names, "pin_0") == [100]
 }
 
 test "a search puts first what the loose lookup finds, and counts it" {
-  names = letters()
-  expect search(names, "ring_above") == ([0x2da, 0xe5], 2)
-  expect search(names, "ring_above", skip: 1) == ([0xe5], 2)
-  expect search(names, "snow_man") == ([0x2603], 1) and search(names, "snow_ma") == ([], 0)
+  names = letter_table()
+  expect search(names, "ring_above") == [0x2da, 0xc5, 0xe5, 0x16f]
+  rest = names.search("ring_above", 1, 50)
+  expect numbers_of(rest) == [0xc5, 0xe5, 0x16f] and rest.count == 4
+  expect search(names, "snow_man") == [0x2603] and search(names, "snow_ma") == []
 }
 
 test "underscores stand for spaces in a series' names, and in its counter" {
-  names = symbolnames.build(List.filled_by(20_992, i => {
-    symbol(u64(0x4e00 + i), "CJK UNIFIED IDEOGRAPH-{(0x4e00 + i).hex(4).upper_ascii()}")
-  }))
-
+  names = symbolnames.build(ideographs(20_992))
   expect names.loose_number_of("cjk_unified_ideograph_6c34") == 0x6c34
   expect names.loose_number_of("CJK_UNIFIED_IDEOGRAPH_6C_34") == 0x6c34
   expect names.loose_number_of("cjk_unified_ideograph_a000") is none
@@ -100,10 +77,7 @@ test "underscores stand for spaces in a series' names, and in its counter" {
 }
 
 test "a member of an uneven series is looked up and searched for with an underscore" {
-  names = symbolnames.build(List.filled_by(50_000, i => {
-    symbol(u64(0x401000 + 256 * i + 16 * (i * i % 13)), "handler{i}")
-  }))
-
+  names = symbolnames.build(handlers())
   expect names.loose_number_of("handler_123") == 0x408ba0
   expect names.loose_number_of("handler_0123") is none
   expect names.search("handler_123", 0, 50)
@@ -112,6 +86,6 @@ test "a member of an uneven series is looked up and searched for with an undersc
 
 test "a text of a million underscores is looked up like a short one" {
   many = "_".repeat(1_000_000)
-  expect letters().loose_number_of("snow{many}man") == 0x2603
-  expect letters().loose_number_of(each(many, "{many}snowman", "snowman{many}")) is none
+  expect letter_table().loose_number_of("snow{many}man") == 0x2603
+  expect letter_table().loose_number_of(each(many, "{many}snowman", "snowman{many}")) is none
 }
