@@ -1,6 +1,9 @@
 // The lists and checks that several files of tests share.
 
+import random
 import symbolnames { Page, Symbol, Table }
+import unicode
+import ../src/plain
 
 pub fn symbol(number: u64, name: Str) -> Symbol { Symbol { number, name } }
 
@@ -48,6 +51,22 @@ pub fn handlers() -> List<Symbol> {
   List.filled_by(50_000, i => symbol(address_of(0x401000, i), "handler{i}"))
 }
 
+// Returns rising numbers in stretches of up to `longest`. A stretch's gaps are all the same or all
+// drawn, and take up to `bits` bits.
+pub fn draw_numbers(count: Size, longest: Size, bits: Size, edit rng: random.Rng) -> List<u64> {
+  var numbers = List<u64>(), number = u64(rng.below(3))
+  while numbers.size < count {
+    largest = 1 << rng.below(bits + 1)
+    (is_even, step) = (rng.below(2) == 0, rng.below(largest))
+    for _ in 0..min(1 + rng.below(longest), count - numbers.size) {
+      numbers.push(number)
+      number += 1 + u64(if is_even { step } else { rng.below(largest) })
+    }
+  }
+
+  numbers
+}
+
 pub fn numbers_of(page: Page) -> List<u64> { page.symbols.map(found => found.number) }
 
 // Returns the numbers of all the matches, and expects the count to agree with them.
@@ -61,4 +80,48 @@ pub fn expect_both_directions(names: Table, symbols: [Symbol]) {
   for given in symbols {
     expect names.name_of(given.number) == given.name and names.number_of(given.name) == given.number
   }
+}
+
+// Compares a table with a list that's searched from the start, on each symbol and its neighbors.
+pub fn expect_plain_answers(symbols: [Symbol]) {
+  keys = symbols.map(given => plain.key(given.name))
+  numbers = symbols.map(given => given.number)
+  if Set.of(keys).size < symbols.size or Set.of(numbers).size < symbols.size {
+    expect symbolnames.build(symbols) fails _
+    return
+  }
+
+  names = symbolnames.build(symbols)
+  expect names.size == symbols.size
+  for number in numbers.flat_map(n => [n -% 1, n, n +% 1]) {
+    expect names.name_of(number) == numbers.find(number).map(i => copy symbols[i].name)
+  }
+
+  for name in symbols.flat_map(given => names_near(given.name)) {
+    expect names.number_of(name) == symbols.first_where(given => given.name == name)?.number
+    expect names.loose_number_of(name) == plain.find_loosely(keys, name).map(i => numbers[i])
+  }
+}
+
+// Returns the name, other spellings of it, and names that a slip of one character would make.
+fn names_near(name: Str) -> List<Text> {
+  chars = name.char_list()
+  [
+    name,
+    name.lower_ascii(),
+    unicode.upper(name),
+    chars.map(char => "{char}").join("- "),
+    chars.map(char => "{char}").join("_"),
+    name.replace(" ", "_").replace("-", "_"),
+    name.replace("_", " "),
+    "_{name}",
+    "{name}_",
+    "{name}0",
+    "0{name}",
+    Text.from_chars(chars.first_items(max(chars.size - 1, 0))),
+    name.replace_first("0", ""),
+    name.replace_first("0", "00"),
+    name.replace_first("1", "2"),
+    name.replace_first("9", "a"),
+  ]
 }

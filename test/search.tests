@@ -1,3 +1,5 @@
+// Tests what a search finds, in which order, and how its pages join up.
+
 import random
 import symbolnames { Page, Symbol, Table }
 import ../src/plain

@@ -1,3 +1,5 @@
+// Tests when an underscore stands for a space, in a loose lookup and in a search.
+
 import symbolnames { Page, Table }
 import ./helpers {
   handlers, ideographs, letter_table, numbers_of, search, series_of, symbol, table_of,
