@@ -4,7 +4,8 @@
 import random
 import ./src/plain
 import ./test/helpers {
-  address_of, draw_numbers, expect_plain_answers, handlers, ideographs, series_of, symbol,
+  address_of, draw_numbers, expect_plain_answers, handlers, ideographs, moved_up, numbers_of,
+  series_of, symbol,
 }
 
 test "a series is looked up in both directions, and stops at its ends" {
@@ -189,6 +190,15 @@ test "a long counter is looked up and searched after its carry" {
   expect names.loose_number_of("ID_2000000000000000") == 4
   expect names.loose_number_of(each("id 2000000000000004", "id 1000000000000000")) is none
   expect names.search("id 2", 0, 50).symbols.map(found => found.number) == [4, 5, 6, 7]
+}
+
+test "a carry and a wide gap may fall together" {
+  far = u64(1) << 63
+  names = build(moved_up(counting(8, "id ", "1999999999999996"), 4, far - 4))
+  expect names.series_count() == 1
+  expect names.name_of(far) == "id 2000000000000000" and names.name_of(4) is none
+  page = names.search("id", 3, 2)
+  expect numbers_of(page) == [3, far] and page.count == 8
 }
 
 test "a long counter still needs eight names, and starts a new series where it gains a digit" {

@@ -51,6 +51,11 @@ pub fn handlers() -> List<Symbol> {
   List.filled_by(50_000, i => symbol(address_of(0x401000, i), "handler{i}"))
 }
 
+// Returns the symbols with `by` added to the numbers from position `start` on.
+pub fn moved_up(symbols: [Symbol], start: Int, by: u64) -> List<Symbol> {
+  symbols[..start] + symbols[start..].map(given => symbol(given.number + by, given.name))
+}
+
 // Returns rising numbers in stretches of up to `longest`. A stretch's gaps are all the same or all
 // drawn, and take up to `bits` bits.
 pub fn draw_numbers(count: Size, longest: Size, bits: Size, edit rng: random.Rng) -> List<u64> {

@@ -2,7 +2,7 @@
 
 import symbolnames { Refusal, Symbol, build }
 import ../src/plain
-import ./helpers { expect_plain_answers, letter_table, symbol }
+import ./helpers { expect_plain_answers, letter_table, search, symbol, table_of }
 
 test "a number leads to its name, and other numbers to nothing" {
   names = letter_table()
@@ -100,4 +100,36 @@ test "names that are much alike give the plain answers" (spellings: List<List<pl
   }
 
   expect_plain_answers(symbols)
+}
+
+test "a refusal names the first clash in number order" {
+  symbols = [symbol(5, "b"), symbol(3, "A"), symbol(5, "c"), symbol(1, "a"), symbol(2, "-a")]
+  expect build(symbols) fails Refusal.same_name(symbol(1, "a"), symbol(2, "-a"))
+}
+
+test "a symbol that's given twice is refused for its number" {
+  twice = symbol(4, "a")
+  expect build([twice, twice]) fails Refusal.same_number(twice, twice)
+}
+
+test "a loose lookup of a clashing name that was left out finds the other" {
+  names = build([symbol(0xf60, "TIBETAN LETTER -A")])
+  expect names.loose_number_of("TIBETAN LETTER A") == 0xf60
+  expect names.number_of("TIBETAN LETTER A") is none
+}
+
+test "text isn't normalized" {
+  names = table_of(["caf\u{e9}", "cafe\u{301}"])
+  expect names.loose_number_of("CAF\u{c9}") == 1 and names.loose_number_of("CAFE\u{301}") == 2
+  expect names.loose_number_of("cafe") is none
+  expect search(names, "cafe") == [2]
+}
+
+test "a long name keeps its last character, even if that's a space" {
+  stem = "ab ".repeat(99) + "ab"
+  names = table_of(["{stem} ", "{stem}."])
+  (number, last) = each((u64(1), " "), (u64(2), "."))
+  var line = ">"
+  expect names.append_name(number, edit line) and line == ">{stem}{last}"
+  expect names.number_of(stem) is none and names.loose_number_of(stem) == 1
 }

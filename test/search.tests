@@ -4,7 +4,8 @@ import random
 import symbolnames { Page, Symbol, Table }
 import ../src/plain
 import ./helpers {
-  handlers, ideographs, letter_table, letters, numbers_of, search, series_of, symbol, table_of,
+  handlers, ideographs, letter_table, letters, moved_up, numbers_of, search, series_of, symbol,
+  table_of,
 }
 
 fn functions() -> Table {
@@ -181,4 +182,26 @@ test "long names and long queries match as the plain rules say" (seed: u64) {
 test "any text is a query" (query: Text, name: Text) {
   symbols = letters() + [symbol(u64.max_value(), "{query}.{name}")]
   expect_plain_matches(symbolnames.build(symbols), symbols, query, 4)
+}
+
+test "punctuation is in no term, but counts in the loose lookup that comes first" {
+  names = table_of(["operator++", "operator<<", "operators", "cooperator"])
+  expect search(names, "operator<<") == [2, 1, 3]
+  expect search(names, "<<") == []
+}
+
+test "a query's letters still count after the 64th" {
+  x = "x".repeat(64)
+  names = table_of(["{x}ab", "y {x}a", "{x}b", "{x}a"])
+  expect search(names, x) == [1, 2, 3, 4]
+  expect search(names, "{x}a") == [4, 2, 1]
+  expect search(names, "{x}c") == []
+}
+
+test "a page may span a wide gap" {
+  names = symbolnames.build(moved_up(handlers(), 25_000, 0xffff_ffff_8100_0000 - 0x401000))
+  found = search(names, "handler2500")
+  expect found.size == 11 and found[..2] == [0x49d430, 0xffff_ffff_8161_a810]
+  expect names.search("", 24_999, 2).symbols.map(given => given.name)
+    == ["handler24999", "handler25000"]
 }

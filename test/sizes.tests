@@ -5,7 +5,8 @@ import sim
 import symbolnames { Symbol, Table, build }
 import unicode
 import ./helpers {
-  address_of, draw_numbers, expect_both_directions, handlers, ideographs, series_of, symbol,
+  address_of, draw_numbers, expect_both_directions, handlers, ideographs, moved_up, series_of,
+  symbol,
 }
 
 // Measures a table without its help, by what a copy of it asks of the heap. That includes any field
@@ -197,11 +198,6 @@ test "an uneven series stays small when its ends are at the smallest and largest
 test "a series that's even but for one gap takes under 1,000 bytes" {
   symbols = List.filled_by(50_000, i => symbol(u64(256 * i + 16 * Int(i >= 30_000)), "handler{i}"))
   expect build(symbols).byte_size() < 1000
-}
-
-// Returns the symbols with `by` added to the numbers from position `start` on.
-fn moved_up(symbols: [Symbol], start: Int, by: u64) -> List<Symbol> {
-  symbols[..start] + symbols[start..].map(given => symbol(given.number + by, given.name))
 }
 
 test "handlers that are split between a program and its kernel cost little more" {
