@@ -24,11 +24,8 @@ LISTS = {
 
 
 def build(symbols, count):
-    def names():
-        return symbols[:count]
-
     assert len(symbols) >= count, "the list is too short"
-    lists.write(names, FOLDER)
+    lists.write(symbols[:count], FOLDER / "names.txt")
     (FOLDER / "main.stet").write_text(PROGRAM)
     command = ["stet", "build", FOLDER / "main.stet", "-o", FOLDER / "main"]
     return subprocess.run(command, stdout=subprocess.PIPE, stderr=subprocess.STDOUT, text=True)

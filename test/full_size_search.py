@@ -1,16 +1,10 @@
 #!/usr/bin/env python3
 """Searches full-size lists of names through bench/, and checks the answers and the times."""
 
-import json
-import os
 import re
-import subprocess
 
 import lists
-
-# full_size.py may be writing the same lists in tmp/.
-FOLDER = "tmp/searched"
-SEARCH = f"{FOLDER}/search"
+from search_bench import SearchBench
 
 
 def key(text):
@@ -42,21 +36,15 @@ def matches(symbols, query):
     return [number for found, number in groups if found]
 
 
-def check_search(symbols, queries):
+def check(label, symbols, queries):
     """Checks each query's count and its first and last pages, and returns the slowest one's time."""
-    command = [SEARCH, lists.write(symbols, FOLDER), *queries]
-    lines = subprocess.run(command, check=True, stdout=subprocess.PIPE, text=True).stdout.splitlines()
-    listed, slowest = symbols(), 0
-    print(f"searching {symbols.__name__}")
-    for query, line in zip(queries, lines[1:], strict=True):
-        count, pages, median, best = line.split(";")
-        expected = matches(listed, query)
-        assert (int(count), json.loads(pages)) == (len(expected), [expected[:50], expected[-50:]]), query
-        print(f"{median:>7} ms, at best {best:>6} {count:>7} for {query!r}")
-
-        # The best time is the one that says least about what else the machine is doing.
-        slowest = max(slowest, float(best))
-    return slowest
+    print(f"searching {label}")
+    results = bench.run(symbols, queries)
+    for query, count, first_page, last_page, median, best in results:
+        expected = matches(symbols, query)
+        assert (count, first_page, last_page) == (len(expected), expected[:50], expected[-50:]), query
+        print(f"{median:7.2f} ms, at best {best:6.2f} {count:>7} for {query!r}")
+    return max(result.best for result in results)
 
 
 # Ordinary queries, and then ones with the most matches, the most terms and the longest terms.
@@ -77,12 +65,11 @@ UNICODE_QUERIES = [
 ]
 LONG_QUERY = "arabic ligature uighur kirghiz yeh with hamza above with alef maksura isolated form"
 
-os.makedirs(FOLDER, exist_ok=True)
-subprocess.run(["stet", "build", "bench/search.stet", "-o", SEARCH], check=True)
-assert check_search(lists.unicode_names, UNICODE_QUERIES) < 15, "a search is too slow"
-check_search(lists.unicode_names, [LONG_QUERY])
-check_search(lists.debugger_names, ["kernel a"])
-check_search(lists.register_names, ["bank 12 reg"])
-check_search(lists.extreme_series, ["pin 3z"])
-check_search(lists.uneven_series, ["handler123", "handler_123"])
-check_search(lists.kernel_names, ["read lock"])
+bench = SearchBench("tmp/searched")
+assert check("Unicode's names", lists.unicode_names(), UNICODE_QUERIES) < 15, "a search is too slow"
+check("Unicode's names for over 64 letters", lists.unicode_names(), [LONG_QUERY])
+check("made-up functions", lists.debugger_names(), ["kernel a"])
+check("registers", lists.register_names(), ["bank 12 reg"])
+check("extreme series", lists.extreme_series(), ["pin 3z"])
+check("handlers", lists.uneven_series(), ["handler123", "handler_123"])
+check("kernel functions", lists.kernel_names(), ["read lock"])

@@ -75,9 +75,7 @@ def reverse(symbols):
     return [(number, name) for (number, _), (_, name) in zip(symbols, reversed(symbols))]
 
 
-def write(symbols, folder):
-    """Writes a list as bench/ reads it, and returns the file's path."""
-    path = f"{folder}/{symbols.__name__}.txt"
+def write(symbols, path):
+    """Writes a list as bench/ reads it."""
     with open(path, "w", encoding="utf-8") as file:
-        file.writelines(f"{number:X};{name}\n" for number, name in symbols())
-    return path
+        file.writelines(f"{number:X};{name}\n" for number, name in symbols)
