@@ -5,7 +5,7 @@ pub module
 part src/proofs/symbolnames, src/proofs/search
 
 import xxh
-import ./src/formulas { Series }
+import ./src/formulas { Segment }
 import ./src/found { Found, without }
 import ./src/loose { Wanted, key_of, spaced_of }
 import ./src/matching { chars_of }
@@ -49,8 +49,8 @@ pub type Table {
   claim @size == @symbols.size <= Size.max_items() and are_distinct(@symbols)
 
   // It stores every symbol, and nothing else.
-  claim stores_just(@symbols, @numbering.numbers, @names.texts, @series.all)
-  claim are_stored_once(@numbering.numbers, @series.all)
+  claim stores_just(@symbols, @numbering.numbers, @names.texts, @series.segments)
+  claim are_stored_once(@numbering.numbers, @series.segments)
 
   // The ordering has each name under the hash and in the order that `position_of` expects.
   claim @by_key.hashes.size == @names.texts.size
@@ -142,18 +142,18 @@ fn Table.of_sorted(sorted: [Symbol], keys: [Text], symbols: ProofOnly<List<Symbo
   numbers = sorted.map(symbol => symbol.number)
   names = sorted.map(symbol => symbol.name[..])
   series = formulas.find_series(numbers, names)
-  singles = positions_outside(series, sorted.size)
+  singles = positions_outside(series.segments, sorted.size)
   single_numbers = singles.map(i => numbers[i])
   single_names = singles.map(i => names[i])
   single_keys = singles.map(i => keys[i][..])
   hashes = single_keys.map(key => xxh.xxh64(key))
 
   proof {
-    series_table.found_series_are_apart(series, numbers, names)
-    series_table.found_series_have_distinct_keys(series, numbers, names)
-    singles_and_series_are_all(symbols, sorted, numbers, names, singles, series)
-    prove are_stored_once(single_numbers, series)
-    prove stores_just(symbols, single_numbers, single_names, series)
+    series_table.found_segments_are_apart(series.segments, numbers, names)
+    series_table.found_segments_have_distinct_keys(series.segments, numbers, names)
+    singles_and_series_are_all(symbols, sorted, numbers, names, singles, series.segments)
+    prove are_stored_once(single_numbers, series.segments)
+    prove stores_just(symbols, single_numbers, single_names, series.segments)
     prove every i, name in single_names { single_keys[i] == key_of(name) }
   }
 
@@ -167,19 +167,20 @@ fn Table.of_sorted(sorted: [Symbol], keys: [Text], symbols: ProofOnly<List<Symbo
   }
 }
 
-fn positions_outside(all: [Series], size: Size) -> List<Int> {
-  proved require formulas.are_in_order(all) and every series in all { series.end() <= size }
-  claim are_those_outside(result, all, size)
+fn positions_outside(segments: [Segment], size: Size) -> List<Int> {
+  proved require formulas.are_in_order(segments)
+    and every segment in segments { segment.end() <= size }
+  claim are_those_outside(result, segments, size)
 
   var positions = List<Int>(), next = 0
-  for i, series in all {
-    invariant next == if i == 0 { 0 } else { all[i - 1].end() }
+  for i, segment in segments {
+    invariant next == if i == 0 { 0 } else { segments[i - 1].end() }
 
     // All that's before `next` is settled.
-    invariant are_those_outside(positions, all, next)
+    invariant are_those_outside(positions, segments, next)
 
-    for position in next..series.start { positions.push(position) }
-    next = series.start + series.count
+    for position in next..segment.start { positions.push(position) }
+    next = segment.start + segment.count
   }
 
   for position in next..size { positions.push(position) }
@@ -187,14 +188,16 @@ fn positions_outside(all: [Series], size: Size) -> List<Int> {
 }
 
 // `positions` are all those before `end` that are in no series, in order.
-spec fn are_those_outside(positions: [Int], all: [Series], end: Int) -> Bool {
+spec fn are_those_outside(positions: [Int], segments: [Segment], end: Int) -> Bool {
   positions.strictly_sorted((a, b) => a < b)
-    and (every position in positions { 0 <= position < end and not is_in_series(position, all) })
-    and every position in 0..end { positions.has(position) or is_in_series(position, all) }
+    and (every position in positions {
+      0 <= position < end and not is_in_series(position, segments)
+    })
+    and every position in 0..end { positions.has(position) or is_in_series(position, segments) }
 }
 
-spec fn is_in_series(position: Int, all: [Series]) -> Bool {
-  any series in all { series.start <= position < series.end() }
+spec fn is_in_series(position: Int, segments: [Segment]) -> Bool {
+  any segment in segments { segment.start <= position < segment.end() }
 }
 
 fn refuse_clashes(sorted: [Symbol], keys: [Text]) fails Refusal {
@@ -480,7 +483,7 @@ fn Table.known_name(self, number: u64) -> Text {
 }
 
 // Returns how many series were replaced by formulas.
-pub fn Table.series_count(self) -> Size { @series.whole_count }
+pub fn Table.series_count(self) -> Size { @series.series_count }
 
 // Returns how many bytes the table has on the heap.
 pub fn Table.byte_size(self) -> Int {

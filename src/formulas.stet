@@ -3,6 +3,10 @@
 //
 // A counter has a fixed number of digits, so "row 1" to "row 500" is three series. That way a name
 // can be matched without guessing whether it was padded.
+//
+// A series is stored as segments, each of which has one formula. Most series are a single segment.
+// A new one starts where the spacing of the numbers changes, or where the counter carries into its
+// prefix.
 
 part proofs/formulas
 
@@ -13,7 +17,7 @@ import ./numbering { rise }
 const min_members = 8
 
 // A counter has to fit in an Int. Any digits before these are part of the prefix, and a carry into
-// them starts a new part of the series.
+// them starts a new segment.
 const max_width = 15
 
 pub table Digits | radix: Int | alphabet: Str {
@@ -94,16 +98,14 @@ fn Formula.name(self, member: Size) -> Text {
   name + @suffix
 }
 
-// The `count` symbols from position `start`, and the formula that gives them. A series that's
-// evenly spaced only in places, or that carries into its prefix, has one of these for each part,
-// and each after the first `continues` it.
-pub data Series { start: Size, count: Size, formula: Formula, continues: Bool = false }
+// The `count` symbols from position `start`, and the formula that gives them.
+pub data Segment { start: Size, count: Size, formula: Formula }
 
-pub spec fn Series.end(self) -> Int { @start + @count }
+pub spec fn Segment.end(self) -> Int { @start + @count }
 
-pub spec fn are_in_order(all: [Series]) -> Bool {
-  every j in 0..all.size {
-    every i in 0..j { all[i].end() <= all[j].start }
+pub spec fn are_in_order(segments: [Segment]) -> Bool {
+  every j in 0..segments.size {
+    every i in 0..j { segments[i].end() <= segments[j].start }
   }
 }
 
@@ -119,82 +121,86 @@ pub spec fn Spacing.is_rising(self, first: u64, count: Int) -> Bool {
 }
 
 // It has members, and no two of them have the same number or the same counter.
-pub spec fn Series.is_well_formed(self) -> Bool {
+pub spec fn Segment.is_well_formed(self) -> Bool {
   @count > 0
     and @formula.spacing.is_rising(@formula.first_number, @count)
     and @formula.first_counter + @count <= @formula.digits.radix.power(@formula.width)
 }
 
-pub spec fn Series.is_true_of(self, numbers: [u64], names: [Str]) -> Bool {
+pub spec fn Segment.is_true_of(self, numbers: [u64], names: [Str]) -> Bool {
   @start + @count <= min(numbers.size, names.size)
     and every i in 0..@count { @formula.gives(i, numbers[@start + i], names[@start + i]) }
 }
 
 // Its formula gives its names, whatever it says of their numbers.
-spec fn Series.has_names(self, names: [Str]) -> Bool {
+spec fn Segment.has_names(self, names: [Str]) -> Bool {
   @end() <= names.size
     and @formula.first_counter + @count <= @formula.digits.radix.power(@formula.width)
     and every i in 0..@count { names[@start + i] == @formula.name_of(i) }
 }
 
-// These are true series, in order, between two positions.
-spec fn are_found(all: [Series], numbers: [u64], names: [Str], start: Int, end: Int) -> Bool {
-  are_in_order(all) and every series in all {
-    start <= series.start
-      and series.end() <= end
-      and series.is_well_formed()
-      and series.is_true_of(numbers, names)
+// These are true segments, in order, between two positions.
+spec fn are_found(segments: [Segment], numbers: [u64], names: [Str], start: Int, end: Int) -> Bool {
+  are_in_order(segments) and every segment in segments {
+    start <= segment.start
+      and segment.end() <= end
+      and segment.is_well_formed()
+      and segment.is_true_of(numbers, names)
   }
 }
 
-// Returns the series among some symbols, in order.
-pub fn find_series(numbers: [u64], names: [Str]) -> List<Series> {
+// The segments of all the series in a list, in order, and how many series they make.
+pub data AllSeries { segments: List<Segment>, count: Size }
+
+pub fn find_series(numbers: [u64], names: [Str]) -> AllSeries {
   proved require numbers.size == names.size and rise(numbers)
-  claim every series in result {
-    series.is_well_formed() and series.is_true_of(numbers, names)
+  claim every segment in result.segments {
+    segment.is_well_formed() and segment.is_true_of(numbers, names)
   }
 
-  // No symbol is in two series.
-  claim are_in_order(result)
+  // No symbol is in two segments.
+  claim are_in_order(result.segments)
 
-  var found = List<Series>(), start = 0
+  var found = List<Segment>(), count = 0, start = 0
   while start + min_members <= names.size {
-    invariant are_found(found, numbers, names, 0, start)
+    invariant count <= start and are_found(found, numbers, names, 0, start)
 
-    (series, rest) = longest_from(start, numbers, names) else {
+    (segment, rest) = longest_from(start, numbers, names) else {
       start += 1
       continue
     }
 
-    found.append(split_by_spacing(series, numbers, proof_only(names)))
-    start += series.count
+    found.append(split_by_spacing(segment, numbers, proof_only(names)))
+    start += segment.count
     if rest is some(part) {
       found.append(split_by_spacing(part, numbers, proof_only(names)))
       start += part.count
     }
+
+    count += 1
   }
 
-  found
+  AllSeries { segments: found, count }
 }
 
 // Returns the longest series that begins at `start`, and its rest if it carries into its prefix.
-fn longest_from(start: Size, numbers: [u64], names: [Str]) -> (Series, Series?)? {
+fn longest_from(start: Size, numbers: [u64], names: [Str]) -> (Segment, Segment?)? {
   proved require numbers.size == names.size and start + min_members <= names.size
   claim never panics
   claim terminates
-  claim if result is some((series, rest)) { follow_from(start, series, rest, names) }
+  claim if result is some((segment, rest)) { follow_from(start, segment, rest, names) }
 
-  var best: (Series, Series?)? = none, longest = min_members - 1
+  var best: (Segment, Segment?)? = none, longest = min_members - 1
   for digits in Digits.all {
     invariant longest >= 0
-      and if best is some((series, rest)) { follow_from(start, series, rest, names) }
+      and if best is some((segment, rest)) { follow_from(start, segment, rest, names) }
 
     formula = guess(numbers[start..], names[start..], digits) else continue
-    series = Series { start, count: count_members(formula, names[start..]), formula }
-    rest = after_carry(series, names)
-    count = series.count + (rest?.count else 0)
+    segment = Segment { start, count: count_members(formula, names[start..]), formula }
+    rest = after_carry(segment, names)
+    count = segment.count + (rest?.count else 0)
     if count > longest {
-      best = (series, rest)
+      best = (segment, rest)
       longest = count
     }
   }
@@ -203,29 +209,33 @@ fn longest_from(start: Size, numbers: [u64], names: [Str]) -> (Series, Series?)?
 }
 
 // A series and its rest give one or more names in a row, from `start` on.
-spec fn follow_from(start: Int, series: Series, rest: Series?, names: [Str]) -> Bool {
-  series.start == start
-    and series.has_names(names)
-    and series.count + (rest?.count else 0) > 0
-    and if rest is some(part) { part.start == series.end() and part.has_names(names) } else { true }
+spec fn follow_from(start: Int, segment: Segment, rest: Segment?, names: [Str]) -> Bool {
+  segment.start == start
+    and segment.has_names(names)
+    and segment.count + (rest?.count else 0) > 0
+    and if rest is some(part) {
+      part.start == segment.end() and part.has_names(names)
+    } else {
+      true
+    }
 }
 
 // Returns the rest of a series whose counter has run out, if it carries into its prefix. It would
 // take 10^15 more names to carry again.
-fn after_carry(series: Series, names: [Str]) -> Series? {
-  proved require series.end() <= names.size
+fn after_carry(segment: Segment, names: [Str]) -> Segment? {
+  proved require segment.end() <= names.size
   claim never panics
   claim terminates
-  claim if result is some(rest) { rest.start == series.end() and rest.has_names(names) }
+  claim if result is some(rest) { rest.start == segment.end() and rest.has_names(names) }
 
-  before = series.formula
-  if before.first_counter < before.digits.radix.pow(before.width) - series.count { return none }
-  start = series.start + series.count
+  before = segment.formula
+  if before.first_counter < before.digits.radix.pow(before.width) - segment.count { return none }
+  start = segment.start + segment.count
   prefix = try names.get(start)?.slice(0, before.prefix.size)
   if not goes_up_by_one(before.prefix, prefix, before.digits) { return none }
   formula = Formula { ..before, prefix, first_counter: 0 }
   count = count_members(formula, names[start..])
-  if count == 0 { none } else { Series { start, count, formula, continues: true } }
+  if count == 0 { none } else { Segment { start, count, formula } }
 }
 
 // Says whether two texts differ only in the digits at their ends, as `id 199` and `id 200` do.
@@ -238,27 +248,31 @@ fn goes_up_by_one(before: [u8], after: [u8], digits: Digits) -> Bool {
 }
 
 // Splits a series into parts, so that the numbers of its long even stretches needn't be listed.
-fn split_by_spacing(series: Series, numbers: [u64], names: ProofOnly<List<Str>>) -> List<Series> {
-  proved require rise(numbers) and numbers.size == names.size and series.has_names(names)
+fn split_by_spacing(
+  segment: Segment,
+  numbers: [u64],
+  names: ProofOnly<List<Str>>,
+) -> List<Segment> {
+  proved require rise(numbers) and numbers.size == names.size and segment.has_names(names)
   claim never panics
   claim terminates
-  claim are_found(result, numbers, names, series.start, series.end())
+  claim are_found(result, numbers, names, segment.start, segment.end())
 
-  var parts = List<Series>(), done = 0
-  while done < series.count {
-    invariant 0 <= done <= series.count
-    invariant are_found(parts, numbers, names, series.start, series.start + done)
+  var parts = List<Segment>(), done = 0
+  while done < segment.count {
+    invariant 0 <= done <= segment.count
+    invariant are_found(parts, numbers, names, segment.start, segment.start + done)
 
-    start = series.start + done
-    (count, spacing) = first_stretch(numbers[start..series.start + series.count])
+    start = segment.start + done
+    (count, spacing) = first_stretch(numbers[start..segment.start + segment.count])
     formula = Formula {
-      ..series.formula,
-      first_counter: series.formula.first_counter + done,
+      ..segment.formula,
+      first_counter: segment.formula.first_counter + done,
       first_number: numbers[start],
       spacing,
     }
 
-    parts.push(Series { start, count, formula, continues: series.continues or done > 0 })
+    parts.push(Segment { start, count, formula })
     done += count
   }
 

@@ -1,17 +1,22 @@
-// Describes the series among symbols that are numbered from 0, as in "3+10 row <07 decimal>".
+// Describes each segment in symbols that are numbered from 0, as in "3+10 row <07 decimal>". It
+// also says how many series there are, unless each segment is one.
 fn describe(names: [Text]) -> List<Text> {
   describe_numbered(List.filled_by(names.size, i => u64(i)), names)
 }
 
 fn describe_numbered(numbers: [u64], names: [Text]) -> List<Text> {
-  find_series(numbers, names.map(name => name[..])).map(series => {
-    formula = series.formula
-    var counter = ""
-    formula.digits.append(formula.first_counter, formula.width, edit counter)
-    "{series.start}+{series.count} {formula.prefix}<{counter} {formula.digits}>{formula.suffix}"
-      + (if formula.spacing is :listed(_) { ", listed" } else { "" })
-      + (if series.continues { ", continued" } else { "" })
-  })
+  series = find_series(numbers, names.map(name => name[..]))
+  var lines = series.segments.map(describe_segment)
+  if series.count != lines.size { lines.push("{series.count} series") }
+  lines
+}
+
+fn describe_segment(segment: Segment) -> Text {
+  formula = segment.formula
+  var counter = ""
+  formula.digits.append(formula.first_counter, formula.width, edit counter)
+  "{segment.start}+{segment.count} {formula.prefix}<{counter} {formula.digits}>{formula.suffix}"
+    + (if formula.spacing is :listed(_) { ", listed" } else { "" })
 }
 
 test "a counter may be decimal or hexadecimal, and stand anywhere in a name" {
@@ -38,10 +43,10 @@ test "a name that's slightly off is left out of the series around it" {
   expect describe(names) == ["0+10 row <10 decimal>", "11+10 row <21 decimal>"]
 }
 
-test "numbers may be any even distance apart, and a new part starts where that changes" {
+test "numbers may be any even distance apart, and a new segment starts where that changes" {
   numbers = List.filled_by(20, i => u64(16 * i + Int(i >= 12)))
   expect describe_numbered(numbers, List.filled_by(20, i => "vector {i + 10}"))
-    == ["0+12 vector <10 decimal>", "12+8 vector <22 decimal>, continued"]
+    == ["0+12 vector <10 decimal>", "12+8 vector <22 decimal>", "1 series"]
 }
 
 test "numbers are listed, except where eight or more are evenly spaced" {
@@ -49,8 +54,9 @@ test "numbers are listed, except where eight or more are evenly spaced" {
     [0, 5] + List.filled_by(8, i => u64(100 + 2 * i)) + List.filled_by(7, i => u64(200 + 2 * i))
   expect describe_numbered(numbers, List.filled_by(17, i => "vector {i + 10}")) == [
     "0+2 vector <10 decimal>, listed",
-    "2+8 vector <12 decimal>, continued",
-    "10+7 vector <20 decimal>, listed, continued",
+    "2+8 vector <12 decimal>",
+    "10+7 vector <20 decimal>, listed",
+    "1 series",
   ]
 }
 
@@ -70,7 +76,7 @@ test "a carry into the prefix goes on with the series, and no other change of pr
   (nines, zeros) = ("9".repeat(14), "0".repeat(14))
   before = List.filled_by(4, i => "id 19{nines}{6 + i}")
   expect describe(before + List.filled_by(4, i => "id 20{zeros}{i}"))
-    == ["0+4 id 19<{nines}6 decimal>, listed", "4+4 id 20<{zeros}0 decimal>, listed, continued"]
+    == ["0+4 id 19<{nines}6 decimal>, listed", "4+4 id 20<{zeros}0 decimal>, listed", "1 series"]
 
   prefix = each("id 10", "id 21", "id 29", "id 30", "id 1a", "ie 00", "id 020", "id 2é")
   expect describe(before + List.filled_by(4, i => "{prefix}{zeros}{i}")) == []

@@ -1,4 +1,4 @@
-// Stores a list of numbers for each series, end to end. The numbers rise, within a list and from
+// Stores a list of numbers for each segment, end to end. The numbers rise, within a list and from
 // each list to the next.
 
 import ./clustered { Clustered }

@@ -1,10 +1,10 @@
-// Stores series as their formulas, and looks up their members in both directions.
+// Stores series as the formulas of their segments, and looks up their members in both directions.
 
 part proofs/series_table
 
 import xxh
 import ./clustered { Clustered }
-import ./formulas { Counter, Digits, Formula, Series, Width, are_in_order }
+import ./formulas { AllSeries, Counter, Digits, Formula, Segment, Width, are_in_order }
 import ./found { Found }
 import ./listed { Listed, rise_throughout }
 import ./loose { Order, Wanted, key_of, key_order, order_of }
@@ -14,12 +14,12 @@ import ./patched { Patched }
 import ./phrases { Phrases }
 import ./scanner as scanning { Reading, Scan, Scanner }
 
-// Where a series has its counter in a loose key, and how it's written. A key can't show that by
+// Where a segment has its counter in a loose key, and how it's written. A key can't show that by
 // itself, since a prefix or a suffix may have digits too, so a lookup tries each shape in the
 // table. Real tables have few, however many series they have.
 data Shape { digits: Digits, width: Width, suffix_size: Size }
 
-// All the members of a series have the same hash, since it leaves out the counter.
+// All the members of a segment have the same hash, since it leaves out the counter.
 fn hash_of(shape_id: Size, prefix_key: [u8], suffix_key: [u8]) -> u64 {
   claim result == hash_for(shape_id, prefix_key, suffix_key)
 
@@ -27,65 +27,64 @@ fn hash_of(shape_id: Size, prefix_key: [u8], suffix_key: [u8]) -> u64 {
 }
 
 pub type SeriesTable {
-  // How many series there are, if the parts of one count as one. Elsewhere each part is a series.
-  pub readonly whole_count: Size,
+  pub readonly series_count: Size,
 
   shapes: List<Shape>,
   by_key: Ordering,
 
-  // Each of these has an item for each series, in number order.
+  // Each of these has an item for each segment, in number order.
   first_numbers: Clustered,
   number_steps: Patched,
   counts: Patched,
   first_counters: Patched,
   shape_ids: Patched,
 
-  // A series that isn't evenly spaced has 0 for its step, and its numbers here.
+  // A segment that isn't evenly spaced has 0 for its step, and its numbers here.
   listed: Listed?,
 
-  // Each series' prefix, and then its suffix.
+  // Each segment's prefix, and then its suffix.
   affixes: Phrases,
 
-  pub readonly all: ProofOnly<List<Series>>,
+  pub readonly segments: ProofOnly<List<Segment>>,
 }
-  claim are_apart(@all) and have_distinct_keys(@all)
+  claim are_apart(@segments) and have_distinct_keys(@segments)
 
-  // Every part of every formula is stored in full.
-  claim @first_numbers.numbers == @all.map(series => series.formula.first_number)
-  claim @number_steps.numbers == @all.map(series => series.formula.spacing.step())
+  // Every formula is stored in full.
+  claim @first_numbers.numbers == @segments.map(segment => segment.formula.first_number)
+  claim @number_steps.numbers == @segments.map(segment => segment.formula.spacing.step())
   claim if @listed is some(listed) {
-    listed.lists == @all.map(series => series.formula.spacing.list())
+    listed.lists == @segments.map(segment => segment.formula.spacing.list())
   } else {
-    every series in @all { series.formula.spacing is :even(_) }
+    every segment in @segments { segment.formula.spacing is :even(_) }
   }
-  claim @counts.size() == @all.size and @first_counters.size() == @all.size
-  claim @shape_ids.size() == @all.size and @affixes.texts.size == 2 * @all.size
-  claim every i, series in @all {
-    @counts.numbers[i] == series.count
-      and @first_counters.numbers[i] == series.formula.first_counter
+  claim @counts.size() == @segments.size and @first_counters.size() == @segments.size
+  claim @shape_ids.size() == @segments.size and @affixes.texts.size == 2 * @segments.size
+  claim every i, segment in @segments {
+    @counts.numbers[i] == segment.count
+      and @first_counters.numbers[i] == segment.formula.first_counter
       and @shapes.get(@shape_ids.numbers[i]) is some(shape)
-      and shape.describes(series.formula)
-      and @affixes.texts[2 * i] == series.formula.prefix
-      and @affixes.texts[2 * i + 1] == series.formula.suffix
+      and shape.describes(segment.formula)
+      and @affixes.texts[2 * i] == segment.formula.prefix
+      and @affixes.texts[2 * i + 1] == segment.formula.suffix
   }
 
-  // The ordering has each series under the hash and in the order that `find` expects.
-  claim @by_key.hashes.size == @all.size
-  claim every i, series in @all {
+  // The ordering has each segment under the hash and in the order that `find` expects.
+  claim @by_key.hashes.size == @segments.size
+  claim every i, segment in @segments {
     @by_key.hashes[i] == hash_for(
       @shape_ids.numbers[i],
-      key_of(series.formula.prefix),
-      key_of(series.formula.suffix),
+      key_of(segment.formula.prefix),
+      key_of(segment.formula.suffix),
     )
   }
-  claim every a in 0..@all.size {
-    every b in 0..@all.size {
+  claim every a in 0..@segments.size {
+    every b in 0..@segments.size {
       if @by_key.precedes(a, b) {
         not sorts_before(
           @shape_ids.numbers[b],
-          @all[b].formula,
+          @segments[b].formula,
           @shape_ids.numbers[a],
-          @all[a].formula,
+          @segments[a].formula,
         )
       }
     }
@@ -97,45 +96,46 @@ spec fn Shape.describes(self, formula: Formula) -> Bool {
     and @suffix_size == key_of(formula.suffix).size
 }
 
-// Each series' numbers all come before the next one's.
-pub spec fn are_apart(all: [Series]) -> Bool {
-  (every series in all {
-    series.is_well_formed() and series.formula.number_of(series.count - 1) <= u64.max_value()
+// Each segment's numbers all come before the next one's.
+pub spec fn are_apart(segments: [Segment]) -> Bool {
+  (every segment in segments {
+    segment.is_well_formed() and segment.formula.number_of(segment.count - 1) <= u64.max_value()
   })
-    and every j in 0..all.size {
+    and every j in 0..segments.size {
       every i in 0..j {
-        all[i].formula.number_of(all[i].count - 1) < all[j].formula.first_number
+        segments[i].formula.number_of(segments[i].count - 1) < segments[j].formula.first_number
       }
     }
 }
 
-pub spec fn have_distinct_keys(all: [Series]) -> Bool {
+pub spec fn have_distinct_keys(segments: [Segment]) -> Bool {
   opaque
-  every j, later in all {
+  every j, later in segments {
     every i in 0..j {
-      every a in 0..all[i].count {
+      every a in 0..segments[i].count {
         every b in 0..later.count {
-          key_of(all[i].formula.name_of(a)) != key_of(later.formula.name_of(b))
+          key_of(segments[i].formula.name_of(a)) != key_of(later.formula.name_of(b))
         }
       }
     }
   }
 }
 
-pub fn SeriesTable.new(all: [Series]) -> SeriesTable {
-  proved require are_apart(all) and have_distinct_keys(all)
+pub fn SeriesTable.new(series: AllSeries) -> SeriesTable {
+  proved require are_apart(series.segments) and have_distinct_keys(series.segments)
   claim never panics
-  claim result.all == all
+  claim result.segments == series.segments
 
-  formulas = all.map(series => series.formula)
+  segments = series.segments
+  formulas = segments.map(segment => segment.formula)
   prefix_keys = formulas.map(formula => loose.key(formula.prefix))
   suffix_keys = formulas.map(formula => loose.key(formula.suffix))
 
-  own_shapes = List.filled_by(all.size, i => {
+  own_shapes = List.filled_by(segments.size, i => {
     Shape { digits: formulas[i].digits, width: formulas[i].width, suffix_size: suffix_keys[i].size }
   })
 
-  var shapes = number_shapes(own_shapes, all), shape_ids = List<Size>(), affixes = List<Str>()
+  var shapes = number_shapes(own_shapes, segments), shape_ids = List<Size>(), affixes = List<Str>()
   for i, formula in formulas {
     invariant every shape, id in shapes { shapes.keys().get(id) == shape }
     invariant shape_ids.size == i and affixes.size == 2 * i
@@ -161,30 +161,30 @@ pub fn SeriesTable.new(all: [Series]) -> SeriesTable {
     hashes.push(hash_of(id, prefix_keys[i], suffix_keys[i]))
   }
 
-  sort_keys = List.filled_by(all.size, i => {
+  sort_keys = List.filled_by(segments.size, i => {
     (shape_ids[i], prefix_keys[i][..], suffix_keys[i][..], formulas[i].first_counter)
   })
 
   lists = formulas.map(formula => formula.spacing.list())
-  proof lists_rise(all)
+  proof lists_rise(segments)
   SeriesTable {
-    whole_count: all.count(series => not series.continues),
+    series_count: series.count,
     shapes: shapes.keys(),
     by_key: Ordering(hashes, sort_keys),
     first_numbers: Clustered(formulas.map(formula => formula.first_number)),
     number_steps: Patched(formulas.map(formula => formula.spacing.step())),
-    counts: Patched(all.map(series => u64(series.count))),
+    counts: Patched(segments.map(segment => u64(segment.count))),
     first_counters: Patched(formulas.map(formula => u64(formula.first_counter))),
     shape_ids: Patched(shape_ids.map(id => u64(id))),
     listed: if lists.all(list => list.is_empty()) { none } else { Listed(lists) },
     affixes: Phrases(affixes),
-    all: proof_only(all),
+    segments: proof_only(segments),
   }
 }
 
 // A lookup tries the shapes in order, so those with the most members get the first ids.
-fn number_shapes(own_shapes: [Shape], all: [Series]) -> Map<Shape, Size> {
-  proved require own_shapes.size == all.size
+fn number_shapes(own_shapes: [Shape], segments: [Segment]) -> Map<Shape, Size> {
+  proved require own_shapes.size == segments.size
   claim never panics
   claim every shape, id in result { result.keys().get(id) == shape }
 
@@ -192,7 +192,7 @@ fn number_shapes(own_shapes: [Shape], all: [Series]) -> Map<Shape, Size> {
   for i, shape in own_shapes {
     invariant every _, total in members { 0 <= total <= i * (1 << 56) }
 
-    members.get_or_insert(shape, 0) += i128(all[i].count)
+    members.get_or_insert(shape, 0) += i128(segments[i].count)
   }
 
   var ids = Map<Shape, Size>()
@@ -205,73 +205,74 @@ fn number_shapes(own_shapes: [Shape], all: [Series]) -> Map<Shape, Size> {
   ids
 }
 
-// Returns which member of a series has this number, if any.
-inline fn SeriesTable.member_with(self, series: Int, first: u64, number: u64) -> u64? {
-  proved require 0 <= series < @all.size and @all[series].formula.first_number == first <= number
+// Returns which member of a segment has this number, if any.
+inline fn SeriesTable.member_with(self, segment: Int, first: u64, number: u64) -> u64? {
+  proved require 0 <= segment < @segments.size
+    and @segments[segment].formula.first_number == first <= number
   claim never panics
   claim terminates
   claim if result is some(member) {
-    member < @all[series].count and @all[series].formula.number_of(member) == number
+    member < @segments[segment].count and @segments[segment].formula.number_of(member) == number
   }
 
-  claim every member in 0..@all[series].count {
-    if @all[series].formula.number_of(member) == number {
+  claim every member in 0..@segments[segment].count {
+    if @segments[segment].formula.number_of(member) == number {
       result is some(found) and found == member
     }
   }
 
-  step = @number_steps.get(series)
+  step = @number_steps.get(segment)
   member = if step == 0 and @listed is some(listed) {
-    try listed.member_with(series, number)
+    try listed.member_with(segment, number)
   } else {
     offset = number - first
     if offset % step != 0 { return none }
     offset / step
   }
 
-  if member < @counts.get(series) { member } else { none }
+  if member < @counts.get(segment) { member } else { none }
 }
 
-inline fn SeriesTable.number_at(self, series: Int, member: u64) -> u64 {
-  proved require 0 <= series < @all.size and member < @all[series].count
+inline fn SeriesTable.number_at(self, segment: Int, member: u64) -> u64 {
+  proved require 0 <= segment < @segments.size and member < @segments[segment].count
   claim never panics
-  claim result == @all[series].formula.number_of(member)
+  claim result == @segments[segment].formula.number_of(member)
 
-  proof is_in_range(@all[series], member)
-  step = @number_steps.get(series)
-  if step == 0 and @listed is some(listed) { return listed.number_at(series, member) }
-  @first_numbers.get(series) + member * step
+  proof is_in_range(@segments[segment], member)
+  step = @number_steps.get(segment)
+  if step == 0 and @listed is some(listed) { return listed.number_at(segment, member) }
+  @first_numbers.get(segment) + member * step
 }
 
 // Adds the name of the member that has this number. Returns false if there's none.
 pub fn SeriesTable.append_name(self, number: u64, edit out: Text) -> Bool {
   claim never panics
   claim terminates
-  claim every series in @all {
-    every member in 0..series.count {
-      if series.formula.number_of(member) == number {
-        result and out == old out + series.formula.name_of(member)
+  claim every segment in @segments {
+    every member in 0..segment.count {
+      if segment.formula.number_of(member) == number {
+        result and out == old out + segment.formula.name_of(member)
       }
     }
   } by {
-    is_only_place(@all, series, member, number)
+    is_only_place(@segments, segment, member, number)
   }
 
   claim if result {
-    any series in @all {
-      any member in 0..series.count { series.formula.number_of(member) == number }
+    any segment in @segments {
+      any member in 0..segment.count { segment.formula.number_of(member) == number }
     }
   } else {
     out == old out
   }
 
-  (series, first) = @first_numbers.last_at_most(number) else return false
-  member = @member_with(series, first, number) else return false
-  proof counters_fit(@all[series])
-  shape = @shapes[Int(@shape_ids.get(series))]
-  @affixes.append(2 * series, edit out)
-  shape.digits.append(Int(@first_counters.get(series) + member), shape.width, edit out)
-  @affixes.append(2 * series + 1, edit out)
+  (segment, first) = @first_numbers.last_at_most(number) else return false
+  member = @member_with(segment, first, number) else return false
+  proof counters_fit(@segments[segment])
+  shape = @shapes[Int(@shape_ids.get(segment))]
+  @affixes.append(2 * segment, edit out)
+  shape.digits.append(Int(@first_counters.get(segment) + member), shape.width, edit out)
+  @affixes.append(2 * segment + 1, edit out)
   true
 }
 
@@ -281,25 +282,25 @@ pub fn SeriesTable.find(self, key: Wanted) -> u64? {
   claim never panics
   claim terminates
   claim if result is some(number) {
-    any series in @all {
-      any member in 0..series.count {
-        key_of(series.formula.name_of(member)) == key.bytes()
-          and series.formula.number_of(member) == number
+    any segment in @segments {
+      any member in 0..segment.count {
+        key_of(segment.formula.name_of(member)) == key.bytes()
+          and segment.formula.number_of(member) == number
       }
     }
   } else {
-    every series in @all { not has_key(series, key.bytes()) }
+    every segment in @segments { not has_key(segment, key.bytes()) }
   }
 
   for id, shape in @shapes {
-    invariant every i, series in @all {
-      @shape_ids.numbers[i] >= id or not has_key(series, key.bytes())
+    invariant every i, segment in @segments {
+      @shape_ids.numbers[i] >= id or not has_key(segment, key.bytes())
     }
 
-    prove every i, series in @all {
-      if @shape_ids.numbers[i] == id and has_key(series, key.bytes()) { @leads_to(i, key.bytes()) }
+    prove every i, segment in @segments {
+      if @shape_ids.numbers[i] == id and has_key(segment, key.bytes()) { @leads_to(i, key.bytes()) }
     } by {
-      key_leads_to_series(self, i, key.bytes())
+      key_leads_to_segment(self, i, key.bytes())
     }
 
     end = key.size - shape.suffix_size
@@ -307,15 +308,15 @@ pub fn SeriesTable.find(self, key: Wanted) -> u64? {
     if start < 0 { continue }
     counter = key.bytes()[start..end].parse_digits(shape.digits.radix) else continue
     (prefix, suffix) = (key.part(0, start), key.part(end, key.size))
-    series = @search(id, prefix, suffix, counter) else continue
-    proof match_is_member(self, series, id, key.bytes(), counter)
-    return @number_at(series, u64(counter) - @first_counters.get(series))
+    segment = @search(id, prefix, suffix, counter) else continue
+    proof match_is_member(self, segment, id, key.bytes(), counter)
+    return @number_at(segment, u64(counter) - @first_counters.get(segment))
   }
 
   none
 }
 
-// Returns the series that has this shape and these affixes, and whose counters include this one.
+// Returns the segment that has this shape and these affixes, and whose counters include this one.
 inline fn SeriesTable.search(
   self,
   shape_id: Size,
@@ -324,16 +325,17 @@ inline fn SeriesTable.search(
   counter: Counter,
 ) -> Int? {
   claim if result is some(i) {
-    0 <= i < @all.size and @order(i, shape_id, prefix.bytes(), suffix.bytes(), counter) == :same
+    0 <= i < @segments.size
+      and @order(i, shape_id, prefix.bytes(), suffix.bytes(), counter) == :same
   } else {
-    every i in 0..@all.size {
+    every i in 0..@segments.size {
       not @is_found(i, shape_id, prefix.bytes(), suffix.bytes(), counter)
     }
   }
 
   hash = hash_of(shape_id, prefix.bytes(), suffix.bytes())
-  match @by_key.find(hash, series => @compare(series, shape_id, prefix, suffix, counter)) {
-    :found(series) => series
+  match @by_key.find(hash, segment => @compare(segment, shape_id, prefix, suffix, counter)) {
+    :found(segment) => segment
     :between(below, above) => {
       // A proof only knows the comparisons that were made, so it has to be shown which.
       prove if below is some(i) {
@@ -349,50 +351,53 @@ inline fn SeriesTable.search(
   }
 }
 
-// This has to follow the order of the sort keys in `new`. Two series that agree up to their
+// This has to follow the order of the sort keys in `new`. Two segments that agree up to their
 // counters can't share a counter, since a table with two names that match is refused.
 fn SeriesTable.compare(
   self,
-  series: Int,
+  segment: Int,
   shape_id: Int,
   prefix: Wanted,
   suffix: Wanted,
   counter: Counter,
 ) -> Order {
-  require 0 <= series < @size()
+  require 0 <= segment < @segment_count()
   claim never panics
   claim terminates
-  claim result == @order(series, shape_id, prefix.bytes(), suffix.bytes(), counter)
+  claim result == @order(segment, shape_id, prefix.bytes(), suffix.bytes(), counter)
 
-  var order = order_of(Int(@shape_ids.get(series)), shape_id)
-  if order == :same { order = @affixes.compare(2 * series, prefix) }
-  if order == :same { order = @affixes.compare(2 * series + 1, suffix) }
+  var order = order_of(Int(@shape_ids.get(segment)), shape_id)
+  if order == :same { order = @affixes.compare(2 * segment, prefix) }
+  if order == :same { order = @affixes.compare(2 * segment + 1, suffix) }
   if order != :same { return order }
 
-  member = counter - Int(@first_counters.get(series))
-  if member < 0 { :after } else if member < Int(@counts.get(series)) { :same } else { :before }
+  member = counter - Int(@first_counters.get(segment))
+  if member < 0 { :after } else if member < Int(@counts.get(segment)) { :same } else { :before }
 }
 
 // Finds the members whose names match a query.
 pub fn SeriesTable.matches(self, scanner: Scanner) -> Found {
   claim never panics
   claim terminates
-  claim every series in @all { has_fits(result, series.formula, series.count, scanner) }
+  claim every segment in @segments { has_fits(result, segment.formula, segment.count, scanner) }
   claim every number: u64 {
     result.fit_at(number) is :miss
-      or any series in @all { has_number(series.formula, series.count, number) }
+      or any segment in @segments { has_number(segment.formula, segment.count, number) }
   }
 
   var found = Found()
-  for series in 0..@size() {
-    invariant every i in 0..series { has_fits(found, @all[i].formula, @all[i].count, scanner) }
-    invariant every number: u64 {
-      found.fit_at(number) is :miss
-        or any i in 0..series { has_number(@all[i].formula, @all[i].count, number) }
+  for segment in 0..@segment_count() {
+    invariant every i in 0..segment {
+      has_fits(found, @segments[i].formula, @segments[i].count, scanner)
     }
 
-    proof comes_after(@all, series)
-    @add_members(series, scanner, edit found)
+    invariant every number: u64 {
+      found.fit_at(number) is :miss
+        or any i in 0..segment { has_number(@segments[i].formula, @segments[i].count, number) }
+    }
+
+    proof comes_after(@segments, segment)
+    @add_members(segment, scanner, edit found)
   }
 
   found
@@ -401,27 +406,27 @@ pub fn SeriesTable.matches(self, scanner: Scanner) -> Found {
 // The prefix is read once, and all but a counter's last digit are read only when they change. The
 // suffix is read again only when a counter leaves a different scan than the one before, which is
 // seldom, since the counters that a term fits are next to each other.
-fn SeriesTable.add_members(self, series: Int, scanner: Scanner, edit found: Found) {
-  spec formula = @all[series].formula
+fn SeriesTable.add_members(self, segment: Int, scanner: Scanner, edit found: Found) {
+  spec formula = @segments[segment].formula
 
-  proved require 0 <= series < @all.size
+  proved require 0 <= segment < @segments.size
   proved require every number: u64 {
     number < formula.first_number or found.fit_at(number) is :miss
   }
 
   claim never panics
   claim terminates
-  claim has_added(old found, found, formula, @all[series].count, scanner)
+  claim has_added(old found, found, formula, @segments[segment].count, scanner)
 
-  proof counters_fit(@all[series])
-  shape = @shapes[Int(@shape_ids.get(series))]
+  proof counters_fit(@segments[segment])
+  shape = @shapes[Int(@shape_ids.get(segment))]
   digits = shape.digits
   var prefix = "", suffix = ""
-  @affixes.append(2 * series, edit prefix)
-  @affixes.append(2 * series + 1, edit suffix)
+  @affixes.append(2 * segment, edit prefix)
+  @affixes.append(2 * segment + 1, edit suffix)
   after_prefix = scanner.read(Scan(), prefix)
 
-  (first, count) = (Int(@first_counters.get(series)), Int(@counts.get(series)))
+  (first, count) = (Int(@first_counters.get(segment)), Int(@counts.get(segment)))
   var member = 0, leading = ""
 
   // The digits 0 to 9 never leave the same scan as a to f, so each kind has a reading of its own.
@@ -442,8 +447,8 @@ fn SeriesTable.add_members(self, series: Int, scanner: Scanner, edit found: Foun
 
       proof {
         reads_member(formula, member, tens, digit, scanner)
-        comes_next(@all[series], member)
-        is_in_range(@all[series], member)
+        comes_next(@segments[segment], member)
+        is_in_range(@segments[segment], member)
       }
 
       var scan = scanner.read_char(after_leading, Char(digits.alphabet[digit]))
@@ -455,14 +460,14 @@ fn SeriesTable.add_members(self, series: Int, scanner: Scanner, edit found: Foun
       fit = scanner.fit(scan)
       prove fit == scanner.fit_of(formula.name_of(member))
       spec before = found
-      if fit is not :miss { found.add(@number_at(series, u64(member)), fit) }
-      proof adds_member(old found, before, found, @all[series], member, scanner)
+      if fit is not :miss { found.add(@number_at(segment, u64(member)), fit) }
+      proof adds_member(old found, before, found, @segments[segment], member, scanner)
       member += 1
     }
   }
 }
 
-fn SeriesTable.size(self) -> Size { @counts.size() }
+fn SeriesTable.segment_count(self) -> Size { @counts.size() }
 
 // A Shape is three fields, each of at most eight bytes.
 const shape_bytes = 24

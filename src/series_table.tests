@@ -1,19 +1,24 @@
 import ./formulas { Formula }
 
-// Looks up a series' first, middle and last members both ways, and what lies just past its ends.
-fn expect_members(table: SeriesTable, series: Series) {
-  formula = series.formula
-  for member in [-1, 0, series.count / 2, series.count - 1, series.count] {
+// Each segment here is a whole series.
+fn table_of(segments: [Segment]) -> SeriesTable {
+  SeriesTable(AllSeries { segments, count: segments.size })
+}
+
+// Looks up a segment's first, middle and last members both ways, and what lies just past its ends.
+fn expect_members(table: SeriesTable, segment: Segment) {
+  formula = segment.formula
+  for member in [-1, 0, segment.count / 2, segment.count - 1, segment.count] {
     digits = (formula.first_counter + member).to_radix(formula.digits.radix, formula.width)
     counter = if formula.digits is :upper_hex { digits.upper_ascii() } else { digits }
     name = "{formula.prefix}{counter}{formula.suffix}"
-    :even(step) = formula.spacing else panic("these tests' series are even")
+    :even(step) = formula.spacing else panic("these tests' segments are even")
     number = u64(i128(formula.first_number) + i128(step) * i128(member))
 
     var stored = ""
     is_named = table.append_name(number, edit stored)
     found = loose.with_key(name, key => table.find(key))
-    if 0 <= member < series.count {
+    if 0 <= member < segment.count {
       expect is_named and stored == name and found == number
     } else {
       expect not is_named and stored == "" and found is none
@@ -32,22 +37,22 @@ test "a series keeps all the bits of its counter, its count and its numbers" (di
     spacing: :even(1),
   }
 
-  for series in [
-    Series { start: 0, count: 1 << 45, formula },
-    Series {
+  for segment in [
+    Segment { start: 0, count: 1 << 45, formula },
+    Segment {
       start: 0,
       count: 70_000,
       formula: Formula { ..formula, spacing: :even((1 << 40) - 1) },
     },
   ] {
-    expect_members(SeriesTable([series]), series)
+    expect_members(table_of([segment]), segment)
   }
 }
 
 test "series of more than 256 shapes are told apart" {
   suffixes = List.filled_by(7, size => "z".repeat(size))
   prefixes = Digits.all.map(digits => "{digits} ")
-  var all = List<Series>()
+  var segments = List<Segment>()
   for digits in Digits.all {
     for suffix in suffixes {
       for width in 2..=15 {
@@ -57,22 +62,22 @@ test "series of more than 256 shapes are told apart" {
           digits,
           width,
           first_counter: 3,
-          first_number: u64(100 * all.size + 1),
+          first_number: u64(100 * segments.size + 1),
           spacing: :even(1),
         }
 
-        all.push(Series { start: 20 * all.size, count: 20, formula })
+        segments.push(Segment { start: 20 * segments.size, count: 20, formula })
       }
     }
   }
 
-  table = SeriesTable(all)
+  table = table_of(segments)
   expect table.shapes.size == 294
-  for series in all { expect_members(table, series) }
+  for segment in segments { expect_members(table, segment) }
 }
 
 test "the shapes that have the most members are tried first" {
-  all = [(2, 30), (3, 40), (2, 30), (4, 9)].map(((width, count)) => {
+  segments = [(2, 30), (3, 40), (2, 30), (4, 9)].map(((width, count)) => {
     formula = Formula {
       prefix: "row ",
       suffix: "",
@@ -83,10 +88,14 @@ test "the shapes that have the most members are tried first" {
       spacing: :even(1),
     }
 
-    Series { start: 0, count, formula }
+    Segment { start: 0, count, formula }
   })
 
-  shapes =
-    all.map(series => Shape { digits: :decimal, width: series.formula.width, suffix_size: 0 })
-  expect number_shapes(shapes, all).keys().map(shape => shape.width) == [2, 3, 4]
+  shapes = segments.map(segment => Shape {
+    digits: :decimal,
+    width: segment.formula.width,
+    suffix_size: 0,
+  })
+
+  expect number_shapes(shapes, segments).keys().map(shape => shape.width) == [2, 3, 4]
 }

@@ -8,7 +8,7 @@ spec fn has_only(found: Found, symbols: [Symbol]) -> Bool {
 
 // Each symbol is found either among the singles or among the series, and as its name would be.
 proof fn scans_join(table: Table, scanner: Scanner, singles: Found, members: Found) {
-  spec (numbers, all) = (table.numbering.numbers, table.series.all)
+  spec (numbers, segments) = (table.numbering.numbers, table.series.segments)
 
   require numbers.size == table.names.texts.size
   require every i, number in numbers {
@@ -16,10 +16,10 @@ proof fn scans_join(table: Table, scanner: Scanner, singles: Found, members: Fou
   }
 
   require every number: u64 { singles.fit_at(number) is :miss or numbers.has(number) }
-  require every series in all { has_fits(members, series.formula, series.count, scanner) }
+  require every segment in segments { has_fits(members, segment.formula, segment.count, scanner) }
   require every number: u64 {
     members.fit_at(number) is :miss
-      or any series in all { has_number(series.formula, series.count, number) }
+      or any segment in segments { has_number(segment.formula, segment.count, number) }
   }
 
   claim every number: u64 {

@@ -1,47 +1,49 @@
 part of series_table
 
-// A member's number is past its own series' start and before any later one's.
-proof fn is_only_place(all: [Series], series: Series, member: Int, number: Int) {
-  spec formula = series.formula
+// A member's number is past its own segment's start and before any later one's.
+proof fn is_only_place(segments: [Segment], segment: Segment, member: Int, number: Int) {
+  spec formula = segment.formula
 
-  require are_apart(all)
+  require are_apart(segments)
 
-  claim if all.has(series) and 0 <= member < series.count and formula.number_of(member) == number {
-    formula.first_number <= number <= formula.number_of(series.count - 1)
+  claim if segments.has(segment)
+      and 0 <= member < segment.count
+      and formula.number_of(member) == number {
+    formula.first_number <= number <= formula.number_of(segment.count - 1)
   }
 }
 
-proof fn is_in_range(series: Series, member: Int) {
-  spec formula = series.formula
+proof fn is_in_range(segment: Segment, member: Int) {
+  spec formula = segment.formula
 
-  require series.is_well_formed(), 0 <= member < series.count
+  require segment.is_well_formed(), 0 <= member < segment.count
 
-  claim formula.first_number <= formula.number_of(member) <= formula.number_of(series.count - 1)
+  claim formula.first_number <= formula.number_of(member) <= formula.number_of(segment.count - 1)
 }
 
-proof fn lists_rise(all: [Series]) {
-  require are_apart(all)
-  claim rise_throughout(all.map(series => series.formula.spacing.list()))
+proof fn lists_rise(segments: [Segment]) {
+  require are_apart(segments)
+  claim rise_throughout(segments.map(segment => segment.formula.spacing.list()))
 }
 
-pub proof fn found_series_are_apart(all: [Series], numbers: [u64], names: [Str]) {
-  require rise(numbers), are_in_order(all)
-  require every series in all {
-    series.is_well_formed() and series.is_true_of(numbers, names)
+pub proof fn found_segments_are_apart(segments: [Segment], numbers: [u64], names: [Str]) {
+  require rise(numbers), are_in_order(segments)
+  require every segment in segments {
+    segment.is_well_formed() and segment.is_true_of(numbers, names)
   }
 
-  claim are_apart(all)
+  claim are_apart(segments)
 
-  prove every series in all {
-    numbers[series.start] == series.formula.first_number
-      and numbers[series.end() - 1] == series.formula.number_of(series.count - 1)
+  prove every segment in segments {
+    numbers[segment.start] == segment.formula.first_number
+      and numbers[segment.end() - 1] == segment.formula.number_of(segment.count - 1)
   }
 }
 
-pub proof fn found_series_have_distinct_keys(all: [Series], numbers: [u64], names: [Str]) {
-  require names.all_distinct(name => key_of(name)), are_in_order(all)
-  require every series in all { series.is_true_of(numbers, names) }
-  claim have_distinct_keys(all)
+pub proof fn found_segments_have_distinct_keys(segments: [Segment], numbers: [u64], names: [Str]) {
+  require names.all_distinct(name => key_of(name)), are_in_order(segments)
+  require every segment in segments { segment.is_true_of(numbers, names) }
+  claim have_distinct_keys(segments)
 }
 
 spec fn hash_for(shape_id: Int, prefix_key: [u8], suffix_key: [u8]) -> u64 {
@@ -56,11 +58,11 @@ spec fn sorts_before(a_shape: Int, a: Formula, b_shape: Int, b: Formula) -> Bool
   a.first_counter < b.first_counter
 }
 
-spec fn has_key(series: Series, key: [u8]) -> Bool {
-  any member in 0..series.count { key_of(series.formula.name_of(member)) == key }
+spec fn has_key(segment: Segment, key: [u8]) -> Bool {
+  any member in 0..segment.count { key_of(segment.formula.name_of(member)) == key }
 }
 
-// What `compare` works out from the stored series.
+// What `compare` works out from the stored segment.
 spec fn SeriesTable.order(
   self,
   i: Int,
@@ -71,9 +73,9 @@ spec fn SeriesTable.order(
 ) -> Order {
   opaque
 
-  require 0 <= i < @all.size
+  require 0 <= i < @segments.size
 
-  formula = @all[i].formula
+  formula = @segments[i].formula
   if @shape_ids.numbers[i] != shape_id {
     return if @shape_ids.numbers[i] < shape_id { :before } else { :after }
   }
@@ -81,12 +83,12 @@ spec fn SeriesTable.order(
   if key_of(formula.prefix) != prefix { return key_order(key_of(formula.prefix), prefix) }
   if key_of(formula.suffix) != suffix { return key_order(key_of(formula.suffix), suffix) }
   if counter < formula.first_counter { return :after }
-  if counter < formula.first_counter + @all[i].count { :same } else { :before }
+  if counter < formula.first_counter + @segments[i].count { :same } else { :before }
 }
 
-// The key can be cut by series i's shape, and a search for its parts finds that series.
+// The key can be cut by segment i's shape, and a search for its parts finds that segment.
 spec fn SeriesTable.leads_to(self, i: Int, key: [u8]) -> Bool {
-  require 0 <= i < @all.size
+  require 0 <= i < @segments.size
 
   id = @shape_ids.numbers[i]
   shape = @shapes[id]
@@ -97,7 +99,7 @@ spec fn SeriesTable.leads_to(self, i: Int, key: [u8]) -> Bool {
   @is_found(i, id, key[..start], key[end..], counter)
 }
 
-// Series i has the hash that's searched for, and no comparison points away from it.
+// Segment i has the hash that's searched for, and no comparison points away from it.
 spec fn SeriesTable.is_found(
   self,
   i: Int,
@@ -108,50 +110,50 @@ spec fn SeriesTable.is_found(
 ) -> Bool {
   opaque
 
-  require 0 <= i < @all.size
+  require 0 <= i < @segments.size
 
-  @by_key.hashes[i] == hash_for(id, prefix, suffix) and every other in 0..@all.size {
+  @by_key.hashes[i] == hash_for(id, prefix, suffix) and every other in 0..@segments.size {
     order = @order(other, id, prefix, suffix, counter)
     not ((other == i or @by_key.precedes(other, i)) and order == :after)
       and not ((other == i or @by_key.precedes(i, other)) and order == :before)
   }
 }
 
-proof fn key_leads_to_series(table: SeriesTable, i: Int, key: [u8]) {
-  require 0 <= i < table.all.size
-  claim if has_key(table.all[i], key) { table.leads_to(i, key) }
+proof fn key_leads_to_segment(table: SeriesTable, i: Int, key: [u8]) {
+  require 0 <= i < table.segments.size
+  claim if has_key(table.segments[i], key) { table.leads_to(i, key) }
 
-  prove every member in 0..table.all[i].count {
-    table.leads_to(i, key_of(table.all[i].formula.name_of(member)))
+  prove every member in 0..table.segments[i].count {
+    table.leads_to(i, key_of(table.segments[i].formula.name_of(member)))
   } by {
-    member_leads_to_series(table, i, member)
+    member_leads_to_segment(table, i, member)
   }
 }
 
-proof fn member_leads_to_series(table: SeriesTable, i: Int, member: Int) {
-  require 0 <= i < table.all.size, 0 <= member < table.all[i].count
-  claim table.leads_to(i, key_of(table.all[i].formula.name_of(member)))
+proof fn member_leads_to_segment(table: SeriesTable, i: Int, member: Int) {
+  require 0 <= i < table.segments.size, 0 <= member < table.segments[i].count
+  claim table.leads_to(i, key_of(table.segments[i].formula.name_of(member)))
 
-  formula = table.all[i].formula
+  formula = table.segments[i].formula
   id = table.shape_ids.numbers[i]
   counter = formula.first_counter + member
   (prefix, suffix) = (key_of(formula.prefix), key_of(formula.suffix))
-  cuts_member(table.all[i], member)
-  prove every other in 0..table.all.size {
+  cuts_member(table.segments[i], member)
+  prove every other in 0..table.segments.size {
     order = table.order(other, id, prefix, suffix, counter)
     not (table.by_key.precedes(other, i) and order == :after)
       and not (table.by_key.precedes(i, other) and order == :before)
   } by {
-    points_to_series(table, i, other, counter)
+    points_to_segment(table, i, other, counter)
   }
 }
 
-proof fn cuts_member(series: Series, member: Int) {
-  spec formula = series.formula
+proof fn cuts_member(segment: Segment, member: Int) {
+  spec formula = segment.formula
   spec key = key_of(formula.name_of(member))
   spec start = key_of(formula.prefix).size
 
-  require series.is_well_formed(), 0 <= member < series.count
+  require segment.is_well_formed(), 0 <= member < segment.count
 
   claim key.size == start + formula.width + key_of(formula.suffix).size
   claim key[..start] == key_of(formula.prefix)
@@ -161,13 +163,13 @@ proof fn cuts_member(series: Series, member: Int) {
 
   formulas.key_of_member(formula, member)
   formulas.counter_reads_back(formula.digits, formula.first_counter + member, formula.width)
-  counters_fit(series)
+  counters_fit(segment)
 }
 
-// A later series with the same affixes can't start among this one's counters, or the two would
+// A later segment with the same affixes can't start among this one's counters, or the two would
 // share a key.
-proof fn points_to_series(table: SeriesTable, i: Int, other: Int, counter: Int) {
-  spec formula = table.all[i].formula
+proof fn points_to_segment(table: SeriesTable, i: Int, other: Int, counter: Int) {
+  spec formula = table.segments[i].formula
   spec order = table.order(
     other,
     table.shape_ids.numbers[i],
@@ -176,13 +178,13 @@ proof fn points_to_series(table: SeriesTable, i: Int, other: Int, counter: Int) 
     counter,
   )
 
-  require 0 <= i < table.all.size, 0 <= other < table.all.size
-  require 0 <= counter - formula.first_counter < table.all[i].count
+  require 0 <= i < table.segments.size, 0 <= other < table.segments.size
+  require 0 <= counter - formula.first_counter < table.segments[i].count
 
   claim if table.by_key.precedes(other, i) { order != :after }
   claim if table.by_key.precedes(i, other) { order != :before }
 
-  theirs = table.all[other].formula
+  theirs = table.segments[other].formula
   member = theirs.first_counter - formula.first_counter
   formulas.key_of_member(theirs, 0)
   formulas.key_of_member(formula, member)
@@ -193,24 +195,28 @@ proof fn match_is_member(table: SeriesTable, i: Int, id: Int, key: [u8], counter
   spec end = key.size - shape.suffix_size
   spec start = end - shape.width
 
-  require 0 <= i < table.all.size, 0 <= id < table.shapes.size, start >= 0
+  require 0 <= i < table.segments.size, 0 <= id < table.shapes.size, start >= 0
   require every byte in key { byte is not 'A'..='Z' }
   require key[start..end].parse_digits(shape.digits.radix) == counter
   require table.order(i, id, key[..start], key[end..], counter) == :same
 
-  claim 0 <= counter - table.all[i].formula.first_counter < table.all[i].count
-  claim key_of(table.all[i].formula.name_of(counter - table.all[i].formula.first_counter)) == key
+  claim 0 <= counter - table.segments[i].formula.first_counter < table.segments[i].count
+  claim key_of(table.segments[i].formula.name_of(counter - table.segments[i].formula.first_counter))
+    == key
 
-  formulas.key_of_member(table.all[i].formula, counter - table.all[i].formula.first_counter)
+  formulas.key_of_member(
+    table.segments[i].formula,
+    counter - table.segments[i].formula.first_counter,
+  )
   formulas.counter_has_one_key(shape.digits, key[start..end])
 }
 
-proof fn counters_fit(series: Series) {
-  spec formula = series.formula
+proof fn counters_fit(segment: Segment) {
+  spec formula = segment.formula
 
-  require series.is_well_formed()
+  require segment.is_well_formed()
 
-  claim formula.first_counter + series.count <= 1 << 60
+  claim formula.first_counter + segment.count <= 1 << 60
 }
 
 pub spec fn has_number(formula: Formula, count: Int, number: u64) -> Bool {
@@ -244,13 +250,13 @@ proof fn adds_member(
   first: Found,
   before: Found,
   found: Found,
-  series: Series,
+  segment: Segment,
   member: Int,
   scanner: Scanner,
 ) {
-  spec formula = series.formula
+  spec formula = segment.formula
 
-  require series.is_well_formed(), 0 <= member < series.count
+  require segment.is_well_formed(), 0 <= member < segment.count
   require has_added(first, before, formula, member, scanner)
   require every number: u64 {
     found.fit_at(number)
@@ -264,23 +270,23 @@ proof fn adds_member(
   claim has_added(first, found, formula, member + 1, scanner)
 }
 
-proof fn comes_next(series: Series, member: Int) {
-  require series.is_well_formed(), 0 <= member < series.count
+proof fn comes_next(segment: Segment, member: Int) {
+  require segment.is_well_formed(), 0 <= member < segment.count
   claim every earlier in 0..member {
-    series.formula.number_of(earlier) < series.formula.number_of(member)
+    segment.formula.number_of(earlier) < segment.formula.number_of(member)
   }
 }
 
-proof fn comes_after(all: [Series], next: Int) {
-  require are_apart(all), 0 <= next < all.size
+proof fn comes_after(segments: [Segment], next: Int) {
+  require are_apart(segments), 0 <= next < segments.size
   claim every i in 0..next {
-    every member in 0..all[i].count {
-      all[i].formula.number_of(member) < all[next].formula.first_number
+    every member in 0..segments[i].count {
+      segments[i].formula.number_of(member) < segments[next].formula.first_number
     }
   }
 
-  claim every member in 0..all[next].count {
-    all[next].formula.first_number <= all[next].formula.number_of(member)
+  claim every member in 0..segments[next].count {
+    segments[next].formula.first_number <= segments[next].formula.number_of(member)
   }
 }
 

@@ -11,23 +11,23 @@ spec fn is_given(symbols: [Symbol], number: Int, name: [u8]) -> Bool {
 }
 
 // The single symbols, which have these numbers and names, and the series' members are the symbols.
-spec fn stores_just(symbols: [Symbol], numbers: [u64], names: [[u8]], all: [Series]) -> Bool {
+spec fn stores_just(symbols: [Symbol], numbers: [u64], names: [[u8]], segments: [Segment]) -> Bool {
   opaque
   numbers.size == names.size
     and (every i, name in names { is_given(symbols, numbers[i], name) })
-    and (every series in all {
-      every member in 0..series.count {
-        is_given(symbols, series.formula.number_of(member), series.formula.name_of(member))
+    and (every segment in segments {
+      every member in 0..segment.count {
+        is_given(symbols, segment.formula.number_of(member), segment.formula.name_of(member))
       }
     })
     and every symbol in symbols {
       (any i in 0..names.size { numbers[i] == symbol.number and names[i] == symbol.name })
-        or any series in all { has_member(series, symbol) }
+        or any segment in segments { has_member(segment, symbol) }
     }
 }
 
-spec fn has_member(series: Series, symbol: Symbol) -> Bool {
-  any member in 0..series.count { series.formula.gives(member, symbol.number, symbol.name) }
+spec fn has_member(segment: Segment, symbol: Symbol) -> Bool {
+  any member in 0..segment.count { segment.formula.gives(member, symbol.number, symbol.name) }
 }
 
 proof fn singles_and_series_are_all(
@@ -36,19 +36,24 @@ proof fn singles_and_series_are_all(
   numbers: [u64],
   names: [Str],
   singles: [Int],
-  all: [Series],
+  segments: [Segment],
 ) {
-  require is_permutation(sorted, symbols), are_those_outside(singles, all, sorted.size)
+  require is_permutation(sorted, symbols), are_those_outside(singles, segments, sorted.size)
   require numbers.size == sorted.size, names.size == sorted.size
   require every i, symbol in sorted { numbers[i] == symbol.number and names[i] == symbol.name }
-  require every series in all { series.is_true_of(numbers, names) }
-  claim stores_just(symbols, singles.map(i => numbers[i]), singles.map(i => names[i].bytes), all)
+  require every segment in segments { segment.is_true_of(numbers, names) }
+  claim stores_just(
+    symbols,
+    singles.map(i => numbers[i]),
+    singles.map(i => names[i].bytes),
+    segments,
+  )
 }
 
 // No single symbol is in a series too.
-spec fn are_stored_once(numbers: [u64], all: [Series]) -> Bool {
+spec fn are_stored_once(numbers: [u64], segments: [Segment]) -> Bool {
   opaque
   every number in numbers {
-    every series in all { not has_number(series.formula, series.count, number) }
+    every segment in segments { not has_number(segment.formula, segment.count, number) }
   }
 }
