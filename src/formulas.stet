@@ -72,19 +72,8 @@ pub spec fn Spacing.number_of(self, first: u64, member: Int) -> Int {
   }
 }
 
-pub data Formula {
-  prefix: Str,
-  suffix: Str,
-  digits: Digits,
-  width: Width,
-  first_counter: Counter,
-  first_number: u64,
-  spacing: Spacing,
-}
-
-pub spec fn Formula.number_of(self, member: Int) -> Int {
-  @spacing.number_of(@first_number, member)
-}
+// Gives names that differ only by a counter. It says nothing of their numbers.
+pub data Formula { prefix: Str, suffix: Str, digits: Digits, width: Width, first_counter: Counter }
 
 pub spec fn Formula.name_of(self, member: Int) -> [u8] {
   @prefix + @digits.spelling(@first_counter + member, @width) + @suffix
@@ -98,8 +87,17 @@ fn Formula.name(self, member: Size) -> Text {
   name + @suffix
 }
 
-// The `count` symbols from position `start`, and the formula that gives them.
-pub data Segment { start: Size, count: Size, formula: Formula }
+// The `count` symbols from position `start`, whose names follow one formula and whose numbers have
+// one spacing.
+pub data Segment { start: Size, count: Size, formula: Formula, first_number: u64, spacing: Spacing }
+
+pub spec fn Segment.number_of(self, member: Int) -> Int {
+  @spacing.number_of(@first_number, member)
+}
+
+pub spec fn Segment.gives(self, member: Int, number: u64, name: Str) -> Bool {
+  number == @number_of(member) and name == @formula.name_of(member)
+}
 
 pub spec fn Segment.end(self) -> Int { @start + @count }
 
@@ -107,10 +105,6 @@ pub spec fn are_in_order(segments: [Segment]) -> Bool {
   every j in 0..segments.size {
     every i in 0..j { segments[i].end() <= segments[j].start }
   }
-}
-
-pub spec fn Formula.gives(self, member: Int, number: u64, name: Str) -> Bool {
-  number == @number_of(member) and name == @name_of(member)
 }
 
 pub spec fn Spacing.is_rising(self, first: u64, count: Int) -> Bool {
@@ -123,20 +117,46 @@ pub spec fn Spacing.is_rising(self, first: u64, count: Int) -> Bool {
 // It has members, and no two of them have the same number or the same counter.
 pub spec fn Segment.is_well_formed(self) -> Bool {
   @count > 0
-    and @formula.spacing.is_rising(@formula.first_number, @count)
+    and @spacing.is_rising(@first_number, @count)
     and @formula.first_counter + @count <= @formula.digits.radix.power(@formula.width)
 }
 
 pub spec fn Segment.is_true_of(self, numbers: [u64], names: [Str]) -> Bool {
   @start + @count <= min(numbers.size, names.size)
-    and every i in 0..@count { @formula.gives(i, numbers[@start + i], names[@start + i]) }
+    and every i in 0..@count { @gives(i, numbers[@start + i], names[@start + i]) }
 }
 
-// Its formula gives its names, whatever it says of their numbers.
-spec fn Segment.has_names(self, names: [Str]) -> Bool {
-  @end() <= names.size
-    and @formula.first_counter + @count <= @formula.digits.radix.power(@formula.width)
-    and every i in 0..@count { names[@start + i] == @formula.name_of(i) }
+// The `count` symbols from position `start`, which count up by one. `formula` gives their names
+// until its counter runs out. Any further names are past a carry, and have another prefix. It would
+// take 10^15 more to carry again.
+data Series { start: Size, count: Size, formula: Formula, carry: Carry? }
+
+// The first member that's past a carry, and the prefix from there on.
+data Carry { member: Size, prefix: Str }
+
+// Returns the formula for the names from this member on, and how many of them it gives.
+inline fn Series.rest_from(self, member: Size) -> (Formula, Size) {
+  if @carry is some(carry) and member >= carry.member {
+    formula = Formula { ..@formula, prefix: carry.prefix, first_counter: member - carry.member }
+    return (formula, @count - member)
+  }
+
+  formula = Formula { ..@formula, first_counter: @formula.first_counter + member }
+  (formula, (@carry?.member else @count) - member)
+}
+
+// The formula gives `count` names from position `start`, before its counter runs out.
+spec fn Formula.gives_names(self, names: [Str], start: Int, count: Int) -> Bool {
+  0 <= start <= start + count <= names.size
+    and (count == 0 or @first_counter + count <= @digits.radix.power(@width))
+    and every i in 0..count { names[start + i] == @name_of(i) }
+}
+
+spec fn Series.has_names(self, names: [Str]) -> Bool {
+  carry = @carry else return @formula.gives_names(names, @start, @count)
+  carried = Formula { ..@formula, prefix: carry.prefix, first_counter: 0 }
+  @formula.gives_names(names, @start, carry.member)
+    and carried.gives_names(names, @start + carry.member, @count - carry.member)
 }
 
 // These are true segments, in order, between two positions.
@@ -165,77 +185,71 @@ pub fn find_series(numbers: [u64], names: [Str]) -> AllSeries {
   while start + min_members <= names.size {
     invariant count <= start and are_found(found, numbers, names, 0, start)
 
-    (segment, rest) = longest_from(start, numbers, names) else {
+    series = longest_from(start, names) else {
       start += 1
       continue
     }
 
-    found.append(split_by_spacing(segment, numbers, proof_only(names)))
-    start += segment.count
-    if rest is some(part) {
-      found.append(split_by_spacing(part, numbers, proof_only(names)))
-      start += part.count
-    }
-
+    found.append(split(series, numbers, proof_only(names)))
+    start += series.count
     count += 1
   }
 
   AllSeries { segments: found, count }
 }
 
-// Returns the longest series that begins at `start`, and its rest if it carries into its prefix.
-fn longest_from(start: Size, numbers: [u64], names: [Str]) -> (Segment, Segment?)? {
-  proved require numbers.size == names.size and start + min_members <= names.size
+// Returns the longest series that begins at `start`, in any kind of digits.
+fn longest_from(start: Size, names: [Str]) -> Series? {
+  proved require start + min_members <= names.size
   claim never panics
   claim terminates
-  claim if result is some((segment, rest)) { follow_from(start, segment, rest, names) }
+  claim if result is some(series) {
+    series.start == start and series.count > 0 and series.has_names(names)
+  }
 
-  var best: (Segment, Segment?)? = none, longest = min_members - 1
+  var best: Series? = none, longest = min_members - 1
   for digits in Digits.all {
     invariant longest >= 0
-      and if best is some((segment, rest)) { follow_from(start, segment, rest, names) }
+      and if best is some(series) {
+        series.start == start and series.count > 0 and series.has_names(names)
+      }
 
-    formula = guess(numbers[start..], names[start..], digits) else continue
-    segment = Segment { start, count: count_members(formula, names[start..]), formula }
-    rest = after_carry(segment, names)
-    count = segment.count + (rest?.count else 0)
-    if count > longest {
-      best = (segment, rest)
-      longest = count
+    formula = guess(names[start], names[start + 1], digits) else continue
+    series = follow(formula, start, names)
+    if series.count > longest {
+      best = series
+      longest = series.count
     }
   }
 
   best
 }
 
-// A series and its rest give one or more names in a row, from `start` on.
-spec fn follow_from(start: Int, segment: Segment, rest: Segment?, names: [Str]) -> Bool {
-  segment.start == start
-    and segment.has_names(names)
-    and segment.count + (rest?.count else 0) > 0
-    and if rest is some(part) {
-      part.start == segment.end() and part.has_names(names)
-    } else {
-      true
-    }
-}
-
-// Returns the rest of a series whose counter has run out, if it carries into its prefix. It would
-// take 10^15 more names to carry again.
-fn after_carry(segment: Segment, names: [Str]) -> Segment? {
-  proved require segment.end() <= names.size
+// Follows a formula for as long as it gives the names from `start` on, across a carry if there's
+// one.
+inline fn follow(formula: Formula, start: Size, names: [Str]) -> Series {
+  proved require start <= names.size
   claim never panics
   claim terminates
-  claim if result is some(rest) { rest.start == segment.end() and rest.has_names(names) }
+  claim result.start == start and result.has_names(names)
 
-  before = segment.formula
-  if before.first_counter < before.digits.radix.pow(before.width) - segment.count { return none }
-  start = segment.start + segment.count
-  prefix = try names.get(start)?.slice(0, before.prefix.size)
-  if not goes_up_by_one(before.prefix, prefix, before.digits) { return none }
-  formula = Formula { ..before, prefix, first_counter: 0 }
   count = count_members(formula, names[start..])
-  if count == 0 { none } else { Segment { start, count, formula } }
+  rest = names[start + count..]
+  prefix = carried_prefix(formula, count, rest)
+    else return Series { start, count, formula, carry: none }
+  further = count_members(Formula { ..formula, prefix, first_counter: 0 }, rest)
+  Series { start, count: count + further, formula, carry: Carry { member: count, prefix } }
+}
+
+// Returns the next name's prefix, if `count` members have used up a formula's counter and it
+// carries into that prefix.
+fn carried_prefix(formula: Formula, count: Size, rest: [Str]) -> Str? {
+  claim never panics
+  claim terminates
+
+  if formula.first_counter < formula.digits.radix.pow(formula.width) - count { return none }
+  prefix = try rest.first()?.slice(0, formula.prefix.size)
+  if goes_up_by_one(formula.prefix, prefix, formula.digits) { prefix } else { none }
 }
 
 // Says whether two texts differ only in the digits at their ends, as `id 199` and `id 200` do.
@@ -247,36 +261,27 @@ fn goes_up_by_one(before: [u8], after: [u8], digits: Digits) -> Bool {
     and after[at + 1..].all(byte => byte == '0')
 }
 
-// Splits a series into parts, so that the numbers of its long even stretches needn't be listed.
-fn split_by_spacing(
-  segment: Segment,
-  numbers: [u64],
-  names: ProofOnly<List<Str>>,
-) -> List<Segment> {
-  proved require rise(numbers) and numbers.size == names.size and segment.has_names(names)
+// Splits a series at its carry, and so that the numbers of its long even stretches needn't be
+// listed.
+fn split(series: Series, numbers: [u64], names: ProofOnly<List<Str>>) -> List<Segment> {
+  proved require rise(numbers) and numbers.size == names.size and series.has_names(names)
   claim never panics
   claim terminates
-  claim are_found(result, numbers, names, segment.start, segment.end())
+  claim are_found(result, numbers, names, series.start, series.start + series.count)
 
-  var parts = List<Segment>(), done = 0
-  while done < segment.count {
-    invariant 0 <= done <= segment.count
-    invariant are_found(parts, numbers, names, segment.start, segment.start + done)
+  var segments = List<Segment>(), done = 0
+  while done < series.count {
+    invariant 0 <= done <= series.count
+    invariant are_found(segments, numbers, names, series.start, series.start + done)
 
-    start = segment.start + done
-    (count, spacing) = first_stretch(numbers[start..segment.start + segment.count])
-    formula = Formula {
-      ..segment.formula,
-      first_counter: segment.formula.first_counter + done,
-      first_number: numbers[start],
-      spacing,
-    }
-
-    parts.push(Segment { start, count, formula })
+    start = series.start + done
+    (formula, most) = series.rest_from(done)
+    (count, spacing) = first_stretch(numbers[start..start + most])
+    segments.push(Segment { start, count, formula, first_number: numbers[start], spacing })
     done += count
   }
 
-  parts
+  segments
 }
 
 // Returns the length and spacing of a long even stretch at the start, or else of all before the
@@ -312,25 +317,16 @@ fn count_even(numbers: [u64]) -> Size {
   count
 }
 
-// Proposes a formula from the first two symbols. Adding one always changes a counter's last digit,
+// Proposes a formula from two names in a row. Adding one always changes a counter's last digit,
 // so the counter ends where the two names last differ.
-fn guess(numbers: [u64], names: [Str], digits: Digits) -> Formula? {
-  name = names[0]
-  if name.size != names[1].size { return none }
-  end = name.size - name.bytes.common_suffix(names[1]).size
+fn guess(name: Str, next: Str, digits: Digits) -> Formula? {
+  if name.size != next.size { return none }
+  end = name.size - name.bytes.common_suffix(next).size
   var start = end
   while start > max(end - max_width, 0) and digits.alphabet.has(name[start - 1]) { start -= 1 }
   first_counter = try name.bytes[start..end].parse_digits(digits.radix)
 
-  Formula {
-    prefix: name[..start],
-    suffix: name[end..],
-    digits,
-    width: end - start,
-    first_counter,
-    first_number: numbers[0],
-    spacing: :listed(numbers),
-  }
+  Formula { prefix: name[..start], suffix: name[end..], digits, width: end - start, first_counter }
 }
 
 // Returns how many of the first names a formula reproduces. It stops before the counter would run

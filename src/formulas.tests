@@ -16,7 +16,7 @@ fn describe_segment(segment: Segment) -> Text {
   var counter = ""
   formula.digits.append(formula.first_counter, formula.width, edit counter)
   "{segment.start}+{segment.count} {formula.prefix}<{counter} {formula.digits}>{formula.suffix}"
-    + (if formula.spacing is :listed(_) { ", listed" } else { "" })
+    + (if segment.spacing is :listed(_) { ", listed" } else { "" })
 }
 
 test "a counter may be decimal or hexadecimal, and stand anywhere in a name" {

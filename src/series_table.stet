@@ -49,13 +49,13 @@ pub type SeriesTable {
 }
   claim are_apart(@segments) and have_distinct_keys(@segments)
 
-  // Every formula is stored in full.
-  claim @first_numbers.numbers == @segments.map(segment => segment.formula.first_number)
-  claim @number_steps.numbers == @segments.map(segment => segment.formula.spacing.step())
+  // Every segment is stored in full.
+  claim @first_numbers.numbers == @segments.map(segment => segment.first_number)
+  claim @number_steps.numbers == @segments.map(segment => segment.spacing.step())
   claim if @listed is some(listed) {
-    listed.lists == @segments.map(segment => segment.formula.spacing.list())
+    listed.lists == @segments.map(segment => segment.spacing.list())
   } else {
-    every segment in @segments { segment.formula.spacing is :even(_) }
+    every segment in @segments { segment.spacing is :even(_) }
   }
   claim @counts.size() == @segments.size and @first_counters.size() == @segments.size
   claim @shape_ids.size() == @segments.size and @affixes.texts.size == 2 * @segments.size
@@ -99,11 +99,11 @@ spec fn Shape.describes(self, formula: Formula) -> Bool {
 // Each segment's numbers all come before the next one's.
 pub spec fn are_apart(segments: [Segment]) -> Bool {
   (every segment in segments {
-    segment.is_well_formed() and segment.formula.number_of(segment.count - 1) <= u64.max_value()
+    segment.is_well_formed() and segment.number_of(segment.count - 1) <= u64.max_value()
   })
     and every j in 0..segments.size {
       every i in 0..j {
-        segments[i].formula.number_of(segments[i].count - 1) < segments[j].formula.first_number
+        segments[i].number_of(segments[i].count - 1) < segments[j].first_number
       }
     }
 }
@@ -165,14 +165,14 @@ pub fn SeriesTable.new(series: AllSeries) -> SeriesTable {
     (shape_ids[i], prefix_keys[i][..], suffix_keys[i][..], formulas[i].first_counter)
   })
 
-  lists = formulas.map(formula => formula.spacing.list())
+  lists = segments.map(segment => segment.spacing.list())
   proof lists_rise(segments)
   SeriesTable {
     series_count: series.count,
     shapes: shapes.keys(),
     by_key: Ordering(hashes, sort_keys),
-    first_numbers: Clustered(formulas.map(formula => formula.first_number)),
-    number_steps: Patched(formulas.map(formula => formula.spacing.step())),
+    first_numbers: Clustered(segments.map(segment => segment.first_number)),
+    number_steps: Patched(segments.map(segment => segment.spacing.step())),
     counts: Patched(segments.map(segment => u64(segment.count))),
     first_counters: Patched(formulas.map(formula => u64(formula.first_counter))),
     shape_ids: Patched(shape_ids.map(id => u64(id))),
@@ -208,17 +208,15 @@ fn number_shapes(own_shapes: [Shape], segments: [Segment]) -> Map<Shape, Size> {
 // Returns which member of a segment has this number, if any.
 inline fn SeriesTable.member_with(self, segment: Int, first: u64, number: u64) -> u64? {
   proved require 0 <= segment < @segments.size
-    and @segments[segment].formula.first_number == first <= number
+    and @segments[segment].first_number == first <= number
   claim never panics
   claim terminates
   claim if result is some(member) {
-    member < @segments[segment].count and @segments[segment].formula.number_of(member) == number
+    member < @segments[segment].count and @segments[segment].number_of(member) == number
   }
 
   claim every member in 0..@segments[segment].count {
-    if @segments[segment].formula.number_of(member) == number {
-      result is some(found) and found == member
-    }
+    if @segments[segment].number_of(member) == number { result is some(found) and found == member }
   }
 
   step = @number_steps.get(segment)
@@ -236,7 +234,7 @@ inline fn SeriesTable.member_with(self, segment: Int, first: u64, number: u64) -
 inline fn SeriesTable.number_at(self, segment: Int, member: u64) -> u64 {
   proved require 0 <= segment < @segments.size and member < @segments[segment].count
   claim never panics
-  claim result == @segments[segment].formula.number_of(member)
+  claim result == @segments[segment].number_of(member)
 
   proof is_in_range(@segments[segment], member)
   step = @number_steps.get(segment)
@@ -250,7 +248,7 @@ pub fn SeriesTable.append_name(self, number: u64, edit out: Text) -> Bool {
   claim terminates
   claim every segment in @segments {
     every member in 0..segment.count {
-      if segment.formula.number_of(member) == number {
+      if segment.number_of(member) == number {
         result and out == old out + segment.formula.name_of(member)
       }
     }
@@ -260,7 +258,7 @@ pub fn SeriesTable.append_name(self, number: u64, edit out: Text) -> Bool {
 
   claim if result {
     any segment in @segments {
-      any member in 0..segment.count { segment.formula.number_of(member) == number }
+      any member in 0..segment.count { segment.number_of(member) == number }
     }
   } else {
     out == old out
@@ -285,7 +283,7 @@ pub fn SeriesTable.find(self, key: Wanted) -> u64? {
     any segment in @segments {
       any member in 0..segment.count {
         key_of(segment.formula.name_of(member)) == key.bytes()
-          and segment.formula.number_of(member) == number
+          and segment.number_of(member) == number
       }
     }
   } else {
@@ -379,21 +377,19 @@ fn SeriesTable.compare(
 pub fn SeriesTable.matches(self, scanner: Scanner) -> Found {
   claim never panics
   claim terminates
-  claim every segment in @segments { has_fits(result, segment.formula, segment.count, scanner) }
+  claim every segment in @segments { has_fits(result, segment, segment.count, scanner) }
   claim every number: u64 {
     result.fit_at(number) is :miss
-      or any segment in @segments { has_number(segment.formula, segment.count, number) }
+      or any segment in @segments { has_number(segment, segment.count, number) }
   }
 
   var found = Found()
   for segment in 0..@segment_count() {
-    invariant every i in 0..segment {
-      has_fits(found, @segments[i].formula, @segments[i].count, scanner)
-    }
+    invariant every i in 0..segment { has_fits(found, @segments[i], @segments[i].count, scanner) }
 
     invariant every number: u64 {
       found.fit_at(number) is :miss
-        or any i in 0..segment { has_number(@segments[i].formula, @segments[i].count, number) }
+        or any i in 0..segment { has_number(@segments[i], @segments[i].count, number) }
     }
 
     proof comes_after(@segments, segment)
@@ -411,12 +407,12 @@ fn SeriesTable.add_members(self, segment: Int, scanner: Scanner, edit found: Fou
 
   proved require 0 <= segment < @segments.size
   proved require every number: u64 {
-    number < formula.first_number or found.fit_at(number) is :miss
+    number < @segments[segment].first_number or found.fit_at(number) is :miss
   }
 
   claim never panics
   claim terminates
-  claim has_added(old found, found, formula, @segments[segment].count, scanner)
+  claim has_added(old found, found, @segments[segment], @segments[segment].count, scanner)
 
   proof counters_fit(@segments[segment])
   shape = @shapes[Int(@shape_ids.get(segment))]
@@ -432,7 +428,8 @@ fn SeriesTable.add_members(self, segment: Int, scanner: Scanner, edit found: Fou
   // The digits 0 to 9 never leave the same scan as a to f, so each kind has a reading of its own.
   var readings: [Reading?; 2] = [none, none]
   while member < count {
-    invariant 0 <= member <= count and has_added(old found, found, formula, member, scanner)
+    invariant 0 <= member <= count
+      and has_added(old found, found, @segments[segment], member, scanner)
     invariant every reading in readings { scanner.is_reading_of(reading, suffix) }
     decreases count - member
 
@@ -443,7 +440,7 @@ fn SeriesTable.add_members(self, segment: Int, scanner: Scanner, edit found: Fou
     spec start = member
     for digit in first_digit..min(digits.radix, first_digit + count - member) {
       invariant member == start + digit - first_digit
-        and has_added(old found, found, formula, member, scanner)
+        and has_added(old found, found, @segments[segment], member, scanner)
 
       proof {
         reads_member(formula, member, tens, digit, scanner)

@@ -12,8 +12,8 @@ fn expect_members(table: SeriesTable, segment: Segment) {
     digits = (formula.first_counter + member).to_radix(formula.digits.radix, formula.width)
     counter = if formula.digits is :upper_hex { digits.upper_ascii() } else { digits }
     name = "{formula.prefix}{counter}{formula.suffix}"
-    :even(step) = formula.spacing else panic("these tests' segments are even")
-    number = u64(i128(formula.first_number) + i128(step) * i128(member))
+    :even(step) = segment.spacing else panic("these tests' segments are even")
+    number = u64(i128(segment.first_number) + i128(step) * i128(member))
 
     var stored = ""
     is_named = table.append_name(number, edit stored)
@@ -33,17 +33,12 @@ test "a series keeps all the bits of its counter, its count and its numbers" (di
     digits,
     width: 15,
     first_counter: digits.radix.pow(15) / 2 + 1,
-    first_number: each(u64(1) << 40, (u64(1) << 63) + 1),
-    spacing: :even(1),
   }
 
+  first_number = each(u64(1) << 40, (u64(1) << 63) + 1)
   for segment in [
-    Segment { start: 0, count: 1 << 45, formula },
-    Segment {
-      start: 0,
-      count: 70_000,
-      formula: Formula { ..formula, spacing: :even((1 << 40) - 1) },
-    },
+    Segment { start: 0, count: 1 << 45, formula, first_number, spacing: :even(1) },
+    Segment { start: 0, count: 70_000, formula, first_number, spacing: :even((1 << 40) - 1) },
   ] {
     expect_members(table_of([segment]), segment)
   }
@@ -56,17 +51,10 @@ test "series of more than 256 shapes are told apart" {
   for digits in Digits.all {
     for suffix in suffixes {
       for width in 2..=15 {
-        formula = Formula {
-          prefix: prefixes[Int(digits)],
-          suffix,
-          digits,
-          width,
-          first_counter: 3,
-          first_number: u64(100 * segments.size + 1),
-          spacing: :even(1),
-        }
+        formula = Formula { prefix: prefixes[Int(digits)], suffix, digits, width, first_counter: 3 }
 
-        segments.push(Segment { start: 20 * segments.size, count: 20, formula })
+        (start, first_number) = (20 * segments.size, u64(100 * segments.size + 1))
+        segments.push(Segment { start, count: 20, formula, first_number, spacing: :even(1) })
       }
     }
   }
@@ -78,17 +66,8 @@ test "series of more than 256 shapes are told apart" {
 
 test "the shapes that have the most members are tried first" {
   segments = [(2, 30), (3, 40), (2, 30), (4, 9)].map(((width, count)) => {
-    formula = Formula {
-      prefix: "row ",
-      suffix: "",
-      digits: :decimal,
-      width,
-      first_counter: 0,
-      first_number: 0,
-      spacing: :even(1),
-    }
-
-    Segment { start: 0, count, formula }
+    formula = Formula { prefix: "row ", suffix: "", digits: :decimal, width, first_counter: 0 }
+    Segment { start: 0, count, formula, first_number: 0, spacing: :even(1) }
   })
 
   shapes = segments.map(segment => Shape {

@@ -16,10 +16,10 @@ proof fn scans_join(table: Table, scanner: Scanner, singles: Found, members: Fou
   }
 
   require every number: u64 { singles.fit_at(number) is :miss or numbers.has(number) }
-  require every segment in segments { has_fits(members, segment.formula, segment.count, scanner) }
+  require every segment in segments { has_fits(members, segment, segment.count, scanner) }
   require every number: u64 {
     members.fit_at(number) is :miss
-      or any segment in segments { has_number(segment.formula, segment.count, number) }
+      or any segment in segments { has_number(segment, segment.count, number) }
   }
 
   claim every number: u64 {

@@ -2,28 +2,22 @@ part of series_table
 
 // A member's number is past its own segment's start and before any later one's.
 proof fn is_only_place(segments: [Segment], segment: Segment, member: Int, number: Int) {
-  spec formula = segment.formula
-
   require are_apart(segments)
-
   claim if segments.has(segment)
       and 0 <= member < segment.count
-      and formula.number_of(member) == number {
-    formula.first_number <= number <= formula.number_of(segment.count - 1)
+      and segment.number_of(member) == number {
+    segment.first_number <= number <= segment.number_of(segment.count - 1)
   }
 }
 
 proof fn is_in_range(segment: Segment, member: Int) {
-  spec formula = segment.formula
-
   require segment.is_well_formed(), 0 <= member < segment.count
-
-  claim formula.first_number <= formula.number_of(member) <= formula.number_of(segment.count - 1)
+  claim segment.first_number <= segment.number_of(member) <= segment.number_of(segment.count - 1)
 }
 
 proof fn lists_rise(segments: [Segment]) {
   require are_apart(segments)
-  claim rise_throughout(segments.map(segment => segment.formula.spacing.list()))
+  claim rise_throughout(segments.map(segment => segment.spacing.list()))
 }
 
 pub proof fn found_segments_are_apart(segments: [Segment], numbers: [u64], names: [Str]) {
@@ -35,8 +29,8 @@ pub proof fn found_segments_are_apart(segments: [Segment], numbers: [u64], names
   claim are_apart(segments)
 
   prove every segment in segments {
-    numbers[segment.start] == segment.formula.first_number
-      and numbers[segment.end() - 1] == segment.formula.number_of(segment.count - 1)
+    numbers[segment.start] == segment.first_number
+      and numbers[segment.end() - 1] == segment.number_of(segment.count - 1)
   }
 }
 
@@ -219,16 +213,16 @@ proof fn counters_fit(segment: Segment) {
   claim formula.first_counter + segment.count <= 1 << 60
 }
 
-pub spec fn has_number(formula: Formula, count: Int, number: u64) -> Bool {
-  any member in 0..count { formula.number_of(member) == number }
+pub spec fn has_number(segment: Segment, count: Int, number: u64) -> Bool {
+  any member in 0..count { segment.number_of(member) == number }
 }
 
 // Each of the first `count` members was found as its name would be.
-pub spec fn has_fits(found: Found, formula: Formula, count: Int, scanner: Scanner) -> Bool {
+pub spec fn has_fits(found: Found, segment: Segment, count: Int, scanner: Scanner) -> Bool {
   every member in 0..count {
     every number: u64 {
-      if formula.number_of(member) == number {
-        found.fit_at(number) == scanner.fit_of(formula.name_of(member))
+      if segment.number_of(member) == number {
+        found.fit_at(number) == scanner.fit_of(segment.formula.name_of(member))
       }
     }
   }
@@ -237,12 +231,12 @@ pub spec fn has_fits(found: Found, formula: Formula, count: Int, scanner: Scanne
 spec fn has_added(
   before: Found,
   found: Found,
-  formula: Formula,
+  segment: Segment,
   count: Int,
   scanner: Scanner,
 ) -> Bool {
-  has_fits(found, formula, count, scanner) and every number: u64 {
-    found.fit_at(number) == before.fit_at(number) or has_number(formula, count, number)
+  has_fits(found, segment, count, scanner) and every number: u64 {
+    found.fit_at(number) == before.fit_at(number) or has_number(segment, count, number)
   }
 }
 
@@ -254,39 +248,35 @@ proof fn adds_member(
   member: Int,
   scanner: Scanner,
 ) {
-  spec formula = segment.formula
-
   require segment.is_well_formed(), 0 <= member < segment.count
-  require has_added(first, before, formula, member, scanner)
+  require has_added(first, before, segment, member, scanner)
   require every number: u64 {
     found.fit_at(number)
-      == if formula.number_of(member) == number {
-        scanner.fit_of(formula.name_of(member))
+      == if segment.number_of(member) == number {
+        scanner.fit_of(segment.formula.name_of(member))
       } else {
         before.fit_at(number)
       }
   }
 
-  claim has_added(first, found, formula, member + 1, scanner)
+  claim has_added(first, found, segment, member + 1, scanner)
 }
 
 proof fn comes_next(segment: Segment, member: Int) {
   require segment.is_well_formed(), 0 <= member < segment.count
-  claim every earlier in 0..member {
-    segment.formula.number_of(earlier) < segment.formula.number_of(member)
-  }
+  claim every earlier in 0..member { segment.number_of(earlier) < segment.number_of(member) }
 }
 
 proof fn comes_after(segments: [Segment], next: Int) {
   require are_apart(segments), 0 <= next < segments.size
   claim every i in 0..next {
     every member in 0..segments[i].count {
-      segments[i].formula.number_of(member) < segments[next].formula.first_number
+      segments[i].number_of(member) < segments[next].first_number
     }
   }
 
   claim every member in 0..segments[next].count {
-    segments[next].formula.first_number <= segments[next].formula.number_of(member)
+    segments[next].first_number <= segments[next].number_of(member)
   }
 }
 

@@ -17,7 +17,7 @@ spec fn stores_just(symbols: [Symbol], numbers: [u64], names: [[u8]], segments: 
     and (every i, name in names { is_given(symbols, numbers[i], name) })
     and (every segment in segments {
       every member in 0..segment.count {
-        is_given(symbols, segment.formula.number_of(member), segment.formula.name_of(member))
+        is_given(symbols, segment.number_of(member), segment.formula.name_of(member))
       }
     })
     and every symbol in symbols {
@@ -27,7 +27,7 @@ spec fn stores_just(symbols: [Symbol], numbers: [u64], names: [[u8]], segments: 
 }
 
 spec fn has_member(segment: Segment, symbol: Symbol) -> Bool {
-  any member in 0..segment.count { segment.formula.gives(member, symbol.number, symbol.name) }
+  any member in 0..segment.count { segment.gives(member, symbol.number, symbol.name) }
 }
 
 proof fn singles_and_series_are_all(
@@ -54,6 +54,6 @@ proof fn singles_and_series_are_all(
 spec fn are_stored_once(numbers: [u64], segments: [Segment]) -> Bool {
   opaque
   every number in numbers {
-    every segment in segments { not has_number(segment.formula, segment.count, number) }
+    every segment in segments { not has_number(segment, segment.count, number) }
   }
 }
