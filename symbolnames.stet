@@ -1,7 +1,10 @@
 // A small table of long names for numbered symbols, which looks up either the name or the number.
+//
+// This file has the public calls and what they claim. Their workings are in the parts below.
 
 pub module
 
+part src/building, src/lookup, src/searching
 part src/proofs/symbolnames, src/proofs/search
 
 import xxh
@@ -133,92 +136,6 @@ pub fn build(symbols: [Symbol]) -> Table fails Refusal {
   Table.of_sorted(sorted, keys, proof_only(symbols))
 }
 
-fn Table.of_sorted(sorted: [Symbol], keys: [Text], symbols: ProofOnly<List<Symbol>>) -> Table {
-  proved require is_permutation(sorted, symbols) and are_distinct(symbols) and are_distinct(sorted)
-  proved require are_sorted_with_keys(sorted, keys)
-  claim never panics
-  claim result.symbols == symbols
-
-  numbers = sorted.map(symbol => symbol.number)
-  names = sorted.map(symbol => symbol.name[..])
-  series = formulas.find_series(numbers, names)
-  singles = positions_outside(series.segments, sorted.size)
-  single_numbers = singles.map(i => numbers[i])
-  single_names = singles.map(i => names[i])
-  single_keys = singles.map(i => keys[i][..])
-  hashes = single_keys.map(key => xxh.xxh64(key))
-
-  proof {
-    series_table.found_segments_are_apart(series.segments, numbers, names)
-    series_table.found_segments_have_distinct_keys(series.segments, numbers, names)
-    singles_and_series_are_all(symbols, sorted, numbers, names, singles, series.segments)
-    prove are_stored_once(single_numbers, series.segments)
-    prove stores_just(symbols, single_numbers, single_names, series.segments)
-    prove every i, name in single_names { single_keys[i] == key_of(name) }
-  }
-
-  Table {
-    size: sorted.size,
-    series: SeriesTable(series),
-    numbering: Numbering(single_numbers),
-    names: Phrases(single_names),
-    by_key: Ordering(hashes, single_keys),
-    symbols,
-  }
-}
-
-fn positions_outside(segments: [Segment], size: Size) -> List<Int> {
-  proved require formulas.are_in_order(segments)
-    and every segment in segments { segment.end() <= size }
-  claim are_those_outside(result, segments, size)
-
-  var positions = List<Int>(), next = 0
-  for i, segment in segments {
-    invariant next == if i == 0 { 0 } else { segments[i - 1].end() }
-
-    // All that's before `next` is settled.
-    invariant are_those_outside(positions, segments, next)
-
-    for position in next..segment.start { positions.push(position) }
-    next = segment.start + segment.count
-  }
-
-  for position in next..size { positions.push(position) }
-  positions
-}
-
-// `positions` are all those before `end` that are in no series, in order.
-spec fn are_those_outside(positions: [Int], segments: [Segment], end: Int) -> Bool {
-  positions.strictly_sorted((a, b) => a < b)
-    and (every position in positions {
-      0 <= position < end and not is_in_series(position, segments)
-    })
-    and every position in 0..end { positions.has(position) or is_in_series(position, segments) }
-}
-
-spec fn is_in_series(position: Int, segments: [Segment]) -> Bool {
-  any segment in segments { segment.start <= position < segment.end() }
-}
-
-fn refuse_clashes(sorted: [Symbol], keys: [Text]) fails Refusal {
-  proved require are_sorted_with_keys(sorted, keys)
-  claim succeeds == are_distinct(sorted)
-  claim if fails :same_number(a, b) { sorted.has(a) and sorted.has(b) and a.number == b.number }
-  claim if fails :same_name(a, b) {
-    sorted.has(a) and sorted.has(b) and a.number != b.number and key_of(a.name) == key_of(b.name)
-  }
-
-  var first_with_key = Map<Str, Int>()
-  for i, symbol in sorted {
-    invariant every key, first in first_with_key { 0 <= first < i and keys[first] == key }
-    invariant every j in 0..i { first_with_key.get(keys[j]) == j }
-
-    if i > 0 and sorted[i - 1].number == symbol.number { fail :same_number(sorted[i - 1], symbol) }
-    first = first_with_key.get_or_insert(keys[i], i)
-    if first != i { fail :same_name(sorted[first], symbol) }
-  }
-}
-
 // Returns a number's name, exactly as it was given.
 pub fn Table.name_of(self, number: u64) -> Text? {
   claim never panics
@@ -299,39 +216,6 @@ pub spec fn sought_key(symbols: [Symbol], text: [u8]) -> [u8] {
   key_of(if is_a_name { text } else { spaced_of(text) })
 }
 
-fn Table.number_by_key(self, name: Str) -> u64? {
-  claim never panics
-  claim terminates
-  claim every symbol in @symbols {
-    if key_of(symbol.name) == key_of(name) { result == symbol.number }
-  }
-
-  claim result is none or any symbol in @symbols { key_of(symbol.name) == key_of(name) }
-
-  loose.with_key(name, key => {
-    position = @position_of(key) else return @series.find(key)
-    @numbering.number_at(position)
-  })
-}
-
-fn Table.position_of(self, key: Wanted) -> Int? {
-  claim if result is some(position) {
-    0 <= position < @names.texts.size and key_of(@names.texts[position]) == key.bytes()
-  } else {
-    every name in @names.texts { key_of(name) != key.bytes() }
-  }
-
-  match @by_key.find(xxh.xxh64(key.bytes()), position => @names.compare(position, key)) {
-    :found(position) => position
-    :between(below, above) => {
-      // A proof only knows the comparisons that were made, so it has to be shown which.
-      prove if below is some(i) { key_of(@names.texts[i]).less(key.bytes()) }
-      prove if above is some(i) { key.bytes().less(key_of(@names.texts[i])) }
-      none
-    }
-  }
-}
-
 pub type Count = Int where it >= 0
 
 // Some of a search's matches, and how many it has in all.
@@ -382,104 +266,6 @@ pub spec fn group_of(name: [u8], query: [u8], sought: [u8]) -> Int? {
   if key_of(query) != [] and key_of(name) == sought { return 1 }
   if matching.matches_whole(chars_of(query), chars_of(name)) { return 2 }
   if matching.matches(chars_of(query), chars_of(name)) { 3 } else { none }
-}
-
-// Returns the numbers of all the symbols that match, in order.
-fn Table.matches(self, text: Str) -> List<u64> {
-  claim never panics
-  claim terminates
-  claim result == matches_among(@symbols, text).map(symbol => symbol.number)
-
-  query = Query(text)
-  scanner = Scanner(query)
-  var found = @scan(scanner)
-  prove every symbol in @symbols {
-    fit = fit_of(query.typed, chars_of(symbol.name))
-    (found.fit_at(symbol.number) == fit or not scanner.is_exact)
-      and (fit is :miss or found.fit_at(symbol.number) is not :miss)
-  } by {
-    scanning.scan_is_right(scanner, symbol.name)
-  }
-
-  if not scanner.is_exact { found = @confirm(found, query) }
-
-  // An empty query lists the table in number order, even if one of its names is empty too.
-  first = if query.key.is_empty() { none } else { @loose_number_of(text) }
-  proof {
-    matching.key_is_loosely(text)
-    ranks_as_matches(@symbols, text, found, first)
-  }
-
-  found.ranked(first)
-}
-
-fn Table.scan(self, scanner: Scanner) -> Found {
-  claim never panics
-  claim terminates
-  claim every symbol in @symbols { result.fit_at(symbol.number) == scanner.fit_of(symbol.name) }
-  claim has_only(result, @symbols)
-
-  fits = @names.fits(scanner)
-  numbers = @numbering.list()
-  var singles = Found()
-  for position, number in numbers {
-    invariant every i in 0..position { singles.fit_at(numbers[i]) == fits[i] }
-    invariant every n: u64 {
-      singles.fit_at(n) is :miss or any i in 0..position { numbers[i] == n }
-    }
-
-    singles.add(number, fits[position])
-  }
-
-  members = @series.matches(scanner)
-  proof scans_join(self, scanner, singles, members)
-  singles.merged_with(members)
-}
-
-// Tries the whole of a long query on the names that matched part of it.
-fn Table.confirm(self, likely: Found, query: Query) -> Found {
-  proved require has_only(likely, @symbols)
-  claim never panics
-  claim terminates
-  claim has_only(result, @symbols)
-  claim every symbol in @symbols {
-    result.fit_at(symbol.number)
-      == if likely.fit_at(symbol.number) is :miss {
-        Fit.miss
-      } else {
-        fit_of(query.typed, chars_of(symbol.name))
-      }
-  }
-
-  numbers = likely.numbers()
-  var found = Found()
-  for done, number in numbers {
-    invariant every n: u64 { found.fit_at(n) is :miss or numbers[..done].has(n) }
-    invariant every symbol in @symbols {
-      if numbers[..done].has(symbol.number) {
-        found.fit_at(symbol.number) == fit_of(query.typed, chars_of(symbol.name))
-      }
-    }
-
-    prove numbers.has(number)
-    name = @known_name(number)
-    chars = name.char_list()
-    proof matching.chars_are_listed(name, chars)
-    found.add(number, query.fit(chars))
-  }
-
-  found
-}
-
-fn Table.known_name(self, number: u64) -> Text {
-  proved require any symbol in @symbols { symbol.number == number }
-  claim never panics
-  claim terminates
-  claim every symbol in @symbols {
-    if symbol.number == number { result == symbol.name }
-  }
-
-  @name_of(number) else panic("a search only finds numbers that have names")
 }
 
 // Returns how many series were replaced by formulas.
