@@ -41,6 +41,14 @@ pub spec fn Digits.spelling(self, counter: Int, width: Int) -> [u8] {
 pub fn Digits.append(self, counter: Counter, width: Width, edit out: Text) {
   claim out == old out + @spelling(counter, width)
 
+  out.add(@spell(counter, width)[..width].utf8() else panic("digits are ASCII"))
+}
+
+// Returns those digits at the start of an array.
+pub inline fn Digits.spell(self, counter: Counter, width: Int) -> [u8; max_width] {
+  proved require 0 <= width <= max_width
+  claim result[..width] == @spelling(counter, width)
+
   var digits = [u8(0); max_width], left = counter
   for at in reverse 0..width {
     invariant left >= 0 and @spelling(left, at) + digits[at..width] == @spelling(counter, width)
@@ -51,7 +59,7 @@ pub fn Digits.append(self, counter: Counter, width: Width, edit out: Text) {
     left = rest
   }
 
-  out.add(digits[..width].utf8() else panic("digits are ASCII"))
+  digits
 }
 
 // Even numbers follow from their step. Any others have to be listed, one for each member.

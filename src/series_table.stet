@@ -8,11 +8,12 @@ import ./formulas { AllSeries, Counter, Digits, Formula, Segment, Width, are_in_
 import ./found { Found }
 import ./listed { Listed, rise_throughout }
 import ./loose { Order, Wanted, key_of, key_order, order_of }
+import ./member_scanner { MemberScanner }
 import ./numbering { rise }
 import ./ordering { Ordering }
 import ./patched { Patched }
 import ./phrases { Phrases }
-import ./scanner as scanning { Reading, Scan, Scanner }
+import ./scanner { Scanner }
 
 // Where a segment has its counter in a loose key, and how it's written. A key can't show that by
 // itself, since a prefix or a suffix may have digits too, so a lookup tries each shape in the
@@ -399,12 +400,8 @@ pub fn SeriesTable.matches(self, scanner: Scanner) -> Found {
   found
 }
 
-// The prefix is read once, and all but a counter's last digit are read only when they change. The
-// suffix is read again only when a counter leaves a different scan than the one before, which is
-// seldom, since the counters that a term fits are next to each other.
+// Adds the members of one segment that match.
 fn SeriesTable.add_members(self, segment: Int, scanner: Scanner, edit found: Found) {
-  spec formula = @segments[segment].formula
-
   proved require 0 <= segment < @segments.size
   proved require every number: u64 {
     number < @segments[segment].first_number or found.fit_at(number) is :miss
@@ -416,51 +413,27 @@ fn SeriesTable.add_members(self, segment: Int, scanner: Scanner, edit found: Fou
 
   proof counters_fit(@segments[segment])
   shape = @shapes[Int(@shape_ids.get(segment))]
-  digits = shape.digits
   var prefix = "", suffix = ""
   @affixes.append(2 * segment, edit prefix)
   @affixes.append(2 * segment + 1, edit suffix)
-  after_prefix = scanner.read(Scan(), prefix)
+  first_counter = Int(@first_counters.get(segment))
+  formula = Formula { prefix, suffix, digits: shape.digits, width: shape.width, first_counter }
 
-  (first, count) = (Int(@first_counters.get(segment)), Int(@counts.get(segment)))
-  var member = 0, leading = ""
+  var members = MemberScanner(formula, scanner)
+  for member in 0..Int(@counts.get(segment)) {
+    invariant identical(members.formula, formula) and members.is_at(member, scanner)
+    invariant has_added(old found, found, @segments[segment], member, scanner)
 
-  // The digits 0 to 9 never leave the same scan as a to f, so each kind has a reading of its own.
-  var readings: [Reading?; 2] = [none, none]
-  while member < count {
-    invariant 0 <= member <= count
-      and has_added(old found, found, @segments[segment], member, scanner)
-    invariant every reading in readings { scanner.is_reading_of(reading, suffix) }
-    decreases count - member
-
-    (tens, first_digit) = ((first + member) / digits.radix, (first + member) % digits.radix)
-    leading.clear()
-    if shape.width > 1 { digits.append(tens, shape.width - 1, edit leading) }
-    after_leading = scanner.read(after_prefix, leading)
-    spec start = member
-    for digit in first_digit..min(digits.radix, first_digit + count - member) {
-      invariant member == start + digit - first_digit
-        and has_added(old found, found, @segments[segment], member, scanner)
-
-      proof {
-        reads_member(formula, member, tens, digit, scanner)
-        comes_next(@segments[segment], member)
-        is_in_range(@segments[segment], member)
-      }
-
-      var scan = scanner.read_char(after_leading, Char(digits.alphabet[digit]))
-      proof scanning.reads_nothing(scanner, scan)
-      if not suffix.is_empty() {
-        scan = scanner.read_again(scan, suffix, edit readings[Int(digit >= 10)])
-      }
-
-      fit = scanner.fit(scan)
-      prove fit == scanner.fit_of(formula.name_of(member))
-      spec before = found
-      if fit is not :miss { found.add(@number_at(segment, u64(member)), fit) }
-      proof adds_member(old found, before, found, @segments[segment], member, scanner)
-      member += 1
+    proof {
+      comes_next(@segments[segment], member)
+      is_in_range(@segments[segment], member)
     }
+
+    fit = members.next_fit(scanner)
+    prove fit == scanner.fit_of(@segments[segment].formula.name_of(member))
+    spec before = found
+    if fit is not :miss { found.add(@number_at(segment, u64(member)), fit) }
+    proof adds_member(old found, before, found, @segments[segment], member, scanner)
   }
 }
 

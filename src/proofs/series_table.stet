@@ -279,24 +279,3 @@ proof fn comes_after(segments: [Segment], next: Int) {
     segments[next].first_number <= segments[next].number_of(member)
   }
 }
-
-proof fn reads_member(formula: Formula, member: Int, tens: Int, digit: Int, scanner: Scanner) {
-  spec digits = formula.digits
-  spec leading = digits.spelling(tens, formula.width - 1)
-  spec after_prefix = scanner.after_text(Scan(), formula.prefix)
-  spec after_leading = scanner.after_text(after_prefix, leading)
-
-  require 0 <= tens, 0 <= digit < digits.radix
-  require formula.first_counter + member == tens * digits.radix + digit
-
-  claim scanner.after_text(Scan(), formula.name_of(member)) == scanner.after_text(
-    scanner.read_char(after_leading, Char(digits.alphabet[digit])),
-    formula.suffix,
-  )
-
-  last = digits.alphabet[digit]
-  formulas.is_ascii(digits, tens, formula.width - 1)
-  scanning.reads_on(scanner, Scan(), formula.prefix, leading + ([last] + formula.suffix))
-  scanning.reads_on(scanner, after_leading, [last], formula.suffix)
-  scanning.reads_ascii(scanner, after_leading, last)
-}
