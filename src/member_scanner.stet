@@ -21,7 +21,7 @@ pub type MemberScanner {
   after_leading: Scan,
 
   // The digits 0 to 9 never leave the same scan as a to f, so each kind has a reading of its own.
-  suffix_readings: [Reading?; 2],
+  suffix_readings: [Reading; 2],
 }
 
 pub inline fn MemberScanner.new(formula: Formula, scanner: Scanner) -> MemberScanner {
@@ -29,18 +29,22 @@ pub inline fn MemberScanner.new(formula: Formula, scanner: Scanner) -> MemberSca
   claim terminates
   claim identical(result.formula, formula) and result.is_at(0, scanner)
 
-  var members = MemberScanner {
-    formula,
-    after_prefix: scanner.read(Scan(), formula.prefix),
-    alphabet: formula.digits.alphabet.bytes,
-    leading: formula.first_counter / formula.digits.radix,
-    digit: formula.first_counter % formula.digits.radix,
-    after_leading: Scan(),
-    suffix_readings: [none, none],
-  }
+  (radix, alphabet) = (formula.digits.radix, formula.digits.alphabet.bytes)
+  (leading, digit) = (formula.first_counter / radix, formula.first_counter % radix)
+  after_prefix = scanner.read(Scan(), formula.prefix)
+  after_leading = read_leading(after_prefix, formula, leading, scanner)
 
-  members.read_leading(scanner)
-  members
+  // Both readings start as the first member's, which has to be made anyway.
+  first = scanner.reading(scanner.read_char(after_leading, Char(alphabet[digit])), formula.suffix)
+  MemberScanner {
+    formula,
+    after_prefix,
+    alphabet,
+    leading,
+    digit,
+    after_leading,
+    suffix_readings: [first, first],
+  }
 }
 
 // Returns how well the next member's name matches.
@@ -64,44 +68,51 @@ inline fn MemberScanner.next_digit(edit self, scanner: Scanner) -> Int {
   if @digit == @alphabet.size {
     @leading += 1
     @digit = 0
-    @read_leading(scanner)
+    @after_leading = read_leading(@after_prefix, @formula, @leading, scanner)
   }
 
   @digit += 1
   @digit - 1
 }
 
-inline fn MemberScanner.read_leading(edit self, scanner: Scanner) {
-  width = @formula.width - 1
-  digits = @formula.digits.spell(@leading, width)
-  var scan = @after_prefix
+// Reads all but the last of a counter's digits.
+inline fn read_leading(
+  after_prefix: Scan,
+  formula: Formula,
+  leading: Counter,
+  scanner: Scanner,
+) -> Scan {
+  width = formula.width - 1
+  digits = formula.digits.spell(leading, width)
+  var scan = after_prefix
   proof {
-    formulas.is_ascii(@formula.digits, @leading, width)
+    formulas.is_ascii(formula.digits, leading, width)
     scanning.reads_nothing(scanner, scan)
   }
 
   for at, byte in digits[..width] {
-    invariant scan == scanner.after_text(@after_prefix, digits[..at])
+    invariant scan == scanner.after_text(after_prefix, digits[..at])
 
     proof {
-      scanning.reads_on(scanner, @after_prefix, digits[..at], [byte])
+      scanning.reads_on(scanner, after_prefix, digits[..at], [byte])
       scanning.reads_ascii(scanner, scan, byte)
     }
 
     scan = scanner.read_char(scan, Char(byte))
   }
 
-  @after_leading = scan
+  scan
 }
 
 // The suffix is read again only when a counter leaves a different scan than the one before. That's
 // seldom, since the counters that a term fits are next to each other.
 inline fn MemberScanner.read_suffix(edit self, scan: Scan, digit: Int, scanner: Scanner) -> Scan {
-  proved require every reading in @suffix_readings {
-    scanner.is_reading_of(reading, @formula.suffix)
-  }
+  proved require @remembers_suffix(scanner)
+  claim never panics
+  claim terminates
+  claim result == scanner.after_text(scan, @formula.suffix) and @remembers_suffix(scanner)
 
   proof scanning.reads_nothing(scanner, scan)
   if @formula.suffix.is_empty() { return scan }
-  scanner.read_again(scan, @formula.suffix, edit @suffix_readings[Int(digit >= 10)])
+  scanner.read_again(scan, edit @suffix_readings, Int(digit >= 10), () => @formula.suffix)
 }

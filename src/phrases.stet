@@ -410,7 +410,7 @@ pub fn Phrases.fits(self, scanner: Scanner) -> List<Fit> {
   claim result.size == @texts.size and every i, fit in result { fit == scanner.fit_of(@texts[i]) }
 
   var readings = List.filled_by(min(@word_starts.size() - 1, remembered_words), rank => {
-    Reading { before: Scan(), after: scanner.read(Scan(), @word(rank)) }
+    scanner.reading(Scan(), @word(rank))
   })
 
   var fits = List<Fit>()
@@ -450,14 +450,7 @@ inline fn Phrases.scan(self, index: Int, scanner: Scanner, edit readings: List<R
 
     rank = @scheme.read(@codes, edit at)
     prove rank == rest[0]
-    if rank < readings.size and readings[rank].before == scan {
-      scan = readings[rank].after
-    } else {
-      after = scanner.read(scan, @word(rank))
-      if rank < readings.size { readings[rank] = Reading { before: scan, after } }
-      scan = after
-    }
-
+    scan = scanner.read_again(scan, edit readings, rank, () => @word(rank))
     spec rest = rest[1..]
   }
 

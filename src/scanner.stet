@@ -156,20 +156,30 @@ pub fn Scanner.read(self, scan: Scan, text: Str) -> Scan {
 // How a scan stood before and after the last time that a text was read.
 pub data Reading { before: Scan, after: Scan }
 
-pub spec fn Scanner.is_reading_of(self, last: Reading?, text: [u8]) -> Bool {
-  if last is some(reading) { reading.after == @after_text(reading.before, text) } else { true }
+pub spec fn Scanner.is_reading_of(self, reading: Reading, text: [u8]) -> Bool {
+  reading.after == @after_text(reading.before, text)
 }
 
-// Reads a text, unless it was last read from the same scan.
-pub inline fn Scanner.read_again(self, scan: Scan, text: Str, edit last: Reading?) -> Scan {
-  proved require @is_reading_of(last, text)
-  claim never panics
-  claim terminates
-  claim result == @after_text(scan, text) and @is_reading_of(last, text)
+pub inline fn Scanner.reading(self, scan: Scan, text: Str) -> Reading {
+  Reading { before: scan, after: @read(scan, text) }
+}
 
-  if last is some(reading) and reading.before == scan { return reading.after }
-  after = @read(scan, text)
-  last = Reading { before: scan, after }
+// Reads a text, unless its slot shows that it was last read from the same scan. The text is only
+// fetched if it has to be read. One whose slot is past the end isn't remembered.
+//
+// A claim here couldn't call `text`, so each caller claims that the answer is that of a fresh read.
+pub inline fn Scanner.read_again(
+  self,
+  scan: Scan,
+  edit readings: [Reading],
+  slot: Int,
+  text: pure fn() -> Str,
+) -> Scan {
+  proved require slot >= 0
+
+  if slot < readings.size and readings[slot].before == scan { return readings[slot].after }
+  after = @read(scan, text())
+  if slot < readings.size { readings[slot] = Reading { before: scan, after } }
   after
 }
 

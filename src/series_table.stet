@@ -384,7 +384,7 @@ pub fn SeriesTable.matches(self, scanner: Scanner) -> Found {
       or any segment in @segments { has_number(segment, segment.count, number) }
   }
 
-  var found = Found()
+  var found = Found(), prefix = "", suffix = ""
   for segment in 0..@segment_count() {
     invariant every i in 0..segment { has_fits(found, @segments[i], @segments[i].count, scanner) }
 
@@ -394,14 +394,22 @@ pub fn SeriesTable.matches(self, scanner: Scanner) -> Found {
     }
 
     proof comes_after(@segments, segment)
-    @add_members(segment, scanner, edit found)
+    @add_members(segment, scanner, edit prefix, edit suffix, edit found)
   }
 
   found
 }
 
-// Adds the members of one segment that match.
-fn SeriesTable.add_members(self, segment: Int, scanner: Scanner, edit found: Found) {
+// Adds the members of one segment that match. The caller's two texts save an allocation or two for
+// each segment.
+fn SeriesTable.add_members(
+  self,
+  segment: Int,
+  scanner: Scanner,
+  edit prefix: Text,
+  edit suffix: Text,
+  edit found: Found,
+) {
   proved require 0 <= segment < @segments.size
   proved require every number: u64 {
     number < @segments[segment].first_number or found.fit_at(number) is :miss
@@ -411,11 +419,12 @@ fn SeriesTable.add_members(self, segment: Int, scanner: Scanner, edit found: Fou
   claim terminates
   claim has_added(old found, found, @segments[segment], @segments[segment].count, scanner)
 
-  proof counters_fit(@segments[segment])
-  shape = @shapes[Int(@shape_ids.get(segment))]
-  var prefix = "", suffix = ""
+  prefix.clear()
+  suffix.clear()
   @affixes.append(2 * segment, edit prefix)
   @affixes.append(2 * segment + 1, edit suffix)
+  proof counters_fit(@segments[segment])
+  shape = @shapes[Int(@shape_ids.get(segment))]
   first_counter = Int(@first_counters.get(segment))
   formula = Formula { prefix, suffix, digits: shape.digits, width: shape.width, first_counter }
 

@@ -12,7 +12,11 @@ pub spec fn MemberScanner.is_at(self, member: Int, scanner: Scanner) -> Bool {
     and @after_prefix == scanner.after_text(Scan(), @formula.prefix)
     and @after_leading
       == scanner.after_text(@after_prefix, @formula.digits.spelling(@leading, @formula.width - 1))
-    and every reading in @suffix_readings { scanner.is_reading_of(reading, @formula.suffix) }
+    and @remembers_suffix(scanner)
+}
+
+spec fn MemberScanner.remembers_suffix(self, scanner: Scanner) -> Bool {
+  every reading in @suffix_readings { scanner.is_reading_of(reading, @formula.suffix) }
 }
 
 proof fn reads_member(formula: Formula, member: Int, leading: Int, digit: Int, scanner: Scanner) {

@@ -109,7 +109,6 @@ proof fn takes_word(phrases: Phrases, at: Int, end: Int, ranks: [Int]) {
 }
 
 spec fn are_true(readings: [Reading], vocabulary: [[u8]], scanner: Scanner) -> Bool {
-  readings.size <= vocabulary.size and every rank, reading in readings {
-    reading.after == scanner.after_text(reading.before, vocabulary[rank])
-  }
+  readings.size <= vocabulary.size
+    and every rank, reading in readings { scanner.is_reading_of(reading, vocabulary[rank]) }
 }
