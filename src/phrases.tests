@@ -126,6 +126,7 @@ test "coded texts match as the texts would, whether their words are common or ra
   phrases = Phrases([common[..]] + texts.map(text => text[..]))
   for text in texts.first_items(4) {
     query = Query(plain.draw_query(text, edit rng))
-    expect phrases.fits(Scanner(query))[1..] == texts.map(other => query.fit(other.char_list()))
+    expect phrases.fits(Scanner(query))[1..]
+      == texts.map(other => query.fit_slowly(other.char_list()))
   }
 }

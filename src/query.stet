@@ -1,4 +1,8 @@
-// What a search looks for, and how well a name matches it.
+// What a search looks for, and where a name's words start and end.
+//
+// A search does its matching in scanner.stet. The slow matcher here, `Query.fit_slowly`, is only
+// used if a query's terms have over 64 letters, to confirm the names that the scanner found. Tests
+// also hold the scanner to it, so the two mustn't be merged.
 //
 // These words aren't the ones that phrases.stet stores, which keep their punctuation and are split
 // only to save room.
@@ -80,9 +84,9 @@ fn key_of(chars: [Char]) -> List<Char> {
   key
 }
 
-// A name matches whole if every term fits it whole. It matches in part if every term fits, or if it
-// loosely begins with the query.
-pub fn Query.fit(self, name: [Char]) -> Fit {
+// Tries each term at each of a name's words. A name matches whole if every term fits it whole. It
+// matches in part if every term fits, or if it loosely begins with the query.
+pub fn Query.fit_slowly(self, name: [Char]) -> Fit {
   claim never panics
   claim terminates
   claim result == fit_of(@typed, name)

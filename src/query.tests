@@ -1,7 +1,7 @@
 import random
 import ./plain
 
-fn fit(query: Str, name: Str) -> Fit { Query(query).fit(name.char_list()) }
+fn fit(query: Str, name: Str) -> Fit { Query(query).fit_slowly(name.char_list()) }
 
 test "a word starts after punctuation, and where a capital follows a small letter" {
   expect fit(each("io", "read", "FILE"), "io::readFile") == :whole

@@ -11,7 +11,7 @@ test "a scan agrees with the query, or at least misses no match if it's too long
   for _ in 0..50 {
     name = plain.draw_name([12, 150][rng.below(2)], edit rng)
     text = plain.draw_query(name, edit rng)
-    fit = Query(text).fit(name.char_list())
+    fit = Query(text).fit_slowly(name.char_list())
     if Scanner(Query(text)).is_exact {
       expect scanned(text, name) == fit
     } else {

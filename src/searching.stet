@@ -85,7 +85,7 @@ fn Table.confirm(self, likely: Found, query: Query) -> Found {
     name = @known_name(number)
     chars = name.char_list()
     proof matching.chars_are_listed(name, chars)
-    found.add(number, query.fit(chars))
+    found.add(number, query.fit_slowly(chars))
   }
 
   found
