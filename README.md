@@ -121,7 +121,7 @@ No query of up to 40 characters was found that's slower on Unicode's names than 
 - **Far numbers.** Numbers and offsets are packed in as many bits as most of them need, and the rest are kept aside. So a number that's far from the others costs little, in a series too.
 - **Wide gaps.** These are kept aside as well, and the numbers are packed as if they were closed. Each of up to ten costs at most 500 bytes, and usually under 100, however many symbols lie on either side, in a series or not. A gap of any width also cuts a run of consecutive numbers or an evenly spaced series in two. That only costs more if the series' name has hundreds of words, or if the table's other gaps happen to fall at every sixteenth entry, which made them free.
 - **From a number.** Runs of numbers give a name's position, and sampled offsets lead to its codes.
-- **From a name.** A bit-packed ordering, by hash and then by loose key, leads to one or two candidates. They're compared as coded words, and no keys are stored. Series are then searched once for each form that they take, which is a kind of counter, its width and the length of what follows it. The forms with the most names are tried first, but a table with thousands of forms is slow.
+- **From a name.** A bit-packed ordering, by hash and then by loose key, leads to one or two candidates. They're compared as coded words, and no keys are stored. Series are then tried once for each shape that they have, which is a kind of counter, its width and the length of what follows it. The shapes with the most names are tried first, but a table with thousands of shapes is slow.
 
 | Names | Count | Text | Table | Build | `name_of` | `loose_number_of` |
 |-|-:|-:|-:|-:|-:|-:|

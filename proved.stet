@@ -58,7 +58,7 @@ pub proof fn an_identifier_finds_its_name(symbols: [Symbol], name: Str, typed: S
 
   if typed.bytes.find('_') is some(at) { loose.key_keeps_underscore(typed, at) }
   prove spaced_of(typed) == loose.spaced(typed)
-  loose.gaps_are_alike(spaced_of(typed), name)
+  loose.spaces_and_hyphens_are_alike(spaced_of(typed), name)
 }
 
 // An underscore at either end still counts, so `_exit` and `exit_` never lead to `exit`.
@@ -120,7 +120,7 @@ pub proof fn nothing_typed_lists_all(symbols: [Symbol], query: Str) {
   claim matches_among(symbols, query) == symbols.sorted_by(symbol => symbol.number)
 
   matching.key_is_loosely(query)
-  matching.gaps_are_no_terms(chars_of(query))
+  matching.spaces_and_hyphens_are_no_terms(chars_of(query))
   prove every symbol in symbols {
     group_of(symbol.name, query, sought_key(symbols, query)) == 3
   }

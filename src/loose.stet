@@ -87,17 +87,18 @@ const max_stack_key = 120
 const lower_case = List.filled_by(256, byte => u8(byte).lower_ascii())
 const key_bytes = List.filled_by(256, byte => u8(byte != ' ' and byte != '-'))
 
-// Calls `search` with a name's key. A short ASCII name needs no allocation, and no branch per byte.
-pub inline fn with_key<R: Owned>(name: Str, search: fn(Wanted) -> R) -> R {
+// Calls `look_up` with a name's key. A short ASCII name needs no allocation, and no branch per
+// byte.
+pub inline fn with_key<R: Owned>(name: Str, look_up: fn(Wanted) -> R) -> R {
   proof key_has_no_capitals(name)
   if name.size > max_stack_key or not name.bytes.is_ascii() {
     padded = concat([key(name), [u8(0); padding]])
-    return search(Wanted { padded, size: padded.size - padding })
+    return look_up(Wanted { padded, size: padded.size - padding })
   }
 
   var buffer = [u8(0); max_stack_key + padding]
   size = write_ascii_key(name, edit buffer)
-  search(Wanted { padded: buffer, size })
+  look_up(Wanted { padded: buffer, size })
 }
 
 inline fn write_ascii_key(name: [u8], edit buffer: [u8; max_stack_key + padding]) -> Size {

@@ -197,22 +197,23 @@ fn code_texts(numbered: Numbered, rank_of: [Size], scheme: Scheme) -> (List<u8>,
   (codes, Sampled(starts))
 }
 
-// What a character means for where words end.
-type Kind = separator | small | capital | other
+// What a character means for where stored words end. A search's words follow other rules, in
+// query.stet.
+type Role = separator | small | capital | other
 
 // Symbols outside ASCII, such as emoji, aren't separators. They're often unique to one name, and
 // would keep the word before them from being shared.
-inline fn kind_of(char: Char) -> Kind {
+inline fn role_of(char: Char) -> Role {
   match char {
     'a'..='z' => :small
     'A'..='Z' => :capital
     '0'..='9' => :other
     '\u{0}'..='\u{7f}' => :separator
-    else => kind_of_category(unicode.category(char))
+    else => role_of_category(unicode.category(char))
   }
 }
 
-table kind_of_category(category: unicode.Category) -> Kind {
+table role_of_category(category: unicode.Category) -> Role {
   :lowercase_letter                          => :small
   :uppercase_letter or :titlecase_letter     => :capital
   :space_separator or :line_separator or :paragraph_separator => :separator
@@ -228,7 +229,7 @@ fn split_words(text: Str) -> List<Str> {
   claim joined(result) == text
   claim if text.size > 0 { are_words(result) }
 
-  var words = List<Str>(), start = 0, at = 0, previous = Kind.other
+  var words = List<Str>(), start = 0, at = 0, previous = Role.other
   for char in text.chars {
     invariant 0 <= at <= text.size and text.bytes[at..] == _rest and text.is_boundary(start)
     invariant start < at or (start == 0 and at == 0 and previous == :other)
@@ -236,7 +237,7 @@ fn split_words(text: Str) -> List<Str> {
     // The words so far spell all that's before `start`.
     invariant joined(words) == text.bytes[..start] and are_words(words)
 
-    next = kind_of(char)
+    next = role_of(char)
     if (previous == :separator and next != :separator)
         or (previous == :small and next == :capital) {
       words.push(text[start..at])

@@ -17,16 +17,16 @@ import ./matching {
 // How well a term fits a name, or a name matches a query. The worst comes first.
 pub type Fit = miss | partial | whole
 
-// What a character means for where words start and end. A gap is a space or a hyphen, which a term
-// can run on across. `other` is any other letter, mark or number.
-pub type Kind = gap | punctuation | small | capital | other
+// What a character means for where words start and end. A term can run on across a space or a
+// hyphen, but not across other punctuation. `other` is any other letter, mark or number.
+pub type Kind = space_or_hyphen | punctuation | small | capital | other
 
 pub fn kind_of(char: Char) -> Kind {
   claim never panics
   claim terminates
   claim result.is_in_word() == is_word_char(char)
 
-  if char is ' ' | '-' { :gap } else { kind_of_category(unicode.category(char)) }
+  if char is ' ' | '-' { :space_or_hyphen } else { kind_of_category(unicode.category(char)) }
 }
 
 table kind_of_category(category: unicode.Category) -> Kind {
@@ -62,17 +62,18 @@ pub fn Query.new(text: Str) -> Query {
 
   chars = text.char_list()
   runs = chars.split_where(char => not kind_of(char).is_in_word())
-  var terms = runs.filter(run => run.size > 0).map(run => key_of(run))
+  var terms = runs.filter(run => run.size > 0).map(run => loose_chars(run))
   prove terms == terms_of(chars)
   proof terms_are_not_empty(chars)
 
   // A term that's repeated would be tried again on every name that it fits.
   terms.sort()
   terms.dedup()
-  Query { key: key_of(chars), terms, typed: proof_only(chars) }
+  Query { key: loose_chars(chars), terms, typed: proof_only(chars) }
 }
 
-fn key_of(chars: [Char]) -> List<Char> {
+// Folds the characters' case, and drops the spaces and hyphens.
+fn loose_chars(chars: [Char]) -> List<Char> {
   claim never panics
   claim result == loosely(chars)
 
@@ -120,7 +121,7 @@ fn best_fit(term: [Char], name: [Char]) -> Fit {
   claim (result is not :miss) == fits(term, name)
 
   proof matching.whole_fits(term, name)
-  var best = Fit.miss, previous = Kind.gap
+  var best = Fit.miss, previous = Kind.space_or_hyphen
   for start, char in name {
     invariant previous == last_kind(name[..start]) and best is not :whole
     invariant (best is :partial) == any i in 0..start {

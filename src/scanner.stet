@@ -38,7 +38,7 @@ pub type Scanner {
 
 // All that matters about the part of a name that has been read.
 pub type Scan {
-  previous: Kind = :gap,
+  previous: Kind = :space_or_hyphen,
 
   // How much of the query's key the name has begun with, or -1 once they differ.
   begun: Int = 0,
@@ -119,7 +119,7 @@ pub inline fn Scanner.read_char(self, scan: Scan, char: Char) -> Scan {
   letter = if Int(char) < 128 { @ascii[Int(char)] } else { letter_of(char, @letters) }
   is_break = not are_joined(scan.previous, letter.kind)
   whole = if is_break { @whole_at_break(scan) } else { scan.whole }
-  if letter.kind is :gap { return Scan { ..scan, previous: :gap, whole } }
+  if letter.kind is :space_or_hyphen { return Scan { ..scan, previous: :space_or_hyphen, whole } }
 
   started = if is_break and letter.kind.is_in_word() { @firsts } else { 0 }
   reached = (((scan.reached <<% 1) & ~@firsts) | started) & letter.bits

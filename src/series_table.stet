@@ -307,7 +307,7 @@ pub fn SeriesTable.find(self, key: Wanted) -> u64? {
     if start < 0 { continue }
     counter = key.bytes()[start..end].parse_digits(shape.digits.radix) else continue
     (prefix, suffix) = (key.part(0, start), key.part(end, key.size))
-    segment = @search(id, prefix, suffix, counter) else continue
+    segment = @segment_with(id, prefix, suffix, counter) else continue
     proof match_is_member(self, segment, id, key.bytes(), counter)
     return @number_at(segment, u64(counter) - @first_counters.get(segment))
   }
@@ -316,7 +316,7 @@ pub fn SeriesTable.find(self, key: Wanted) -> u64? {
 }
 
 // Returns the segment that has this shape and these affixes, and whose counters include this one.
-inline fn SeriesTable.search(
+inline fn SeriesTable.segment_with(
   self,
   shape_id: Size,
   prefix: Wanted,

@@ -37,7 +37,7 @@ pub proof fn key_keeps_underscore(text: [u8], at: Int) {
 }
 
 // Swapping spaces for hyphens, or hyphens for spaces, leaves a key as it was.
-pub proof fn gaps_are_alike(a: [u8], b: [u8]) {
+pub proof fn spaces_and_hyphens_are_alike(a: [u8], b: [u8]) {
   require is_utf8(a), is_utf8(b), a.size == b.size
   require every at in 0..a.size {
     a[at] == b[at] or (a[at] is ' ' | '-' and b[at] is ' ' | '-')
@@ -49,7 +49,7 @@ pub proof fn gaps_are_alike(a: [u8], b: [u8]) {
   if a.find_where(byte => byte is ' ' | '-') is some(at) {
     key_around_ascii(a, at)
     key_around_ascii(b, at)
-    gaps_are_alike(a[at + 1..], b[at + 1..])
+    spaces_and_hyphens_are_alike(a[at + 1..], b[at + 1..])
   }
 }
 

@@ -22,20 +22,20 @@ pub proof fn loosely_splits(name: [Char], start: Int, middle: Int, end: Int) {
   claim loosely(name[start..end]) == loosely(name[start..middle]) + loosely(name[middle..end])
 }
 
-const gaps_are_not_in_words =
+const spaces_and_hyphens_are_not_in_words =
   unicode.category(' ') is :space_separator and unicode.category('-') is :dash_punctuation
 
-pub proof fn gaps_are_between_words() {
+pub proof fn spaces_and_hyphens_are_between_words() {
   claim not is_word_char(' ') and not is_word_char('-')
 
-  prove gaps_are_not_in_words
+  prove spaces_and_hyphens_are_not_in_words
 }
 
-pub proof fn gaps_are_no_terms(query: [Char]) {
+pub proof fn spaces_and_hyphens_are_no_terms(query: [Char]) {
   require loosely(query) == []
   claim terms_of(query).size == 0
 
-  gaps_are_between_words()
+  spaces_and_hyphens_are_between_words()
   prove every at, char in query { not is_word_char(char) } by {
     loosely_grows(query, 0, at)
     loosely_splits(query, 0, at + 1, query.size)

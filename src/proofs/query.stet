@@ -1,12 +1,12 @@
 part of query
 
 pub spec fn last_kind(name: [Char]) -> Kind {
-  if name.size == 0 { :gap } else { kind_of(name[name.size - 1]) }
+  if name.size == 0 { :space_or_hyphen } else { kind_of(name[name.size - 1]) }
 }
 
 pub proof fn kind_is_right(first: Char, second: Char) {
   claim kind_of(first).is_in_word() == is_word_char(first)
-  claim (kind_of(first) is :gap) == (first is ' ' | '-')
+  claim (kind_of(first) is :space_or_hyphen) == (first is ' ' | '-')
   claim (kind_of(first) is :small and kind_of(second) is :capital)
     == matching.is_small_then_capital(first, second)
 }
@@ -25,7 +25,7 @@ proof fn terms_are_not_empty(query: [Char]) {
   claim every term in terms_of(query) { term.size > 0 }
 
   runs = query.split_where(char => not is_word_char(char))
-  matching.gaps_are_between_words()
+  matching.spaces_and_hyphens_are_between_words()
   prove every run in runs {
     if run.size > 0 { loosely(run).size > 0 }
   } by {

@@ -80,7 +80,7 @@ spec fn SeriesTable.order(
   if counter < formula.first_counter + @segments[i].count { :same } else { :before }
 }
 
-// The key can be cut by segment i's shape, and a search for its parts finds that segment.
+// The key can be cut by segment i's shape, and a lookup of its parts finds that segment.
 spec fn SeriesTable.leads_to(self, i: Int, key: [u8]) -> Bool {
   require 0 <= i < @segments.size
 
@@ -93,7 +93,7 @@ spec fn SeriesTable.leads_to(self, i: Int, key: [u8]) -> Bool {
   @is_found(i, id, key[..start], key[end..], counter)
 }
 
-// Segment i has the hash that's searched for, and no comparison points away from it.
+// Segment i has the hash that's looked for, and no comparison points away from it.
 spec fn SeriesTable.is_found(
   self,
   i: Int,
