@@ -3,7 +3,7 @@
 // sampled as if those were closed. Otherwise one gap would widen all the samples.
 
 import ./packed { never_fall }
-import ./patched
+import ./patched { WidthCounts, best_cap, width_count }
 import ./sampled { Sampled, block_size }
 
 // `number` is the first after the gap, and has this index. The gaps up to here add up to `total`.
@@ -13,6 +13,9 @@ const gap_bytes = 24
 
 // Each read has to search the gaps, so closing more of them has to save more bytes than this.
 const least_saving = 100
+
+// No gap takes this many bits, so closing those that do leaves a list as it is.
+const wider_than_any_gap = 65
 
 pub type Clustered { closed: Sampled, gaps: List<Gap>, pub readonly numbers: ProofOnly<List<u64>> }
   claim never_fall(@numbers) and @closed.numbers.size == @numbers.size
@@ -70,14 +73,16 @@ fn Clustered.closing(numbers: [u64], width: Int) -> Clustered {
 }
 
 // Returns the width from which closing the gaps makes the list smallest. Any other would give the
-// same answers. Building the list for each width would take too many of a constant's steps.
+// same answers. Building the list for each width would take too many of a constant's steps, so
+// this and `sampled_bits` work out what `Sampled.new` would store, and have to change along with
+// it.
 fn best_width(numbers: [u64]) -> Int? {
   proved require never_fall(numbers)
   claim never panics
 
   // These count the gaps and the distances of each width, and give each block's widest gap.
-  var gaps = [0; 65]
-  var distances = [0; 65]
+  var gaps = [0; width_count]
+  var distances = [0; width_count]
   var widest = List.filled(numbers.size.ceil_div(block_size), 0)
   for index, number in numbers {
     (block, width) = (index / block_size, gap_before(numbers, index).bit_width())
@@ -87,7 +92,7 @@ fn best_width(numbers: [u64]) -> Int? {
   }
 
   var best: Int? = none
-  var fewest_bits = sampled_bits(numbers, widest, distances, 65)
+  var fewest_bits = sampled_bits(numbers, widest, distances, wider_than_any_gap)
   var gap_bits = i128(0)
   for width in reverse 1..=64 {
     if gaps[width] == 0 { continue }
@@ -105,12 +110,12 @@ fn best_width(numbers: [u64]) -> Int? {
 
 // Returns what the samples and distances take if the gaps of at least `width` bits are closed. Only
 // the blocks that have such a gap are read.
-fn sampled_bits(numbers: [u64], widest: [Int], open_distances: [Int; 65], width: Int) -> i128 {
+fn sampled_bits(numbers: [u64], widest: [Int], open_distances: WidthCounts, width: Int) -> i128 {
   proved require never_fall(numbers) and widest.size == numbers.size.ceil_div(block_size)
   proved require every count in open_distances { 0 <= count <= numbers.size }
   claim never panics
 
-  var samples = [0; 65], distances = open_distances, total = u64(0)
+  var samples = [0; width_count], distances = open_distances, total = u64(0)
   for block, own_width in widest {
     invariant total
       <= if block == 0 { 0 } else { numbers[min(block * block_size, numbers.size) - 1] }
@@ -134,7 +139,7 @@ fn sampled_bits(numbers: [u64], widest: [Int], open_distances: [Int; 65], width:
     total += inside
   }
 
-  patched.best_cap(samples).1 + patched.best_cap(distances).1
+  best_cap(samples).bits + best_cap(distances).bits
 }
 
 inline fn closed_gap(numbers: [u64], index: Int, width: Int) -> u64 {

@@ -30,7 +30,7 @@ test "the gaps that it closes are about the best that building each choice would
 
   // The samples and the distances may each be rounded down to a byte.
   size = Clustered(numbers).byte_size()
-  for width in 1..=65 {
+  for width in 1..=wider_than_any_gap {
     expect size <= Clustered.closing(numbers, width).byte_size() + least_saving + 2
   }
 }

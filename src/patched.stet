@@ -7,6 +7,12 @@ data Outlier { index: Int, number: u64 }
 
 const outlier_bytes = 16
 
+// A u64 takes from 0 to 64 bits.
+pub const width_count = 65
+
+// How many numbers there are of each width.
+pub type WidthCounts = [Int; width_count]
+
 // A number that's over the cap is an outlier, and the cap is packed in its place.
 pub type Patched {
   cap: u64,
@@ -29,9 +35,9 @@ spec fn are_outliers(outliers: [Outlier], numbers: [u64], cap: u64) -> Bool {
 pub fn Patched.new(numbers: [u64]) -> Patched {
   claim result.numbers == numbers
 
-  var counts = [0; 65]
+  var counts = [0; width_count]
   for number in numbers { counts[number.bit_width()] += 1 }
-  (cap, _) = best_cap(counts)
+  cap = best_cap(counts).cap
   var outliers = List<Outlier>()
   for index, number in numbers {
     if number > cap { outliers.push(Outlier { index, number }) }
@@ -46,19 +52,26 @@ pub fn Patched.new(numbers: [u64]) -> Patched {
   }
 }
 
-// Given how many numbers have each width, returns the cap that takes the fewest bits in all, and
-// those bits. Any other cap would give the same answers.
-pub fn best_cap(counts: [Int; 65]) -> (u64, i128) {
+// A cap, and how many bits a list takes with it, outliers included.
+pub data Choice { cap: u64, bits: i128 }
+
+// No real list comes near this. It's only there to prove that sums of bits fit in an i128, whatever
+// the counts are: 65 Ints add up to less than 2^70, and each number costs less than 2^8 bits.
+const bits_bound: i128 = 1 << 80
+
+// Returns the cap that takes the fewest bits. Any other cap would give the same answers.
+pub fn best_cap(counts: WidthCounts) -> Choice {
   claim never panics
-  claim -(1 << 80) < result.1 < 1 << 80
+  claim -bits_bound < result.bits < bits_bound
 
   size = counts.sum(count => i128(count))
   widest = counts.find_last_where(count => count > 0) else 0
   var cap = u64.max_value(), outliers = size
   var fewest_bits = size * i128(if widest > packed.max_narrow_width { 64 } else { widest })
   for width in 0..=packed.max_narrow_width {
-    invariant -(1 << 80) < fewest_bits < 1 << 80
-      and -((65 + width) << 63) <= outliers <= (65 + width) << 63
+    // `outliers` starts as the sum of all the counts, and loses one of them in each pass.
+    invariant -bits_bound < fewest_bits < bits_bound
+      and -((width_count + width) << 63) <= outliers <= (width_count + width) << 63
 
     outliers -= counts[width]
     bits = size * width + outliers * outlier_bytes * 8
@@ -68,7 +81,7 @@ pub fn best_cap(counts: [Int; 65]) -> (u64, i128) {
     }
   }
 
-  (cap, fewest_bits)
+  Choice { cap, bits: fewest_bits }
 }
 
 pub inline fn Patched.size(self) -> Size {

@@ -19,6 +19,8 @@ pub type Sampled {
     number == @samples.numbers[i / block_size] + @distances.numbers[i]
   }
 
+// `best_width` and `sampled_bits` in clustered.stet mirror these samples and distances, to predict
+// a list's size without building it. If the two drift apart, answers stay right but tables grow.
 pub fn Sampled.new(numbers: [u64]) -> Sampled {
   require numbers.is_sorted()
   claim result.numbers == numbers
