@@ -306,6 +306,8 @@ pub fn Phrases.append(self, index: Int, edit out: Text) {
   out.add(as_text(buffer[..size - 1]))
 }
 
+// Adds a text that's too long for the buffer, a word at a time. The last word goes without the
+// space that was added to the text.
 fn Phrases.append_long(self, index: Int, edit out: Text) {
   require 0 <= index < @size()
   claim never panics
@@ -316,18 +318,17 @@ fn Phrases.append_long(self, index: Int, edit out: Text) {
   var at = start
   spec var rest = @ranks[index]
   proof starts_text(self, index)
-  while at < end {
-    invariant @has_codes(at, end, rest)
+  loop {
+    invariant at < end and @has_codes(at, end, rest)
     invariant out + spelled(@vocabulary, rest) == old out + @texts[index] + " "
 
     proof takes_word(self, at, end, rest)
     (word_start, word_end) = @next_word(edit at)
-    out.add(as_text(@words[word_start..word_end]))
     spec rest = rest[1..]
+    proof takes_word(self, at, end, rest)
+    if at == end { return out.add(as_text(@words[word_start..word_end - 1])) }
+    out.add(as_text(@words[word_start..word_end]))
   }
-
-  proof takes_word(self, at, end, rest)
-  out.truncate(out.size - 1)
 }
 
 inline fn as_text(words: [u8]) -> Str { words.utf8() else panic("words are whole characters") }
