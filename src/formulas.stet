@@ -92,7 +92,8 @@ fn Formula.name(self, member: Size) -> Text {
 
   var name: Text = @prefix
   @digits.append(@first_counter + member, @width, edit name)
-  name + @suffix
+  name.add(@suffix)
+  name
 }
 
 // The `count` symbols from position `start`, whose names follow one formula and whose numbers have
@@ -345,10 +346,9 @@ fn count_members(formula: Formula, names: [Str]) -> Size {
   claim every i in 0..result { names[i] == formula.name_of(i) }
 
   counters_left = formula.digits.radix.pow(formula.width) - formula.first_counter
+  most = min(names.size, counters_left)
   var count = 0
-  while count < min(names.size, counters_left) and names[count] == formula.name(count) {
-    count += 1
-  }
+  while count < most and names[count] == formula.name(count) { count += 1 }
 
   count
 }
