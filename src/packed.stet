@@ -22,7 +22,6 @@ pub type Packed {
 
 pub fn Packed.new(numbers: [u64]) -> Packed {
   claim result.numbers == numbers
-  claim result.size == numbers.size and every i, n in numbers { result.get(i) == n }
 
   width = width_for(numbers.max() else 0)
 

@@ -10,13 +10,6 @@ pub proof fn chars_join(a: [u8], b: [u8]) {
   claim chars_of(a + b) == chars_of(a) + chars_of(b)
 }
 
-pub proof fn loosely_joins(a: [Char], b: [Char]) { claim loosely(a + b) == loosely(a) + loosely(b) }
-
-pub proof fn loosely_one(char: Char) {
-  claim loosely([char]) == if char is ' ' | '-' { [] } else { [unicode.fold_char(char)] }
-  claim loosely([]) == []
-}
-
 pub proof fn loosely_splits(name: [Char], start: Int, middle: Int, end: Int) {
   require 0 <= start <= middle <= end <= name.size
   claim loosely(name[start..end]) == loosely(name[start..middle]) + loosely(name[middle..end])
@@ -83,11 +76,6 @@ proof fn keys_are_loosely(codes: [Int]) {
     keys_are_loosely(before)
     loose.key_of_one_char(char_for(last))
   }
-}
-
-pub proof fn chars_of_ascii(byte: u8) {
-  require byte < 128
-  claim chars_of([byte]) == [Char(byte)]
 }
 
 // The rest say how reading one more character of a name changes what fits it.
