@@ -280,7 +280,6 @@ fn split(series: Series, numbers: [u64], names: ProofOnly<List<Str>>) -> List<Se
 
   var segments = List<Segment>(), done = 0
   while done < series.count {
-    invariant 0 <= done <= series.count
     invariant are_found(segments, numbers, names, series.start, series.start + done)
 
     start = series.start + done

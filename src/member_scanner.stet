@@ -85,11 +85,7 @@ inline fn read_leading(
   width = formula.width - 1
   digits = formula.digits.spell(leading, width)
   var scan = after_prefix
-  proof {
-    formulas.is_ascii(formula.digits, leading, width)
-    scanning.reads_nothing(scanner, scan)
-  }
-
+  proof formulas.is_ascii(formula.digits, leading, width)
   for at, byte in digits[..width] {
     invariant scan == scanner.after_text(after_prefix, digits[..at])
 

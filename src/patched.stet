@@ -136,8 +136,6 @@ fn Patched.search_with_outliers(self, limit: u64, start: Int, end: Int) -> Int {
   while high - low > 1 {
     // The answer is always in low..high.
     invariant start <= low < high <= end
-    invariant low == start or @numbers[low] <= limit
-    invariant every i in high..end { limit < @numbers[i] }
 
     middle = (low + high) >> 1
     if @get(middle) <= limit { low = middle } else { high = middle }

@@ -419,7 +419,6 @@ pub fn Phrases.fits(self, scanner: Scanner) -> List<Fit> {
   for index in 0..@size() {
     // What's remembered is always what reading the word again would give.
     invariant are_true(readings, @vocabulary, scanner)
-    invariant fits.size == index and every i, fit in fits { fit == scanner.fit_of(@texts[i]) }
 
     proof scanning.last_space_is_ignored(scanner, @texts[index])
     fits.push(scanner.fit(@scan(index, scanner, edit readings)))

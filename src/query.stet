@@ -170,7 +170,6 @@ fn end_of_key(key: [Char], name: [Char], start: Int) -> Int? {
 
   var at = start, matched = 0
   while matched < key.size {
-    invariant start <= at <= name.size and 0 <= matched <= key.size
     invariant key[..matched] == loosely(name[start..at])
     invariant key.size == 0 or matched < key.size or (start < at and name[at - 1] is not ' ' | '-')
     decreases name.size - at

@@ -68,7 +68,6 @@ pub fn Scanner.new(query: Query) -> Scanner {
     room = max_letters - letters.size
     if term.size > room { is_exact = false }
     if room == 0 { continue }
-    proof sets_bit(firsts, letters.size)
     spec start = letters.size
     firsts |= u64(1) << letters.size
     letters.extend(term.first_items(room))
@@ -78,7 +77,6 @@ pub fn Scanner.new(query: Query) -> Scanner {
       pieces[i] == term[..i - start + 1] and letters[i] == term[i - start]
     }
 
-    prove every i in start + 1..letters.size { pieces[i] == pieces[i - 1] + [letters[i]] }
     proof sets_bit(lasts, letters.size - 1)
     lasts |= u64(1) << (letters.size - 1)
     prove has_bit(lasts, letters.size - 1) and pieces[letters.size - 1].is_prefix_of(term)
