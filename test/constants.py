@@ -13,8 +13,7 @@ README = Path("README.md").read_text(encoding="utf-8")
 # README.md's own example is what's built.
 EXAMPLE = re.search(r"```stet\n([^`]*embed[^`]*)```", README)
 assert EXAMPLE, "README.md doesn't show how to build a list in a constant"
-MAIN = """fn main() { Console.print("{names.size} {names.loose_number_of("snowman") else 0}") }"""
-PROGRAM = EXAMPLE[1].replace("local/symbolnames", "symbolnames") + MAIN
+PROGRAM = EXAMPLE[1].replace("local/symbolnames", "symbolnames")
 
 LISTS = {
     "Made-up functions": lists.debugger_names,
@@ -31,10 +30,10 @@ def build(symbols, count):
     return subprocess.run(command, stdout=subprocess.PIPE, stderr=subprocess.STDOUT, text=True)
 
 
-def check_fits(symbols, count, snowman=0):
+def check_fits(symbols, count, snowman=""):
     built = build(symbols, count)
     assert built.returncode == 0, built.stdout
-    assert subprocess.check_output([FOLDER / "main"], text=True) == f"{count} {snowman}\n"
+    assert subprocess.check_output([FOLDER / "main"], text=True) == f"{count} names\n{snowman}"
 
 
 def check_too_large(symbols, count):
@@ -45,7 +44,7 @@ def check_too_large(symbols, count):
 
 
 FOLDER.mkdir(parents=True, exist_ok=True)
-check_fits(lists.unicode_names(), 138_546, snowman=0x2603)
+check_fits(lists.unicode_names(), 138_546, snowman="2603\n")
 
 # Each row of README.md's table has a list, a count that fits and a count that doesn't.
 rows = re.findall(r"^\| ([^|,]+),[^|]*\| ([\d,]+) \| ([\d,]+) \|$", README, re.MULTILINE)
