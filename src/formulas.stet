@@ -87,13 +87,12 @@ pub spec fn Formula.name_of(self, member: Int) -> [u8] {
   @prefix + @digits.spelling(@first_counter + member, @width) + @suffix
 }
 
-fn Formula.name(self, member: Size) -> Text {
-  claim result == @name_of(member)
+fn Formula.append_name(self, member: Size, edit out: Text) {
+  claim out == old out + @name_of(member)
 
-  var name: Text = @prefix
-  @digits.append(@first_counter + member, @width, edit name)
-  name.add(@suffix)
-  name
+  out.add(@prefix)
+  @digits.append(@first_counter + member, @width, edit out)
+  out.add(@suffix)
 }
 
 // The `count` symbols from position `start`, whose names follow one formula and whose numbers have
@@ -346,8 +345,13 @@ fn count_members(formula: Formula, names: [Str]) -> Size {
 
   counters_left = formula.digits.radix.pow(formula.width) - formula.first_counter
   most = min(names.size, counters_left)
-  var count = 0
-  while count < most and names[count] == formula.name(count) { count += 1 }
+  var count = 0, name = ""
+  while count < most {
+    name.clear()
+    formula.append_name(count, edit name)
+    if names[count] != name { break }
+    count += 1
+  }
 
   count
 }
